@@ -1,0 +1,101 @@
+// What passes between the sheet and something that touches it, which is the brush or the tissue.
+import gpu
+import ./amounts { Amount, Share, brim, part }
+import ./cell { Cell, Deposit, keeps_stains }
+import ./load { Load, Tank, same_capacity }
+import ./pigment { Slot, pigment_count, pigment_in }
+import ./sheet { Side, pigment_on }
+
+// What the physics would like one cell to get and to give. Both are cut down to what's really
+// there.
+pub data Trade {
+  poured: Amount = 0,
+  painted: [Amount; pigment_count] = [0; pigment_count],
+  drunk_from_film: Share = 0,
+  drunk_from_fibers: Share = 0,
+  scrubbed_loose: Share = 0,
+  picked_up: Share = 0,
+}
+
+// Whether a touch may turn the one cell into the other.
+pub spec fn is_fair(before: Cell, after: Cell) -> Bool {
+  keeps_stains(before, after)
+    and after.cover == before.cover
+    and if before.is_masked() { identical(after, before) }
+}
+
+pub spec fn water_on(cells: [Cell]) -> Int { cells.sum(cell => cell.water()) }
+
+fn trade_water(edit cell: Cell, edit tank: Tank, trade: Trade) {
+  claim cell.water() + tank.held == old cell.water() + old tank.held
+
+  poured = i32(min(tank.held, min(trade.poured, brim - cell.film)))
+  from_film = i32(min(tank.room(), part(cell.film, trade.drunk_from_film)))
+  from_fibers = i32(min(tank.room() - from_film, part(cell.soaked, trade.drunk_from_fibers)))
+  cell.film += poured - from_film
+  cell.soaked -= from_fibers
+  tank = tank.plus(from_film + from_fibers - poured)
+}
+
+fn trade_pigment(edit deposit: Deposit, edit tank: Tank, slot: Slot, trade: Trade) {
+  claim never panics
+  claim tank.capacity == old tank.capacity
+  claim deposit.total() + tank.held == old deposit.total() + old tank.held
+  claim if pigment_in(slot).stains { deposit.settled >= old deposit.settled }
+
+  loosened = deposit.lifted(slot, trade.scrubbed_loose)
+  painted = i32(min(tank.held, min(trade.painted[slot], loosened.room())))
+  picked_up = i32(min(tank.room(), part(loosened.floating, trade.picked_up)))
+  deposit = Deposit { ..loosened, floating: loosened.floating + painted - picked_up }
+  tank = tank.plus(picked_up - painted)
+}
+
+fn trade_with_cell(edit cell: Cell, edit load: Load, trade: Trade) {
+  claim never panics
+  claim same_capacity(load, old load) and is_fair(old cell, cell)
+  claim cell.water() + load.water.held == old cell.water() + old load.water.held
+  claim every slot in 0..pigment_count {
+    cell.pigment(slot) + load.pigments[slot].held
+      == (old cell).pigment(slot) + (old load).pigments[slot].held
+  }
+
+  if cell.is_masked() { return }
+  trade_water(edit cell, edit load.water, trade)
+  for slot in 0..pigment_count {
+    trade_pigment(edit cell.deposits[slot], edit load.pigments[slot], slot, trade)
+  }
+}
+
+fn trade_with_row(edit row: [Cell], edit load: Load, trades: [Trade?]) {
+  require trades.size == row.size
+  claim same_capacity(load, old load)
+  claim every x in 0..row.size { is_fair((old row)[x], row[x]) }
+  claim water_on(row) + load.water.held == water_on(old row) + old load.water.held
+  claim every slot in 0..pigment_count {
+    pigment_on(row, slot) + load.pigments[slot].held
+      == pigment_on(old row, slot) + (old load).pigments[slot].held
+  }
+
+  for x in 0..row.size {
+    if trades[x] is some(trade) { trade_with_cell(edit row[x], edit load, trade) }
+  }
+}
+
+// Makes a trade with each cell in a band of whole rows. The rows all trade at the same time, so
+// each has a portion of the load to itself.
+pub fn trade_with_band(edit band: [Cell], width: Side, edit portions: [Load], trades: [Trade?]) {
+  require band.size == trades.size == portions.size * width
+  claim every y in 0..portions.size { same_capacity(portions[y], (old portions)[y]) }
+  claim every k in 0..band.size { is_fair((old band)[k], band[k]) }
+  claim water_on(band) + portions.sum(portion => portion.water.held)
+    == water_on(old band) + (old portions).sum(portion => portion.water.held)
+  claim every slot in 0..pigment_count {
+    pigment_on(band, slot) + portions.sum(portion => portion.pigments[slot].held)
+      == pigment_on(old band, slot) + (old portions).sum(portion => portion.pigments[slot].held)
+  }
+
+  gpu.each_index(portions.size, y => {
+    edit row = band.chunk(y, width)
+    trade_with_row(edit row, edit portions[y], trades[y * width..(y + 1) * width])
+  })
+}
