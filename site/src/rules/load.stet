@@ -1,5 +1,5 @@
 // What the brush or the tissue holds.
-import ./pigment { pigment_count }
+import ./pigment { Slot, pigment_count }
 import ./sheet { Side }
 
 // This is far more pigment than a person could put on one sheet, or wipe off it.
@@ -39,20 +39,45 @@ pub spec fn were_dealt_from(load: Load, portions: [Load], count: Side) -> Bool {
     and every portion in portions { same_capacity(portion, load.portion(count)) }
 }
 
-// Puts this load's portions back together, with the odd units that couldn't be dealt out evenly.
+pub spec fn water_in_all(loads: [Load]) -> Int { loads.sum(load => load.water.held) }
+
+pub spec fn pigment_in_all(loads: [Load], slot: Slot) -> Int {
+  loads.sum(load => load.pigments[slot].held)
+}
+
+// Whether the portions, with the odd units of `load` that couldn't be dealt out evenly, make
+// `total`.
+pub spec fn add_up_to(total: Load, load: Load, portions: [Load], count: Side) -> Bool {
+  total.water.held == load.water.held % count + water_in_all(portions)
+    and every slot in 0..pigment_count {
+      total.pigments[slot].held == load.pigments[slot].held % count + pigment_in_all(portions, slot)
+    }
+}
+
+pub proof fn equal_portions_add_up(load: Load, portions: [Load], count: Side) {
+  require portions.size == count
+    and every portion in portions { identical(portion, load.portion(count)) }
+  claim add_up_to(load, load, portions, count)
+
+  sum_bounds(
+    portions,
+    portion => portion.water.held,
+    load.water.held / count,
+    load.water.held / count,
+  )
+  prove every slot in 0..pigment_count {
+    pigment_in_all(portions, slot) == load.pigments[slot].held / count * count
+  } by {
+    share = load.pigments[slot].held / count
+    sum_bounds(portions, portion => portion.pigments[slot].held, share, share)
+  }
+}
+
+// Puts this load's portions back together.
 pub fn Load.gathered(self, portions: [Load], count: Side) -> Load {
   claim never panics
   claim same_capacity(result, self)
-  claim if were_dealt_from(self, portions, count) {
-    result.water.held == @water.held % count + portions.sum(portion => portion.water.held)
-  }
-
-  claim if were_dealt_from(self, portions, count) {
-    every slot in 0..pigment_count {
-      result.pigments[slot].held
-        == @pigments[slot].held % count + portions.sum(portion => portion.pigments[slot].held)
-    }
-  }
+  claim if were_dealt_from(self, portions, count) { add_up_to(result, self, portions, count) }
 
   var whole = Load { water: @water.gathered(portions, count, portion => portion.water) }
   for slot in 0..pigment_count {

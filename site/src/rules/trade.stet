@@ -2,9 +2,11 @@
 import gpu
 import ./amounts { Amount, Share, brim, part }
 import ./cell { Cell, Deposit, keeps_stains }
-import ./load { Load, Tank, same_capacity }
+import ./load { Load, Tank, pigment_in_all, same_capacity, water_in_all }
 import ./pigment { Slot, pigment_count, pigment_in }
 import ./sheet { Side, pigment_on }
+
+part lemmas/trade
 
 // What the physics would like one cell to get and to give. Both are cut down to what's really
 // there.
@@ -83,19 +85,58 @@ fn trade_with_row(edit row: [Cell], edit load: Load, trades: [Trade?]) {
 
 // Makes a trade with each cell in a band of whole rows. The rows all trade at the same time, so
 // each has a portion of the load to itself.
-pub fn trade_with_band(edit band: [Cell], width: Side, edit portions: [Load], trades: [Trade?]) {
+pub fn trade_with_rows(
+  edit cells: gpu.Buffer<Cell>,
+  width: Side,
+  top: Size,
+  edit portions: gpu.Buffer<Load>,
+  trades: gpu.Buffer<Trade?>,
+) {
+  require trades.size == portions.size * width and top * width + trades.size <= cells.size
+  claim is_exchange((old cells).items(), (old portions).items(), cells.items(), portions.items())
+
+  first = top * width
+  cells.edit_items((edit all) => portions.edit_items((edit loads) => {
+    trade_with_band(edit all[first..first + trades.size], width, edit loads, trades.items())
+  }))
+}
+
+fn trade_with_band(edit band: [Cell], width: Side, edit portions: [Load], trades: [Trade?]) {
   require band.size == trades.size == portions.size * width
-  claim every y in 0..portions.size { same_capacity(portions[y], (old portions)[y]) }
-  claim every k in 0..band.size { is_fair((old band)[k], band[k]) }
-  claim water_on(band) + portions.sum(portion => portion.water.held)
-    == water_on(old band) + (old portions).sum(portion => portion.water.held)
-  claim every slot in 0..pigment_count {
-    pigment_on(band, slot) + portions.sum(portion => portion.pigments[slot].held)
-      == pigment_on(old band, slot) + (old portions).sum(portion => portion.pigments[slot].held)
-  }
+  claim is_exchange(old band, old portions, band, portions)
 
   gpu.each_index(portions.size, y => {
+    invariant is_exchange(old band, old portions, band, portions)
+
+    spec (band_before, portions_before) = (band, portions)
     edit row = band.chunk(y, width)
     trade_with_row(edit row, edit portions[y], trades[y * width..(y + 1) * width])
+    proof one_row_balances(
+      band_before,
+      portions_before,
+      band,
+      portions,
+      y,
+      y * width,
+      (y + 1) * width,
+    )
   })
+}
+
+// Whether water and pigment have only changed hands between some cells and some loads.
+pub spec fn is_exchange(
+  old_cells: [Cell],
+  old_loads: [Load],
+  cells: [Cell],
+  loads: [Load],
+) -> Bool {
+  cells.size == old_cells.size
+    and loads.size == old_loads.size
+    and every y in 0..loads.size { same_capacity(loads[y], old_loads[y]) }
+    and every k in 0..cells.size { is_fair(old_cells[k], cells[k]) }
+    and water_on(cells) + water_in_all(loads) == water_on(old_cells) + water_in_all(old_loads)
+    and every slot in 0..pigment_count {
+      pigment_on(cells, slot) + pigment_in_all(loads, slot)
+        == pigment_on(old_cells, slot) + pigment_in_all(old_loads, slot)
+    }
 }

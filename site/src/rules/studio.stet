@@ -1,0 +1,109 @@
+// The sheet, the brush and the tissue. Other modules can only change them through these methods, so
+// the rules here hold whatever the physics and the painter do.
+//
+// A type's claim can't read a Buffer. So `new` claims that no pigment is unaccounted for, and each
+// method claims to keep it so. Any method that's added has to claim that too.
+import gpu
+import ./cell { Cell, keeps_stains }
+import ./flow { Plan }
+import ./kit { Holder, Kit, deal, gather }
+import ./load { Load }
+import ./pigment { Slot, pigment_count }
+import ./sheet { Side, pigment_on }
+import ./trade { Trade, is_fair, trade_with_rows, water_on }
+
+// `kits` has just one Kit, which is in a Buffer so that it can stay on the GPU.
+pub type Studio {
+  pub readonly width: Side,
+  pub readonly height: Side,
+  pub readonly cells: gpu.Buffer<Cell>,
+  pub readonly kits: gpu.Buffer<Kit>,
+  spare_cells: gpu.Buffer<Cell>,
+} where cells.size == spare_cells.size == width * height and kits.size == 1
+
+// The pigment that has left its pan, and isn't on the brush, the sheet or the tissue.
+pub spec fn Studio.unaccounted(self, slot: Slot) -> Int {
+  @kit().painted(slot) - pigment_on(@cells.items(), slot)
+}
+
+// On a page, only code that runs on the GPU can call these two.
+pub fn Studio.kit(self) -> Kit { @kits.items()[0] }
+
+pub fn Studio.cell(self, x: Int, y: Int) -> Cell {
+  @cells.items()[y.clamp(0, @height - 1) * @width + x.clamp(0, @width - 1)]
+}
+
+// A dry white sheet, with tape over the outermost `tape_width` cells.
+pub fn Studio.new(width: Side, height: Side, tape_width: Side) -> Studio {
+  claim every slot in 0..pigment_count { result.unaccounted(slot) == 0 }
+
+  cells = gpu.Buffer.filled_by(width * height, k => {
+    (x, y) = (k % width, k / width)
+    from_edge = min(min(x, width - 1 - x), min(y, height - 1 - y))
+    Cell { cover: if from_edge < tape_width { :tape } else { :bare } }
+  })
+
+  Studio { width, height, cells, spare_cells: cells, kits: gpu.Buffer.filled(1, Kit {}) }
+}
+
+// Lets the water run and dry for one step.
+pub fn Studio.advance(edit self, plans: gpu.Buffer<Plan>) {
+  require plans.size == @cells.size
+  claim every slot in 0..pigment_count { @unaccounted(slot) == (old self).unaccounted(slot) }
+  claim every k in 0..@cells.size { keeps_stains((old @cells).items()[k], @cells.items()[k]) }
+
+  sheet.advance(@cells, plans, @width, edit @spare_cells)
+  swap(edit @cells, edit @spare_cells)
+}
+
+pub fn Studio.dip(edit self, wanted: Load) {
+  claim every slot in 0..pigment_count { @unaccounted(slot) == (old self).unaccounted(slot) }
+  claim identical(@cells.items(), (old @cells).items())
+
+  @kits.each((_, edit kit) => { kit = kit.after_dip(wanted) })
+}
+
+// Touches a band of rows with the brush or the tissue. `trades` has an item for each of its cells.
+pub fn Studio.touch(edit self, holder: Holder, top: Size, rows: Side, trades: gpu.Buffer<Trade?>) {
+  require top + rows <= @height and trades.size == rows * @width
+  claim every slot in 0..pigment_count { @unaccounted(slot) == (old self).unaccounted(slot) }
+  claim every k in 0..@cells.size { is_fair((old @cells).items()[k], @cells.items()[k]) }
+
+  // The sheet gains just the water that the holder loses, and the holder gets no bigger.
+  claim water_on(@cells.items()) + @kit().load(holder).water.held
+    == water_on((old @cells).items()) + (old self).kit().load(holder).water.held
+  claim load.same_capacity(@kit().load(holder), (old self).kit().load(holder))
+
+  spec before = @kit().load(holder)
+  var portions = deal(@kits, holder, rows)
+  trade_with_rows(edit @cells, @width, top, edit portions, trades)
+  prove load.were_dealt_from(before, portions.items(), rows)
+  gather(edit @kits, holder, portions, rows)
+}
+
+// Paints masking fluid on the marked cells of a band of rows. It only takes on dry paper.
+pub fn Studio.mask(edit self, top: Size, marks: gpu.Buffer<Bool>) {
+  require top < @height
+  claim every slot in 0..pigment_count { @unaccounted(slot) == (old self).unaccounted(slot) }
+  claim every k in 0..@cells.size {
+    @cells.items()[k].deposits == (old @cells).items()[k].deposits
+  }
+
+  first = top * @width
+  @cells.each((k, edit cell) => {
+    if marks.items().get(k - first) == true and cell.is_dry() and not cell.is_masked() {
+      cell.cover = :masking_fluid
+    }
+  })
+}
+
+pub fn Studio.peel_masks(edit self) {
+  claim every slot in 0..pigment_count { @unaccounted(slot) == (old self).unaccounted(slot) }
+  claim every k in 0..@cells.size {
+    @cells.items()[k].deposits == (old @cells).items()[k].deposits
+  }
+
+  @cells.each((_, edit cell) => {
+    if cell.cover == :masking_fluid { cell.cover = :bare }
+  })
+}
