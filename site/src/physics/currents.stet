@@ -1,0 +1,43 @@
+// How surface water runs: from deep to shallow and down the board, until dry paper holds it back.
+import shading { mix, smoothstep }
+import ../rules/cell { Cell }
+import ./paper { Grain, dampness }
+import ./units { depth }
+
+// The depth of water that crosses a cell's east side, and its south side, in one step.
+pub data Current { east: F32 = 0, south: F32 = 0 }
+
+// The water on one cell. To run in, a neighbor's `level` has to be higher by more than
+// `resistance`.
+pub data Pool { film: F32, level: F32, resistance: F32 }
+
+pub fn pool_on(cell: Cell, grain: Grain) -> Pool {
+  film = depth(cell.film)
+  Pool {
+    film,
+    level: film + grain.tooth * 0.04 + grain.cockle * 0.22,
+    resistance: resistance(cell, grain),
+  }
+}
+
+// Dry paper holds back all but a heavy bead. Damp paper gives way wherever its sizing is weakest,
+// which is how a late drop gets its ragged edge.
+fn resistance(cell: Cell, grain: Grain) -> F32 {
+  if cell.is_masked() { return 1000 }
+  when_dry = 4.2 + grain.sizing * 2.5
+  when_damp = 0.04 + grain.sizing * grain.sizing * 1.1
+  mix(when_dry, when_damp, smoothstep(0, 0.3, dampness(cell)))
+    * smoothstep(0.1, 0.01, depth(cell.film))
+}
+
+// The next flow from one pool to its neighbor, which is negative if it runs the other way. `drop`
+// is how much lower the tilt of the board puts the neighbor.
+pub fn next_flow(flow: F32, from: Pool, to: Pool, drop: F32) -> F32 {
+  head = from.level - to.level + drop
+  push = max(head - to.resistance, 0) + min(head + from.resistance, 0)
+
+  // A thin film clings to the paper, while a deep one keeps its momentum.
+  upstream = if head > 0 { from.film } else { to.film }
+  freedom = upstream / (upstream + 0.08)
+  (flow * 0.92 * freedom + push * 0.1 * min(upstream, 1.6)).clamp(-to.film * 0.6, from.film * 0.6)
+}

@@ -1,0 +1,97 @@
+// A sheet that's being painted. The physics looks at the studio, and proposes what should happen
+// next. It works in floats, so it stores each proposal as whole numbers before the rules read it.
+import graphics { Grid }
+import shading { Vec2, Vec4, vec2, vec4 }
+import ../rules/flow { Plan }
+import ../rules/sheet { Side }
+import ../rules/studio { Studio }
+import ./air { Humidity, evaporation, next_humidity }
+import ./currents { Current, Pool, next_flow, pool_on }
+import ./paper { Grain, grain_at }
+import ./planning { mingling, plan_for }
+
+// `tilt` points downhill, and is 1.0 long when the board is at its steepest.
+pub data Conditions { tilt: Vec2 = Vec2.zero(), has_dryer: Bool = false }
+
+// At the steepest tilt, each cell is lower than the last by this depth of water.
+const steepest_drop = 0.22
+
+pub type Painting {
+  pub studio: Studio,
+  pub readonly grains: Grid<Grain>,
+  air: Grid<Humidity>,
+  spare_air: Grid<Humidity>,
+  currents: Grid<Current>,
+  plans: Grid<Plan>,
+}
+
+pub fn Painting.new(width: Side, height: Side, tape_width: Side) -> Painting {
+  var grains = Grid.filled(width, height, Grain {})
+  grains.update((x, y, edit grain) => { grain = grain_at(center_of(x, y)) })
+  Painting {
+    studio: Studio.new(width, height, tape_width),
+    grains,
+    air: Grid.filled(width, height, Humidity {}),
+    spare_air: Grid.filled(width, height, Humidity {}),
+    currents: Grid.filled(width, height, Current {}),
+    plans: Grid.filled(width, height, Plan {}),
+  }
+}
+
+pub fn center_of(x: Int, y: Int) -> Vec2 { vec2(F32(x), F32(y)) + 0.5 }
+
+pub fn Painting.step(edit self, conditions: Conditions) {
+  @spare_air.update((x, y, edit humidity) => {
+    humidity = next_humidity(@air, x, y, @studio.cell(x, y))
+  })
+
+  swap(edit @air, edit @spare_air)
+  @steer_currents(conditions.tilt * steepest_drop)
+  @make_plans(conditions.has_dryer)
+  @studio.advance(@plans.cells)
+}
+
+fn Painting.steer_currents(edit self, drop: Vec2) {
+  @currents.update((x, y, edit current) => {
+    here = pool_at(@studio, @grains, x, y)
+    current.east = next_flow(current.east, here, pool_at(@studio, @grains, x +% 1, y), drop.x)
+    current.south = next_flow(current.south, here, pool_at(@studio, @grains, x, y +% 1), drop.y)
+  })
+}
+
+fn pool_at(studio: Studio, grains: Grid<Grain>, x: Int, y: Int) -> Pool {
+  pool_on(studio.cell(x, y), grains.at(x, y))
+}
+
+fn Painting.make_plans(edit self, has_dryer: Bool) {
+  @plans.update((x, y, edit plan) => {
+    cell = @studio.cell(x, y)
+    plan = if cell.is_dry() {
+      Plan {}
+    } else {
+      plan_for(
+        cell,
+        @grains.at(x, y),
+        leaving(@currents, x, y),
+        mingling_around(@studio, @grains, x, y),
+        evaporation(cell, @air.at(x, y), has_dryer),
+      )
+    }
+  })
+}
+
+fn leaving(flows: Grid<Current>, x: Int, y: Int) -> Vec4 {
+  here = flows.at(x, y)
+  vec4(-flows.at(x -% 1, y).east, here.east, -flows.at(x, y -% 1).south, here.south)
+    .max(Vec4.zero())
+}
+
+fn mingling_around(studio: Studio, grains: Grid<Grain>, x: Int, y: Int) -> Vec4 {
+  (cell, grain) = (studio.cell(x, y), grains.at(x, y))
+  vec4(
+    mingling(cell, studio.cell(x -% 1, y), grain, grains.at(x -% 1, y)),
+    mingling(cell, studio.cell(x +% 1, y), grain, grains.at(x +% 1, y)),
+    mingling(cell, studio.cell(x, y -% 1), grain, grains.at(x, y -% 1)),
+    mingling(cell, studio.cell(x, y +% 1), grain, grains.at(x, y +% 1)),
+  )
+}
