@@ -1,11 +1,15 @@
 // A sheet that's being painted. The physics looks at the studio, and proposes what should happen
 // next. It works in floats, so it stores each proposal as whole numbers before the rules read it.
+import gpu
 import graphics { Grid }
 import shading { Vec2, Vec4, vec2, vec4 }
 import ../rules/flow { Plan }
 import ../rules/sheet { Side }
 import ../rules/studio { Studio }
+import ../rules/cell { Cell }
 import ./air { Humidity, evaporation, next_humidity }
+import ./brush { Coverage, Paint }
+import ./mark { Band, Mark }
 import ./currents { Current, Pool, next_flow, pool_on }
 import ./paper { Grain, grain_at }
 import ./planning { mingling, plan_for }
@@ -19,6 +23,7 @@ const steepest_drop = 0.22
 pub type Painting {
   pub studio: Studio,
   pub readonly grains: Grid<Grain>,
+  pub readonly coverage: Coverage = 1,
   air: Grid<Humidity>,
   spare_air: Grid<Humidity>,
   currents: Grid<Current>,
@@ -39,6 +44,33 @@ pub fn Painting.new(width: Side, height: Side, tape_width: Side) -> Painting {
 }
 
 pub fn center_of(x: Int, y: Int) -> Vec2 { vec2(F32(x), F32(y)) + 0.5 }
+
+// ## Tools
+
+pub fn Painting.dip(edit self, paint: Paint, coverage: Coverage) {
+  @coverage = coverage
+  @studio.dip(paint.load(coverage))
+}
+
+pub fn Painting.stroke(edit self, mark: Mark) {
+  band = mark.band(@studio.height) else return
+  trades = @for_each_in(band, (at, cell, grain) => {
+    if mark.inwardness(at) <= 0 { return none }
+    load = @studio.kit().brush
+    firmness = brush.contact(mark, at, cell, grain, brush.wetness_of(load, @coverage))
+    some(brush.trade(load, @coverage, cell, firmness))
+  })
+  @studio.touch(:brush, band.top, band.rows, trades)
+}
+
+fn Painting.for_each_in<T: Plain>(self, band: Band, propose: pure fn(Vec2, Cell, Grain) -> T) -> gpu.Buffer<T> {
+  gpu.Buffer.filled_by(band.rows * @studio.width, k => {
+    (x, y) = (k % @studio.width, band.top + k / @studio.width)
+    propose(center_of(x, y), @studio.cell(x, y), @grains.at(x, y))
+  })
+}
+
+// ## Time
 
 pub fn Painting.step(edit self, conditions: Conditions) {
   @spare_air.update((x, y, edit humidity) => {

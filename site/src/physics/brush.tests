@@ -1,0 +1,52 @@
+import shading { vec2 }
+import ./helpers { color_in_ring, mean, middle, pour, scrap, water_in_ring }
+import ./painting { Painting }
+import ./units { strength }
+
+fn press(edit sheet: Painting, steps: Int) {
+  for _ in 0..steps { sheet.stroke(Mark { from: middle, to: middle, radius: 8 }) }
+}
+
+fn brush_wetness(sheet: Painting) -> F32 { wetness_of(sheet.studio.kit().brush, sheet.coverage) }
+
+test "the same brush wets dry paper, and drinks from a puddle" {
+  var dry = scrap(), puddle = scrap()
+  dry.dip(Paint { wetness: 1 }, 2000)
+  press(edit dry, 30)
+  expect water_in_ring(dry, 0, 5) > 0.7 and brush_wetness(dry) < 0.95
+
+  pour(edit puddle, 20, 3, :rose, 1)
+  puddle.dip(Paint { wetness: 1 }, 2000)
+  press(edit puddle, 30)
+  expect water_in_ring(puddle, 0, 5) < 2 and brush_wetness(puddle) > 1.05
+  expect color_in_ring(puddle, :rose, 0, 5) < 0.7
+  expect puddle.studio.kit().brush.pigments[Pigment.rose.slot()].held > 0
+}
+
+test "a long stroke fades, and ends up skipping the hollows" {
+  var sheet = Painting.new(300, 20, 1)
+  sheet.dip(Paint { parts: [:sienna], strength: 1, wetness: 1 }, 1200)
+  for x in 0..300 by 4 {
+    sheet.stroke(Mark { from: vec2(F32(x), 10), to: vec2(F32(x + 4), 10), radius: 6 })
+  }
+
+  expect color_near(sheet, 20) > 0.7 and 0 < color_near(sheet, 280) < 0.2
+  expect gaps_near(sheet, 20) == 0 and gaps_near(sheet, 280) > 0.3
+}
+
+fn is_near(at: Vec2, x: F32) -> Bool { (at.x - x).abs() < 15 and (at.y - 10).abs() < 3 }
+
+fn color_near(sheet: Painting, x: F32) -> F32 {
+  mean(sheet, at => is_near(at, x), cell => strength(cell.pigment(Pigment.sienna.slot())))
+}
+
+fn gaps_near(sheet: Painting, x: F32) -> F32 {
+  mean(sheet, at => is_near(at, x), cell => if cell.is_dry() { 1 } else { 0 })
+}
+
+test "a stroke can run off the sheet, or miss it" (x: i16, y: i16) {
+  var sheet = scrap()
+  sheet.dip(Paint { wetness: 1 }, 2000)
+  sheet.stroke(Mark { from: vec2(F32(y), F32(x)), to: vec2(F32(x), F32(y)), radius: 8 })
+  expect sheet.studio.cells.items().all(cell => cell.is_dry() or not cell.is_masked())
+}
