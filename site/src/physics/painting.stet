@@ -60,10 +60,15 @@ pub fn Painting.stroke(edit self, mark: Mark) {
     firmness = brush.contact(mark, at, cell, grain, brush.wetness_of(load, @coverage))
     some(brush.trade(load, @coverage, cell, firmness))
   })
+
   @studio.touch(:brush, band.top, band.rows, trades)
 }
 
-fn Painting.for_each_in<T: Plain>(self, band: Band, propose: pure fn(Vec2, Cell, Grain) -> T) -> gpu.Buffer<T> {
+fn Painting.for_each_in<T: Plain>(
+  self,
+  band: Band,
+  propose: pure fn(Vec2, Cell, Grain) -> T,
+) -> gpu.Buffer<T> {
   gpu.Buffer.filled_by(band.rows * @studio.width, k => {
     (x, y) = (k % @studio.width, band.top + k / @studio.width)
     propose(center_of(x, y), @studio.cell(x, y), @grains.at(x, y))

@@ -2,7 +2,7 @@
 // lifts.
 import ./amounts { Amount, Share, brim, whole }
 import ./cell { Cell, Deposit, keeps_stains }
-import ./pigment { Slot, pigment_count, pigment_in }
+import ./pigment { Slot, for_each_slot, pigment_count, pigment_in }
 
 // How fast the physics would like those things to happen. The claims hold for any rates at all.
 pub data Rates {
@@ -33,10 +33,7 @@ pub fn dried(cell: Cell, rates: Rates) -> Cell {
   after.film -= from_film + soaking
   after.soaked += soaking - from_fibers
   is_dry = after.is_dry()
-  for slot in 0..pigment_count {
-    after.deposits[slot] = rested(cell.deposits[slot], slot, rates, is_dry)
-  }
-
+  after.deposits = for_each_slot(slot => rested(cell.deposits[slot], slot, rates, is_dry))
   after
 }
 

@@ -2,7 +2,7 @@
 import ./amounts { Amount, Share, brim, part, whole }
 import ./cell { Cell, Deposit }
 import ./drying { Rates }
-import ./pigment { Slot, pigment_count, pigment_in }
+import ./pigment { Slot, for_each_slot, pigment_count, pigment_in }
 
 // The share of something that leaves a cell by each side.
 pub data Outflow { west: Share = 0, east: Share = 0, north: Share = 0, south: Share = 0 }
@@ -95,11 +95,11 @@ pub fn flowed(here: Site, around: Neighbors) -> Cell {
   after.film += water_taken(here, around) - water_given(here, around)
   if not is_open(here.cell) { return after }
 
-  for slot in 0..pigment_count {
+  after.deposits = for_each_slot(slot => {
     gain = color_taken(here, around, slot) - color_given(here, around, slot)
     before = here.cell.deposits[slot]
-    after.deposits[slot] = Deposit { ..before, floating: before.floating + gain }
-  }
+    Deposit { ..before, floating: before.floating + gain }
+  })
 
   after
 }

@@ -21,3 +21,9 @@ pub fn pigment_in(slot: Slot) -> Pigment {
 
   Pigment.all[slot]
 }
+
+// This is spelled out because a long loop over the slots would keep a shader's arrays in memory,
+// which is several times slower than keeping them in registers.
+pub inline fn for_each_slot<T>(item: pure fn(Slot) -> T) -> [T; pigment_count] {
+  [item(0), item(1), item(2), item(3), item(4), item(5)]
+}

@@ -1,0 +1,65 @@
+// The page tests give places in points on the sheet, which is 600 by 400.
+import test_tabs { BrowserTab, TestColor, css, open_blank_tab, wait }
+
+// A GPU that's drawn in software takes a fifth of a second to step a full sheet, so this has a
+// scrap.
+pub fn open_page(
+  width: Int = 700,
+  height: Int = 500,
+  address: Str = "/?paper=scrap",
+) -> BrowserTab {
+  tab = open_blank_tab()
+  tab.add_gpu()
+  tab.resize(width, height)
+  tab.set_frame_rate(15)
+  tab.visit(address)
+  wait(200ms)
+  tab.set_gpu_drawing(false)
+  tab
+}
+
+// Drawing is slow in software, so it's only turned on for a look.
+pub fn look(tab: BrowserTab) {
+  tab.set_gpu_drawing(true)
+  wait(140ms)
+}
+
+pub fn let_pass(tab: BrowserTab, time: Duration) {
+  tab.set_gpu_drawing(false)
+  wait(time)
+}
+
+// The sheet is centered, with 32 points to spare on its tighter sides.
+fn pixel_for(tab: BrowserTab, x: F64, y: F64) -> (F64, F64) {
+  box = tab.bounding_box(css("#sheet"))
+  scale = min(box.width / 664, box.height / 464)
+  (box.width / 2 + (x - 300) * scale, box.height / 2 + (y - 200) * scale)
+}
+
+pub fn move_to(tab: BrowserTab, x: F64, y: F64) {
+  (left, top) = pixel_for(tab, x, y)
+  tab.point_at(css("#sheet"), left, top)
+}
+
+pub fn color_at(tab: BrowserTab, x: F64, y: F64) -> TestColor {
+  (left, top) = pixel_for(tab, x, y)
+  tab.color_at(css("#sheet"), left, top)
+}
+
+// Makes an unhurried stroke, and then moves the tool out of the way.
+pub fn drag(tab: BrowserTab, from: (F64, F64), to: (F64, F64)) {
+  move_to(tab, from.0, from.1)
+  tab.pointer_down()
+  for k in 0..=4 {
+    move_to(tab, from.0 + (to.0 - from.0) * F64(k) / 4, from.1 + (to.1 - from.1) * F64(k) / 4)
+    let_pass(tab, 140ms)
+  }
+
+  tab.pointer_up()
+  move_to(tab, 625, 200)
+  let_pass(tab, 200ms)
+}
+
+pub fn is_white(color: TestColor) -> Bool { min(color.r, min(color.g, color.b)) > 228 }
+
+pub fn is_blue(color: TestColor) -> Bool { color.b > color.r + 50 and color.b > color.g + 20 }

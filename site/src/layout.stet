@@ -1,0 +1,34 @@
+// Places in the scene are in points from the sheet's top left corner. Every sheet is the same size
+// in points, so one with fewer cells is seen from closer up.
+import shading { Camera2d, Vec2, vec2 }
+import ./rules/sheet { Side }
+
+pub const sheet_size = vec2(600, 400)
+pub const tape_points = 10
+
+// How far the board reaches beyond the sheet.
+pub const board_margin = 22
+
+pub table Paper | label: Str              | width: Side | height: Side | tape_width: Side {
+  full          | "Full sheet"            | 600         | 400          | 10
+  postcard      | "Postcard, from closer" | 300         | 200          | 5
+  scrap         | "Scrap, under a lens"   | 120         | 80           | 2
+}
+
+pub fn Paper.cells_per_point(self) -> F32 { F32(@width) / sheet_size.x }
+
+// Centers the board in a picture of this size, with a little of the desk around it.
+pub fn camera_for(picture: Vec2) -> Camera2d {
+  needed = sheet_size + (board_margin + 10) * 2
+  pixels = picture.max(vec2(1, 1))
+  size = pixels * max(needed.x / pixels.x, needed.y / pixels.y)
+  Camera2d { top_left: (sheet_size - size) / 2, size }
+}
+
+pub fn place_of(pixel: Vec2, picture: Vec2) -> Vec2 {
+  camera = camera_for(picture)
+  camera.top_left + pixel / picture.max(vec2(1, 1)) * camera.size
+}
+
+expect place_of(vec2(32, 32), vec2(664, 464)).length() < 0.01
+expect place_of(vec2(200, 400), vec2(400, 800)) == sheet_size / 2
