@@ -5,10 +5,13 @@ import ./physics/mark { Mark }
 import ./physics/painting { Painting }
 import ./settings { Settings }
 
+const steps_per_flick = 5
+
 pub type World {
   pub readonly paper: Paper,
   pub readonly painting: Painting,
   pub readonly hand: Hand? = none,
+  steps: u32 = 0,
 }
 
 pub fn World.new(paper: Paper) -> World {
@@ -23,17 +26,26 @@ pub fn World.dip(edit self, settings: Settings) {
 pub fn World.step(edit self, settings: Settings, hand: Hand?) {
   if hand is some(now) and now.is_down() { @use_tool(settings, now) }
   @hand = hand
+  @steps = @steps +% 1
   @painting.step(settings.conditions)
 }
 
 fn World.use_tool(edit self, settings: Settings, hand: Hand) {
   before = if @hand?.is_down() == true { @hand } else { none }
-  if before is none and settings.dips_each_stroke { @dip(settings) }
+  holds_brush = settings.tool is :brush | :spatter
+  if before is none and holds_brush and settings.dips_each_stroke { @dip(settings) }
 
   scale = @paper.cells_per_point()
-  @painting.stroke(Mark {
-    from: (before else hand).at * scale,
-    to: hand.at * scale,
-    radius: max(settings.size.radius * hand.pressure * scale, 0.9),
-  })
+  radius = max(settings.radius() * hand.pressure * scale, 0.9)
+  mark = Mark { from: (before else hand).at * scale, to: hand.at * scale, radius }
+  match settings.tool {
+    :brush => @painting.stroke(mark)
+    :spatter => if before is none or @steps % steps_per_flick == 0 {
+      @painting.spatter(mark, @steps)
+    }
+    :tissue => @painting.blot(mark)
+    :mask => @painting.mask(mark)
+  }
 }
+
+pub fn World.peel_masks(edit self) { @painting.studio.peel_masks() }

@@ -2,7 +2,7 @@
 import shading { Vec2, mix, smoothstep }
 import ../rules/cell { Cell }
 import ../rules/load { Load, Tank }
-import ../rules/pigment { Pigment, pigment_count }
+import ../rules/pigment { Pigment, for_each_slot, pigment_count }
 import ../rules/trade { Trade }
 import ./mark { Mark }
 import ./paper { Grain, dampness }
@@ -36,12 +36,7 @@ pub fn wetness_of(load: Load, coverage: Coverage) -> F32 {
 }
 
 pub fn strengths_of(load: Load, coverage: Coverage) -> [F32; pigment_count] {
-  var strengths: [F32; pigment_count] = [0; pigment_count]
-  for slot in 0..pigment_count {
-    strengths[slot] = F32(load.pigments[slot].held) / (F32(coverage) * units_per_strength)
-  }
-
-  strengths
+  for_each_slot(slot => F32(load.pigments[slot].held) / (F32(coverage) * units_per_strength))
 }
 
 // How firmly the hairs meet a cell. A brush that's running dry only skims the peaks of dry paper.
@@ -64,17 +59,12 @@ pub fn trade(load: Load, coverage: Coverage, cell: Cell, firmness: F32) -> Trade
   // Even where no water changes hands, the hairs stir some of their color into the paper's.
   stirring = firmness * 0.25 * smoothstep(0, 0.2, depth(cell.water()))
   giving = max(poured / max(wetness, 0.01), stirring)
-  var wanted = Trade {
+  strengths = strengths_of(load, coverage)
+  Trade {
     poured: water_units(poured),
+    painted: for_each_slot(slot => pigment_units(strengths[slot] * giving)),
     drunk_from_film: share(drunk / max(film, 0.01)),
     scrubbed_loose: share(stirring * 0.3),
     picked_up: share(max(drunk / max(film, 0.01), stirring * 0.4)),
   }
-
-  strengths = strengths_of(load, coverage)
-  for slot in 0..pigment_count {
-    wanted.painted[slot] = pigment_units(strengths[slot] * giving)
-  }
-
-  wanted
 }

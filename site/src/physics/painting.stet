@@ -13,6 +13,7 @@ import ./mark { Band, Mark }
 import ./currents { Current, Pool, next_flow, pool_on }
 import ./paper { Grain, grain_at }
 import ./planning { mingling, plan_for }
+import ./tools
 
 // `tilt` points downhill, and is 1.0 long when the board is at its steepest.
 pub data Conditions { tilt: Vec2 = Vec2.zero(), has_dryer: Bool = false }
@@ -62,6 +63,32 @@ pub fn Painting.stroke(edit self, mark: Mark) {
   })
 
   @studio.touch(:brush, band.top, band.rows, trades)
+}
+
+pub fn Painting.spatter(edit self, mark: Mark, flick: u32) {
+  band = mark.band(@studio.height) else return
+  trades = @for_each_in(band, (at, _, _) => {
+    if not tools.is_spattered(mark, at, flick) { return none }
+    some(tools.drop_from(@studio.kit().brush, @coverage))
+  })
+
+  @studio.touch(:brush, band.top, band.rows, trades)
+}
+
+pub fn Painting.blot(edit self, mark: Mark) {
+  band = mark.band(@studio.height) else return
+  trades = @for_each_in(band, (at, cell, _) => {
+    if mark.inwardness(at) <= 0 { return none }
+    some(tools.blotting(mark, at, cell))
+  })
+
+  @studio.touch(:tissue, band.top, band.rows, trades)
+}
+
+pub fn Painting.mask(edit self, mark: Mark) {
+  band = mark.band(@studio.height) else return
+  marks = @for_each_in(band, (at, _, _) => mark.inwardness(at) > 0)
+  @studio.mask(band.top, marks)
 }
 
 fn Painting.for_each_in<T: Plain>(

@@ -6,7 +6,7 @@ import shading {
 import ../physics/paper { dampness, tooth_at }
 import ../physics/units { depth, strength }
 import ../rules/cell { Cell }
-import ../rules/pigment { pigment_count }
+import ../rules/pigment { for_each_slot }
 import ../rules/sheet { Side }
 import ../rules/studio { Studio }
 import ./colors { density_of, light_through }
@@ -46,9 +46,7 @@ pub fn Surface.refresh(self, studio: Studio) {
 
 // Wet paint looks deeper than it will when it's dry.
 fn density_in(cell: Cell) -> Rgb {
-  var strengths: [F32; pigment_count] = [0; pigment_count]
-  for slot in 0..pigment_count { strengths[slot] = strength(cell.pigment(slot)) }
-  density_of(strengths) * (1 + dampness(cell) * 0.15)
+  density_of(for_each_slot(slot => strength(cell.pigment(slot)))) * (1 + dampness(cell) * 0.15)
 }
 
 // The square root rounds the film off like a bead.
