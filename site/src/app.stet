@@ -2,7 +2,10 @@ import browser
 import ./easel
 
 view Page() {
-  <main><Sheet/></main>
+  <main>
+    <Sheet/>
+    if easel.cue is some(cue) { <p class="caption" role="status">{cue.caption}</p> }
+  </main>
 }
 
 view Sheet() {

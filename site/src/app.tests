@@ -27,3 +27,16 @@ test "a stroke leaves blue where it was made, and nowhere else" {
   expect is_blue(color_at(tab, 110, 100)) and is_blue(color_at(tab, 240, 100))
   expect is_white(color_at(tab, 180, 125)) and is_white(color_at(tab, 280, 100))
 }
+
+test "the teacher paints and explains, until the person touches the sheet" {
+  set_time_limit(3m)
+  tab = open_page(address: "/?paper=scrap&lesson=timing")
+  let_pass(tab, 2s)
+  expect tab.has_text(css(".caption"), "Three washes")
+
+  drag(tab, (300, 380), (320, 380))
+  let_pass(tab, 3s)
+  look(tab)
+  expect not tab.has_text(css("body"), "Three washes")
+  expect is_blue(color_at(tab, 300, 65)) and is_white(color_at(tab, 300, 300))
+}

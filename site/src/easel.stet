@@ -6,6 +6,8 @@ import router
 import shading { vec2 }
 import ./hand { Follower, Hand }
 import ./layout { Paper, place_of }
+import ./lessons/script { Cue }
+import ./lessons/teacher { Lesson, Teacher }
 import ./physics/units { steps_per_second }
 import ./picture/scene
 import ./picture/surface { Surface }
@@ -13,14 +15,31 @@ import ./settings { Settings }
 import ./world { World }
 
 pub var has_gpu: Bool? = none
-pub var chosen = Settings {}
 var screen: HTMLCanvasElement? = none
 var follower = Follower()
+var chosen = Settings {}
+
+// The address can choose both of these, as in "?paper=scrap&lesson=none".
 var paper = Paper.from_name(router.query("paper") else "") else Paper.full
+pub var lesson = Lesson.from_name(router.query("lesson") else Lesson.all[0].name)
+var sheets_used = 0
+
+// What the teacher is doing, while there's a lesson.
+pub var cue: Cue? = none
+pub live settings = @cue?.settings else @chosen
+
+pub fn new_sheet(next_lesson: Lesson?) {
+  (@lesson, @cue) = (next_lesson, none)
+  @sheets_used += 1
+}
+
+// The teacher steps aside as soon as the person does anything, and leaves them the sheet.
+fn take_over() { (@lesson, @cue) = (none, none) }
 
 pub fn draw_on(canvas: HTMLCanvasElement) { @screen = canvas }
 
 pub fn point(event: PointerEvent, is_down: Bool) {
+  if is_down { take_over() }
   at = place_of(vec2(F32(event.x), F32(event.y)), vec2(F32(event.width), F32(event.height)))
   pressure = if event.pen { 0.2 + F32(event.pressure) } else { 1 }
   @follower.point(Hand { at, pressure: if is_down { pressure } else { 0 } })
@@ -41,8 +60,10 @@ task find_gpu {
 
 task play {
   run while @has_gpu == true and @screen is some(canvas)
+  restart on @sheets_used
 
   var world = World.new(@paper)
+  var teacher = @lesson.map(it => Teacher.begin(it, edit world))
   surface = Surface.new(@paper.width, @paper.height)
   var last_frame = await Window.next_frame(), steps_due = 0.25
   loop {
@@ -52,12 +73,25 @@ task play {
     steps_due = min(steps_due + (now - last_frame) / 1000 * steps_per_second, 4.25)
     last_frame = now
     while steps_due >= 1 {
-      world.step(@chosen, @follower.step())
+      own_hand = @follower.step()
+      if @lesson is not none and edit teacher is some(present) {
+        teach(edit present, edit world)
+      } else {
+        world.move_hand(@chosen, own_hand)
+      }
+
+      world.pass_time(@settings.conditions)
       steps_due -= 1
     }
 
     graphics.resize_to_display(canvas)
     surface.refresh(world.painting.studio)
-    scene.draw(canvas, surface, @chosen.conditions.tilt)
+    scene.draw(canvas, surface, @settings.conditions.tilt)
   }
+}
+
+fn teach(edit teacher: Teacher, edit world: World) {
+  next = teacher.cue() else return new_sheet(teacher.lesson.following())
+  if @cue != next { @cue = next }
+  teacher.act(edit world)
 }

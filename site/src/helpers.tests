@@ -6,7 +6,7 @@ import test_tabs { BrowserTab, TestColor, css, open_blank_tab, wait }
 pub fn open_page(
   width: Int = 700,
   height: Int = 500,
-  address: Str = "/?paper=scrap",
+  address: Str = "/?paper=scrap&lesson=none",
 ) -> BrowserTab {
   tab = open_blank_tab()
   tab.add_gpu()

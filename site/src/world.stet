@@ -2,7 +2,7 @@
 import ./hand { Hand }
 import ./layout { Paper }
 import ./physics/mark { Mark }
-import ./physics/painting { Painting }
+import ./physics/painting { Conditions, Painting }
 import ./settings { Settings }
 
 const steps_per_flick = 5
@@ -23,11 +23,12 @@ pub fn World.dip(edit self, settings: Settings) {
   @painting.dip(settings.paint, area.to_int_clamped(1, 1_000_000))
 }
 
-pub fn World.step(edit self, settings: Settings, hand: Hand?) {
+pub fn World.pass_time(edit self, conditions: Conditions) { @painting.step(conditions) }
+
+pub fn World.move_hand(edit self, settings: Settings, hand: Hand?) {
   if hand is some(now) and now.is_down() { @use_tool(settings, now) }
   @hand = hand
   @steps = @steps +% 1
-  @painting.step(settings.conditions)
 }
 
 fn World.use_tool(edit self, settings: Settings, hand: Hand) {

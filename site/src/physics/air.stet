@@ -17,20 +17,25 @@ pub fn next_humidity(air: Grid<Humidity>, x: Int, y: Int, cell: Cell) -> Humidit
     + air.at(x +% 4, y +% 3).far
     + air.at(x +% 3, y -% 4).far
     + air.at(x -% 3, y +% 4).far
-  near = mix(beside / 4, smoothstep(0, 0.06, depth(cell.film)), 0.14)
+  near = mix(beside / 4, smoothstep(0, 0.06, depth(cell.film)), 0.09)
   Humidity { near, far: mix(beyond / 4, near, 0.02) }
 }
 
-// The depth that evaporates in a second: everywhere, near the outside of a wash, and at its rim.
-const sheltered_rate = 0.012
-const exposed_rate = 0.012
-const rim_rate = 0.42
+// The depth of standing water that evaporates in a second: everywhere, near the outside of a wash,
+// and at its rim.
+const sheltered_rate = 0.036
+const exposed_rate = 0.02
+const rim_rate = 0.3
 
-const hair_dryer_speedup = 14
+// The fibers hold on to their water, so paper stays damp for a good while after the shine has gone.
+const fiber_slowdown = 0.3
+const hair_dryer_speedup = 9
 
 // The depth that a cell loses in one step.
 pub fn evaporation(cell: Cell, humidity: Humidity, has_dryer: Bool) -> F32 {
-  rim = if cell.film > 0 { rim_rate * (1 - humidity.near) } else { 0 }
-  open = sheltered_rate + exposed_rate * (1 - humidity.far)
-  (if has_dryer { open * hair_dryer_speedup + rim * 2 } else { open + rim }) / steps_per_second
+  still = sheltered_rate + exposed_rate * (1 - humidity.far)
+  open = if has_dryer { still * hair_dryer_speedup } else { still }
+  rim = rim_rate * (1 - humidity.near) * smoothstep(-0.2, 0.5, depth(cell.film))
+  rate = if cell.film > 0 { open + rim } else { open * fiber_slowdown }
+  rate / steps_per_second
 }

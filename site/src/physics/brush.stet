@@ -48,7 +48,7 @@ pub fn contact(mark: Mark, at: Vec2, cell: Cell, grain: Grain, wetness: F32) -> 
 
   // The edge is crisp on dry paper, and soft on wet.
   mark.eagerness()
-    * mix(1, smoothstep(0, 0.8, inside / mark.radius), smoothstep(0.5, 0.9, dampness(cell)))
+    * mix(1, smoothstep(0, 0.6, inside / mark.radius), smoothstep(0.5, 0.9, dampness(cell)))
 }
 
 pub fn trade(load: Load, coverage: Coverage, cell: Cell, firmness: F32) -> Trade {

@@ -9,14 +9,15 @@ pub data Current { east: F32 = 0, south: F32 = 0 }
 
 // The water on one cell. To run in, a neighbor's `level` has to be higher by more than
 // `resistance`.
-pub data Pool { film: F32, level: F32, resistance: F32 }
+pub data Pool { film: F32, level: F32, resistance: F32, sizing: F32 }
 
 pub fn pool_on(cell: Cell, grain: Grain) -> Pool {
   film = depth(cell.film)
   Pool {
     film,
-    level: film + grain.tooth * 0.04 + grain.cockle * 0.22,
+    level: film + grain.tooth * 0.015 + grain.cockle * 0.45,
     resistance: resistance(cell, grain),
+    sizing: grain.sizing,
   }
 }
 
@@ -25,7 +26,7 @@ pub fn pool_on(cell: Cell, grain: Grain) -> Pool {
 fn resistance(cell: Cell, grain: Grain) -> F32 {
   if cell.is_masked() { return 1000 }
   when_dry = 4.2 + grain.sizing * 2.5
-  when_damp = 0.04 + grain.sizing * grain.sizing * 1.1
+  when_damp = grain.sizing * grain.sizing * 1.1
   mix(when_dry, when_damp, smoothstep(0, 0.3, dampness(cell)))
     * smoothstep(0.1, 0.01, depth(cell.film))
 }
@@ -38,6 +39,7 @@ pub fn next_flow(flow: F32, from: Pool, to: Pool, drop: F32) -> F32 {
 
   // A thin film clings to the paper, while a deep one keeps its momentum.
   upstream = if head > 0 { from.film } else { to.film }
-  freedom = upstream / (upstream + 0.08)
-  (flow * 0.92 * freedom + push * 0.1 * min(upstream, 1.6)).clamp(-to.film * 0.6, from.film * 0.6)
+  freedom = upstream / (upstream + 0.025)
+  ease = mix(0.15, 0.04, max(from.sizing, to.sizing))
+  (flow * 0.94 * freedom + push * ease * min(upstream, 1.6)).clamp(-to.film * 0.6, from.film * 0.6)
 }

@@ -14,7 +14,7 @@ pub fn Mark.inwardness(self, at: Vec2) -> F32 {
 
 // How much of its work a tool does on a cell in one step. A quick stroke is over each cell for
 // fewer steps, so it does more in each, and paints much as a slow one does.
-pub fn Mark.eagerness(self) -> F32 { min(0.08 + (@to - @from).length() / @radius * 1.1, 0.9) }
+pub fn Mark.eagerness(self) -> F32 { min(0.14 + (@to - @from).length() / @radius * 1.1, 0.9) }
 
 pub data Band { top: Size, rows: Side }
 

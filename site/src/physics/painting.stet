@@ -115,9 +115,10 @@ pub fn Painting.step(edit self, conditions: Conditions) {
   @studio.advance(@plans.cells)
 }
 
-fn Painting.steer_currents(edit self, drop: Vec2) {
+fn Painting.steer_currents(edit self, slope: Vec2) {
   @currents.update((x, y, edit current) => {
     here = pool_at(@studio, @grains, x, y)
+    drop = slope + @grains.at(x, y).eddy * min(here.film, 1.5)
     current.east = next_flow(current.east, here, pool_at(@studio, @grains, x +% 1, y), drop.x)
     current.south = next_flow(current.south, here, pool_at(@studio, @grains, x, y +% 1), drop.y)
   })

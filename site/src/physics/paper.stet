@@ -9,24 +9,35 @@ pub const absorbency = 0.3
 // From 0.0 for dry fibers to 1.0 for sodden ones.
 pub fn dampness(cell: Cell) -> F32 { saturate(depth(cell.soaked) / absorbency) }
 
-// Each runs from 0.0 to 1.0. `tooth` goes from a hollow to a peak, `cockle` is the same for the
-// sheet's broad buckles, and `sizing` is how well the fibers resist being wetted.
-pub data Grain { tooth: F32 = 0, cockle: F32 = 0, sizing: F32 = 0 }
+// The first three run from 0.0 to 1.0. `tooth` goes from a hollow to a peak, `cockle` is the same
+// for the sheet's broad buckles, and `sizing` is how well the fibers resist being wetted. `eddy` is
+// a slight push, which keeps a wet wash stirring.
+pub data Grain { tooth: F32 = 0, cockle: F32 = 0, sizing: F32 = 0, eddy: Vec2 = Vec2.zero() }
 
 pub fn grain_at(at: Vec2) -> Grain {
-  // Patches of several sizes are what make the edge of a bloom frilly.
-  patches = noise(at.rotate(vec2(0.07, 0.04))) * 0.34
-    + noise(at.rotate(vec2(-0.1, 0.17))) * 0.36
-    + noise(at.rotate(vec2(0.42, 0.23))) * 0.3
+  // A bloom is held up along these veins and bulges between them, which makes its edge frilly.
+  veins = vein(at.rotate(vec2(0.06, 0.035))) * 0.36
+    + vein(at.rotate(vec2(-0.085, 0.14))) * 0.42
+    + noise(at.rotate(vec2(0.42, 0.23))) * 0.22
   Grain {
     tooth: tooth_at(at),
     cockle: noise(at.rotate(vec2(0.017, 0.009))),
-    sizing: smoothstep(0.25, 0.75, patches),
+    sizing: smoothstep(0.35, 0.9, veins),
+    eddy: curl(at, vec2(0.03, -0.02)) * 0.9 + curl(at, vec2(0.08, 0.1)) * 0.25,
   }
 }
 
 // Rotating by a short vector also scales, and the rotation hides the noise's grid.
 pub fn tooth_at(at: Vec2) -> F32 {
-  bumps = noise(at.rotate(vec2(0.31, 0.19))) * 0.5 + noise(at.rotate(vec2(-0.27, 0.58))) * 0.5
+  bumps = noise(at.rotate(vec2(0.37, 0.23))) * 0.42 + noise(at.rotate(vec2(-0.36, 0.74))) * 0.58
   smoothstep(0.12, 0.88, bumps)
 }
+
+// This points along the contours of some noise, so it goes round in loops and piles up nowhere.
+fn curl(at: Vec2, scale: Vec2) -> Vec2 {
+  east = noise((at + vec2(1, 0)).rotate(scale))
+  south = noise((at + vec2(0, 1)).rotate(scale))
+  (vec2(east, south) - noise(at.rotate(scale))).perpendicular()
+}
+
+fn vein(at: Vec2) -> F32 { 1 - (noise(at) * 2 - 1).abs() }

@@ -23,7 +23,7 @@ pub fn plan_for(cell: Cell, grain: Grain, leaving: Vec4, mingling: Vec4, evapora
 pub fn mingling(a: Cell, b: Cell, a_grain: Grain, b_grain: Grain) -> F32 {
   shared = depth(min(a.film, b.film))
   openness = (1 - a_grain.sizing) * (1 - b_grain.sizing)
-  shared * smoothstep(0.15, 1.3, shared) * (0.004 + 0.1 * openness * openness)
+  shared * smoothstep(-0.3, 1.2, shared) * (0.012 + 0.1 * openness * openness)
 }
 
 fn outflow(wanted: Vec4) -> Outflow {
@@ -42,14 +42,14 @@ fn rates_for(cell: Cell, grain: Grain, evaporation: F32) -> Rates {
 
   // These are fractions in a second. Deep water keeps grains afloat, and as the fibers dry out, the
   // gum in the paint fixes whatever is still loose.
-  fixing = 0.5 * smoothstep(0.4, 0, dampness(cell) + film)
-  heavy = (0.012 + 0.13 * hollowness * hollowness) * mix(1, 0.4, smoothstep(0.5, 2, film))
+  fixing = 0.5 * smoothstep(0.3, 0, dampness(cell) + film)
+  heavy = (0.008 + 0.058 * hollowness * hollowness) * mix(1, 0.4, smoothstep(0.5, 2, film))
   lifting = 0.025 * smoothstep(0.2, 1.2, film) * (0.4 + grain.tooth)
   Rates {
     soaking: water_units((absorbency - depth(cell.soaked)) * 0.02),
     evaporating: water_units(evaporation),
     heavy_sinking: share((heavy + fixing) / steps_per_second),
-    light_sinking: share((0.022 + fixing) / steps_per_second),
+    light_sinking: share((0.014 + fixing) / steps_per_second),
     lifting: share(lifting / steps_per_second),
   }
 }
