@@ -1,11 +1,15 @@
 // Plays a lesson on the world.
 import ../world { World }
+import ./jellyfish
 import ./lake
+import ./poppies
 import ./script { Cue, Script }
 import ./timing
 
 pub table Lesson | title: Str {
   lake           | "Evening lake"
+  jellyfish      | "Jellyfish"
+  poppies        | "Poppies"
   timing         | "Four drops"
 }
 
@@ -14,6 +18,8 @@ pub fn Lesson.following(self) -> Lesson { Lesson.all[(Int(self) + 1) % Lesson.al
 fn Lesson.script(self) -> Script {
   match self {
     :lake => lake.lesson()
+    :jellyfish => jellyfish.lesson()
+    :poppies => poppies.lesson()
     :timing => timing.lesson()
   }
 }

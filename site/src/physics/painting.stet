@@ -117,15 +117,22 @@ pub fn Painting.step(edit self, conditions: Conditions) {
 
 fn Painting.steer_currents(edit self, slope: Vec2) {
   @currents.update((x, y, edit current) => {
-    here = pool_at(@studio, @grains, x, y)
+    here = pool_at(@studio, @grains, @air, x, y)
     drop = slope + @grains.at(x, y).eddy * min(here.film, 1.5)
-    current.east = next_flow(current.east, here, pool_at(@studio, @grains, x +% 1, y), drop.x)
-    current.south = next_flow(current.south, here, pool_at(@studio, @grains, x, y +% 1), drop.y)
+    current.east = next_flow(current.east, here, pool_at(@studio, @grains, @air, x +% 1, y), drop.x)
+    current.south =
+      next_flow(current.south, here, pool_at(@studio, @grains, @air, x, y +% 1), drop.y)
   })
 }
 
-fn pool_at(studio: Studio, grains: Grid<Grain>, x: Int, y: Int) -> Pool {
-  pool_on(studio.cell(x, y), grains.at(x, y))
+fn pool_at(
+  studio: Studio,
+  grains: Grid<Grain>,
+  humidities: Grid<Humidity>,
+  x: Int,
+  y: Int,
+) -> Pool {
+  pool_on(studio.cell(x, y), grains.at(x, y), humidities.at(x, y))
 }
 
 fn Painting.make_plans(edit self, has_dryer: Bool) {

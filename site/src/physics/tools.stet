@@ -26,10 +26,11 @@ pub fn blotting(mark: Mark, at: Vec2, cell: Cell) -> Trade {
 // Whether a drop lands here. Each square of a lattice may have one, and most drops are small.
 pub fn is_spattered(mark: Mark, at: Vec2, flick: u32) -> Bool {
   spacing = max(mark.radius / 4, 5)
-  square = (at / spacing).map(floor)
+  shift = vec2(random(flick), random(flick +% 1))
+  square = (at / spacing + shift).map(floor)
   seed =
     u32.wrap((square.x + square.y * 1000).to_int_clamped(0, 1_000_000)) *% 4 +% flick *% 7_919_003
-  center = (square + 0.25 + vec2(random(seed), random(seed +% 1)) * 0.5) * spacing
+  center = (square - shift + 0.25 + vec2(random(seed), random(seed +% 1)) * 0.5) * spacing
   radius = spacing * (0.06 + 0.19 * random(seed +% 2).powi(3))
   random(seed +% 3) < mark.inwardness(center) * 0.3 and (at - center).length() < radius
 }

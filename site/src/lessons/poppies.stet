@@ -1,0 +1,100 @@
+// Loose flowers, whose shapes come from colors that meet while they're wet.
+import shading { direction, random, vec2 }
+import ./script { Script }
+
+data Poppy { x: F32, y: F32, size: F32, root_x: F32 }
+
+const poppies = [
+  Poppy { x: 160, y: 150, size: 1, root_x: 215 },
+  Poppy { x: 335, y: 108, size: 1.15, root_x: 300 },
+  Poppy { x: 478, y: 196, size: 0.85, root_x: 410 },
+]
+
+pub fn lesson() -> Script {
+  var script = Script()
+  script.say("Each petal is one press of the mop. Where two of them touch, they run together.")
+  for poppy in poppies { poppy.paint_petals(edit script) }
+
+  script.say("A stem that meets a wet flower shares its water, and a little of its color.")
+  for poppy in poppies { poppy.paint_stem(edit script) }
+  meadow(edit script)
+
+  script.say("The petals are only moist now, so thick paint stays about where it's put.")
+  for poppy in poppies { poppy.paint_heart(edit script) }
+  script.wait(7)
+
+  script.say("Clean water, flicked on the damp meadow, opens into tiny blooms.")
+  script.pick_up(:spatter, :mop)
+  script.rinse(3.6)
+  script.stroke(3, [(70, 350, 1), (530, 350, 1)])
+  script.mix([:rose, :aureolin], 0.9, 2)
+  script.stroke(1, [(90, 240, 0.8), (300, 200, 0.8), (520, 110, 0.8)])
+  script.wait(10)
+  script.blow_dry(4)
+
+  script.say("A stroke on dry paint lies over it like colored glass.")
+  grasses(edit script)
+  script.wait(20)
+  script
+}
+
+fn Poppy.paint_petals(self, edit script: Script) {
+  script.pick_up(:brush, :mop)
+  for petal in 0..5 {
+    chance = random(petal + @x.to_int_clamped())
+    if petal % 2 == 0 {
+      script.mix([:rose, :rose, :aureolin], 1.1 + chance * 0.5, 1.5)
+    } else {
+      script.mix([:rose, :aureolin, :aureolin], 0.7 + chance * 0.5, 1.9)
+    }
+
+    out = direction(F32(petal) * 1.257 + @y) * vec2(1, 0.8) * (@size * (34 + chance * 12))
+    side = out.perpendicular() * 0.22
+    script.stroke(0.4, [
+      (@x, @y, @size * 0.3),
+      (@x + out.x - side.x, @y + out.y - side.y, @size * 0.8),
+      (@x + out.x + side.x, @y + out.y + side.y, @size * 0.7),
+    ])
+  }
+}
+
+fn Poppy.paint_stem(self, edit script: Script) {
+  script.pick_up(:brush, :rigger)
+  script.mix([:viridian, :viridian, :aureolin], 1.1, 1.8)
+  script.stroke(0.8, [
+    (@root_x, 370, 1.3),
+    (@root_x * 0.5 + @x * 0.5 - 12, 190 + @y * 0.6, 1),
+    (@x, @y + @size * 34, 1.1),
+  ])
+}
+
+fn Poppy.paint_heart(self, edit script: Script) {
+  script.pick_up(:brush, :round)
+  script.mix([:ultramarine, :phthalo], 2, 0.7)
+  script.dab(@x, @y, @size * 1.3, seconds: 0.7)
+}
+
+fn meadow(edit script: Script) {
+  script.pick_up(:brush, :mop)
+  script.mix([:aureolin, :aureolin, :viridian], 0.6, 1.2)
+  script.stroke(1.3, [
+    (20, 345, 0.7), (150, 335, 1.1), (300, 342, 1), (450, 334, 1.1), (580, 346, 0.7),
+  ])
+  script.mix([:viridian, :viridian, :phthalo], 0.75, 1.3)
+  script.stroke(1.3, [(595, 376, 0.9), (300, 374, 1), (5, 376, 0.9)])
+  script.wait(3)
+}
+
+fn grasses(edit script: Script) {
+  script.pick_up(:brush, :round)
+  for blade in 0..18 {
+    (x, height) = (35 + F32(blade) * 30 + random(blade) * 20, 60 + random(blade + 30) * 90)
+    lean = (random(blade + 60) - 0.45) * height * 0.8
+    script.mix([:viridian, if blade % 3 == 0 { :ultramarine } else { :aureolin }], 0.75, 1.4)
+    script.stroke(0.3, [
+      (x, 392, 0.2),
+      (x + lean * 0.3, 392 - height * 0.55, 0.45),
+      (x + lean, 392 - height, 0.08),
+    ])
+  }
+}

@@ -1,0 +1,15 @@
+import ../layout { board_margin, sheet_size }
+
+test "the teacher stays over the board, and says what's happening whenever anyone can see" {
+  written = each(Lesson.all).script()
+  for index, cue in written.cues {
+    expect index < written.unseen_cues or not cue.caption.is_empty()
+    expect cue.path.all(
+      hand => 0 <= hand.at.x < sheet_size.x + board_margin and 0 <= hand.at.y < sheet_size.y
+    )
+  }
+}
+
+test "the lessons go round in order" {
+  expect Lesson.all.map(lesson => lesson.following()) == [:jellyfish, :poppies, :timing, :lake]
+}
