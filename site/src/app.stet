@@ -1,40 +1,29 @@
-import browser
+// The page. Its state is in easel.stet.
+import widgets/tooltips { Tooltips }
 import ./easel
+import ./views/masthead { Masthead }
+import ./views/paint_box { PaintBox }
+import ./views/sheet { Sheet }
 
 view Page() {
-  <main>
-    <Sheet/>
-    if easel.cue is some(cue) { <p class="caption" role="status">{cue.caption}</p> }
+  <main class="light">
+    <Masthead/>
+    <div class="desk">
+      <Sheet/>
+      <Caption/>
+    </div>
+    <PaintBox/>
+    <Tooltips/>
   </main>
 }
 
-view Sheet() {
-  // This is the pointer that's painting. A second finger or a resting palm is ignored.
-  var held: Int? = none
-
-  fn press(event: PointerEvent) {
-    if @held is not none or event.button != 0 { return }
-    @held = event.id
-    easel.point(event, true)
-  }
-
-  fn release(event: PointerEvent) {
-    if @held != event.id { return }
-    @held = none
-    easel.point(event, false)
-  }
-
-  <canvas
-    id="sheet"
-    role="img"
-    aria-label="A sheet of watercolor paper, taped to a board. Drag across it to paint."
-    on.mount={easel.draw_on(element)}
-    on.pointerdown={press(event)}
-    on.pointermove={if (@held else event.id) == event.id { easel.point(event, @held is not none) }}
-    on.pointerup={release(event)}
-    on.pointercancel={release(event)}
-  ></canvas>
-  if easel.has_gpu == false {
-    <p class="alert warning" role="alert">"This page needs WebGPU."</p>
-  }
+view Caption() {
+  <p class="caption" role="status">
+    if easel.cue is some(cue) {
+      {cue.caption}
+      <small>"This is a lesson. Touch the sheet to take the brush."</small>
+    } else {
+      "Lay a wash, and try a drop of clean water in it as it dries."
+    }
+  </p>
 }

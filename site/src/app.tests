@@ -1,5 +1,5 @@
 import test_tabs { css, open_tab, wait }
-import ./helpers { color_at, drag, is_blue, is_white, let_pass, look, open_page }
+import ./helpers { color_at, drag, is_blue, is_pink, is_white, let_pass, look, open_page }
 
 with test_tabs
 
@@ -39,4 +39,55 @@ test "the teacher paints and explains, until the person touches the sheet" {
   look(tab)
   expect not tab.has_text(css("body"), "Three washes")
   expect is_blue(color_at(tab, 300, 65)) and is_white(color_at(tab, 300, 300))
+}
+
+test "masking fluid shows green, and saves the white of the paper from a wash" {
+  set_time_limit(3m)
+  tab = open_page()
+  tab.click("Mask")
+  drag(tab, (300, 150), (300, 250))
+  tab.click("Permanent rose")
+  tab.click("Mop")
+  drag(tab, (200, 200), (400, 200))
+  look(tab)
+  masked = color_at(tab, 300, 200)
+  expect masked.g > masked.r + 15
+
+  tab.click("Peel mask")
+  look(tab)
+  expect is_white(color_at(tab, 300, 200))
+  expect is_pink(color_at(tab, 270, 215)) and is_pink(color_at(tab, 330, 185))
+}
+
+test "a tissue blots a fresh wash" {
+  set_time_limit(3m)
+  tab = open_page()
+  drag(tab, (100, 200), (400, 200))
+  tab.click("Tissue")
+  tab.click("Mop")
+  drag(tab, (280, 200), (320, 200))
+  look(tab)
+  expect is_blue(color_at(tab, 150, 200))
+
+  // The blotted paper is still damp, which makes it gray and not white.
+  blotted = color_at(tab, 300, 200)
+  expect blotted.b > 215 and blotted.b - blotted.r < 20
+}
+
+test "a puddle drips the way that the bead is dragged" {
+  set_time_limit(3m)
+  tab = open_page()
+  tab.click("Mop")
+  tab.type("Water", "100")
+  tab.type("Color", "200")
+  drag(tab, (100, 200), (300, 200))
+  look(tab)
+  expect is_white(color_at(tab, 350, 200))
+
+  tab.point_at(css(".tilt svg"), 45, 0)
+  tab.pointer_down()
+  tab.pointer_up()
+  let_pass(tab, 5s)
+  look(tab)
+  expect is_blue(color_at(tab, 350, 200)) and is_white(color_at(tab, 50, 200))
 }

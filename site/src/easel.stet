@@ -11,16 +11,18 @@ import ./lessons/teacher { Lesson, Teacher }
 import ./physics/units { steps_per_second }
 import ./picture/scene
 import ./picture/surface { Surface }
-import ./settings { Settings }
+import ./settings { Choice, Settings }
 import ./world { World }
 
 pub var has_gpu: Bool? = none
 var screen: HTMLCanvasElement? = none
 var follower = Follower()
 var chosen = Settings {}
+var wants_dip = false
+var wants_peel = false
 
 // The address can choose both of these, as in "?paper=scrap&lesson=none".
-var paper = Paper.from_name(router.query("paper") else "") else Paper.full
+pub var paper = Paper.from_name(router.query("paper") else "") else Paper.full
 pub var lesson = Lesson.from_name(router.query("lesson") else Lesson.all[0].name)
 var sheets_used = 0
 
@@ -28,13 +30,26 @@ var sheets_used = 0
 pub var cue: Cue? = none
 pub live settings = @cue?.settings else @chosen
 
-pub fn new_sheet(next_lesson: Lesson?) {
-  (@lesson, @cue) = (next_lesson, none)
+pub fn new_sheet(next_paper: Paper, next_lesson: Lesson?) {
+  (@paper, @lesson, @cue) = (next_paper, next_lesson, none)
   @sheets_used += 1
 }
 
 // The teacher steps aside as soon as the person does anything, and leaves them the sheet.
 fn take_over() { (@lesson, @cue) = (none, none) }
+
+pub fn choose(choice: Choice) {
+  // The controls have been showing the teacher's choices, so those are what this one changes.
+  @chosen = @settings
+  @chosen.apply(choice)
+  if choice.reloads_brush() { @wants_dip = true }
+  take_over()
+}
+
+pub fn peel_masks() {
+  @wants_peel = true
+  take_over()
+}
 
 pub fn draw_on(canvas: HTMLCanvasElement) { @screen = canvas }
 
@@ -73,14 +88,7 @@ task play {
     steps_due = min(steps_due + (now - last_frame) / 1000 * steps_per_second, 4.25)
     last_frame = now
     while steps_due >= 1 {
-      own_hand = @follower.step()
-      if @lesson is not none and edit teacher is some(present) {
-        teach(edit present, edit world)
-      } else {
-        world.move_hand(@chosen, own_hand)
-      }
-
-      world.pass_time(@settings.conditions)
+      step(edit world, edit teacher)
       steps_due -= 1
     }
 
@@ -90,8 +98,22 @@ task play {
   }
 }
 
+fn step(edit world: World, edit teacher: Teacher?) {
+  if replace(edit @wants_dip, false) { world.dip(@chosen) }
+  if replace(edit @wants_peel, false) { world.peel_masks() }
+
+  own_hand = @follower.step()
+  if @lesson is not none and edit teacher is some(present) {
+    teach(edit present, edit world)
+  } else {
+    world.move_hand(@chosen, own_hand)
+  }
+
+  world.pass_time(@settings.conditions)
+}
+
 fn teach(edit teacher: Teacher, edit world: World) {
-  next = teacher.cue() else return new_sheet(teacher.lesson.following())
+  next = teacher.cue() else return new_sheet(@paper, teacher.lesson.following())
   if @cue != next { @cue = next }
   teacher.act(edit world)
 }

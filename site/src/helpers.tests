@@ -4,8 +4,8 @@ import test_tabs { BrowserTab, TestColor, css, open_blank_tab, wait }
 // A GPU that's drawn in software takes a fifth of a second to step a full sheet, so this has a
 // scrap.
 pub fn open_page(
-  width: Int = 700,
-  height: Int = 500,
+  width: Int = 1100,
+  height: Int = 620,
   address: Str = "/?paper=scrap&lesson=none",
 ) -> BrowserTab {
   tab = open_blank_tab()
@@ -63,3 +63,5 @@ pub fn drag(tab: BrowserTab, from: (F64, F64), to: (F64, F64)) {
 pub fn is_white(color: TestColor) -> Bool { min(color.r, min(color.g, color.b)) > 228 }
 
 pub fn is_blue(color: TestColor) -> Bool { color.b > color.r + 50 and color.b > color.g + 20 }
+
+pub fn is_pink(color: TestColor) -> Bool { color.r > color.g + 50 and color.b > color.g }

@@ -33,8 +33,7 @@ pub fn World.move_hand(edit self, settings: Settings, hand: Hand?) {
 
 fn World.use_tool(edit self, settings: Settings, hand: Hand) {
   before = if @hand?.is_down() == true { @hand } else { none }
-  holds_brush = settings.tool is :brush | :spatter
-  if before is none and holds_brush and settings.dips_each_stroke { @dip(settings) }
+  if before is none and settings.tool.uses_paint() and settings.dips_each_stroke { @dip(settings) }
 
   scale = @paper.cells_per_point()
   radius = max(settings.radius() * hand.pressure * scale, 0.9)

@@ -13,6 +13,7 @@ import ./colors { density_of, light_through }
 import ./shapes { toward_light }
 
 const paper_white = srgb(0xfbf8f0)
+const masking_fluid = srgb(0xbfe8d8)
 const smooth = Sampler { repeats: false, mipmaps: false }
 
 // The cells are copied into textures for each frame, since a GPU blends a texture's pixels for
@@ -49,8 +50,11 @@ fn density_in(cell: Cell) -> Rgb {
   density_of(for_each_slot(slot => strength(cell.pigment(slot)))) * (1 + dampness(cell) * 0.15)
 }
 
-// The square root rounds the film off like a bead.
-fn water_in(cell: Cell) -> Rgba { rgba(sqrt(depth(cell.film)), dampness(cell), 0, 0) }
+// The channels are the film's height, the dampness and the masking fluid. The square root rounds
+// the film off like a bead.
+fn water_in(cell: Cell) -> Rgba {
+  rgba(sqrt(depth(cell.film)), dampness(cell), if cell.cover == :masking_fluid { 1 } else { 0 }, 0)
+}
 
 fn Surface.cell_size(self) -> Vec2 { vec2(1 / F32(@paint.width), 1 / F32(@paint.height)) }
 
@@ -63,7 +67,8 @@ pub fn Surface.color_at(self, uv: Vec2) -> Rgb {
   flooded = smoothstep(0.1, 0.9, water.r)
   paper = paper_white.mix(paper_white * rgb(0.84, 0.85, 0.86), sqrt(saturate(water.g)))
   painted = paper * @paint.sample(spot).rgb() * (1 + relief.g * 0.13 * (1 - flooded * 0.6))
-  if water.r == 0 { painted } else { @under_water(painted, uv, water.r, relief) }
+  seen = if water.r == 0 { painted } else { @under_water(painted, uv, water.r, relief) }
+  seen.mix(masking_fluid * (0.6 + water.b * 0.4), smoothstep(0.2, 0.6, water.b) * 0.8)
 }
 
 // A bead catches the window on one side and is shaded on the other. As a film thins, it drapes over

@@ -1,12 +1,12 @@
 // The six pigments in the paint box. A heavy one sinks quickly, and mostly in the paper's hollows.
 // One that stains can never be lifted once it has settled.
-pub table Pigment | label: Str          | is_heavy: Bool | stains: Bool {
-  ultramarine     | "Ultramarine"       | true           | false
-  sienna          | "Burnt sienna"      | true           | false
-  viridian        | "Viridian"          | true           | false
-  aureolin        | "Aureolin"          | false          | false
-  rose            | "Quinacridone rose" | false          | true
-  phthalo         | "Phthalo blue"      | false          | true
+pub table Pigment | label: Str       | is_heavy: Bool | stains: Bool {
+  ultramarine     | "Ultramarine"    | true           | false
+  sienna          | "Burnt sienna"   | true           | false
+  viridian        | "Viridian"       | true           | false
+  aureolin        | "Aureolin"       | false          | false
+  rose            | "Permanent rose" | false          | true
+  phthalo         | "Phthalo blue"   | false          | true
 }
 
 pub const pigment_count = 6

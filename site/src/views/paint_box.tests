@@ -1,0 +1,33 @@
+import test_tabs { css, open_tab }
+
+with test_tabs
+
+test "the box names what's on the brush, and how it behaves" {
+  tab = open_tab("/")
+  expect tab.texts(css("#recipe")) == ["Ultramarine: grainy, lifts"]
+  tab.click("Phthalo blue")
+  expect tab.texts(css("#recipe")) == ["Phthalo blue: smooth, stains"]
+
+  tab.click("Mix")
+  tab.click("Aureolin")
+  tab.click("Aureolin")
+  expect tab.texts(css("#recipe")) == ["2 aureolin + 1 phthalo"]
+  tab.click("Clean water")
+  expect tab.texts(css("#recipe")) == ["Clean water"]
+}
+
+test "choosing a pan puts down the tissue" {
+  tab = open_tab("/")
+  tab.click("Tissue")
+  expect tab.attribute("Brush", "aria-pressed") == "false"
+  tab.click("Viridian")
+  expect tab.attribute("Brush", "aria-pressed") == "true"
+}
+
+test "the board tilts as far as 40 degrees, and comes back level" {
+  tab = open_tab("/")
+  for _ in 0..6 { tab.press_in(css(".tilt svg"), "down") }
+  expect tab.texts(css("#tilt")) == ["Tilt 40°"]
+  for _ in 0..4 { tab.press_in(css(".tilt svg"), "up") }
+  expect tab.texts(css("#tilt")) == ["Level"]
+}

@@ -1,0 +1,44 @@
+// A bead in a dish, which is dragged toward the side of the board that should be lowest.
+import shading { Vec2, vec2 }
+
+const steepest_degrees = 40
+
+pub view TiltPad(tilt: Vec2, on.tilt: Vec2) {
+  var is_held = false
+
+  fn drag(event: PointerEvent) {
+    across = vec2(F32(event.x / event.width), F32(event.y / event.height))
+    if @is_held { on.tilt((across - 0.5) * 2.5) }
+  }
+
+  <div class="tilt" data-tip="Drag the bead the way that water should run">
+    <svg
+      viewBox="-50 -50 100 100"
+      role="application"
+      aria-label="Tilt the board, with the arrow keys"
+      tabindex="0"
+      on.pointerdown={
+        @is_held = true
+        drag(event)
+      }
+      on.pointermove={drag(event)}
+      on.pointerup={@is_held = false}
+      on.pointercancel={@is_held = false}
+      on.keydown.left.prevent={on.tilt(tilt + vec2(-0.25, 0))}
+      on.keydown.right.prevent={on.tilt(tilt + vec2(0.25, 0))}
+      on.keydown.up.prevent={on.tilt(tilt + vec2(0, -0.25))}
+      on.keydown.down.prevent={on.tilt(tilt + vec2(0, 0.25))}
+    >
+      <circle class="dish" r="48"/>
+      <circle class="dish" r="13"/>
+      <circle class="bead" cx={F64(tilt.x) * 40} cy={F64(tilt.y) * 40} r="10"/>
+    </svg>
+    <span id="tilt">
+      if tilt == Vec2.zero() {
+        "Level"
+      } else {
+        "Tilt {(tilt.length() * steepest_degrees).to_fixed(0)}°"
+      }
+    </span>
+  </div>
+}
