@@ -1,11 +1,11 @@
 // A landscape in layers, from the wettest and farthest to the driest and nearest.
-import shading { random }
+import shading { random, sin }
 import ./script { Script }
 
 pub fn lesson() -> Script {
   var script = Script()
+  save_whites(edit script)
   first_wash(edit script)
-  script.raise_curtain()
   clouds(edit script)
   mountains(edit script)
   shore(edit script)
@@ -23,15 +23,19 @@ pub fn lesson() -> Script {
   script
 }
 
-fn first_wash(edit script: Script) {
+fn save_whites(edit script: Script) {
+  script.say("Watercolor has no white paint, so save the lights with masking fluid.")
   script.pick_up(:mask, :mop)
-  script.dab(432, 92, 0.68, seconds: 0.06)
+  script.dab(432, 92, 0.68, seconds: 0.8)
   script.pick_up(:mask, :rigger)
   for k in 0..6 {
     (x, y, half) = (426 + random(k) * 12, 296 + F32(k) * 13, 24 - F32(k) * 3)
-    script.stroke(0.1, [(x - half, y + 1, 0.2), (x, y - 1, 0.9), (x + half, y + 0.5, 0.2)])
+    script.stroke(0.35, [(x - half, y + 1, 0.2), (x, y - 1, 0.9), (x + half, y + 0.5, 0.2)])
   }
+}
 
+fn first_wash(edit script: Script) {
+  script.say("Lay each band against the last while it's wet, and they melt into one wash.")
   script.pick_up(:brush, :mop)
   script.mix([:ultramarine, :ultramarine, :phthalo], 0.6, 1.5)
   sweep(edit script, 26)
@@ -50,7 +54,12 @@ fn first_wash(edit script: Script) {
   sweep(edit script, 232)
 }
 
-fn sweep(edit script: Script, y: F32) { script.stroke(0.1, [(0, y + 3, 1), (600, y - 3, 1)]) }
+fn sweep(edit script: Script, y: F32) {
+  script.stroke(
+    0.7,
+    List.filled_by(6, k => (F32(k) * 120, y + sin(F32(k) * 1.7 + y * 0.02) * 7, 1.05)),
+  )
+}
 
 fn clouds(edit script: Script) {
   script.say("The sky is still wet, so clouds that are brushed in now get soft edges.")

@@ -4,24 +4,34 @@ import ./script { Script }
 
 data Poppy { x: F32, y: F32, size: F32, root_x: F32 }
 
+// The first is painted in front of the viewer, and the others are already there.
 const poppies = [
-  Poppy { x: 160, y: 150, size: 1, root_x: 215 },
   Poppy { x: 335, y: 108, size: 1.15, root_x: 300 },
-  Poppy { x: 478, y: 196, size: 0.85, root_x: 410 },
+  Poppy { x: 160, y: 140, size: 1, root_x: 215 },
+  Poppy { x: 485, y: 186, size: 0.9, root_x: 420 },
+  Poppy { x: 72, y: 246, size: 0.5, root_x: 105 },
 ]
 
 pub fn lesson() -> Script {
   var script = Script()
-  script.say("Each petal is one press of the mop. Where two of them touch, they run together.")
-  for poppy in poppies { poppy.paint_petals(edit script) }
-
-  script.say("A stem that meets a wet flower shares its water, and a little of its color.")
-  for poppy in poppies { poppy.paint_stem(edit script) }
   meadow(edit script)
+  for poppy in poppies[1..] {
+    poppy.paint_petals(edit script, 0.08)
+    poppy.paint_stem(edit script, 0.2)
+  }
 
-  script.say("The petals are only moist now, so thick paint stays about where it's put.")
-  for poppy in poppies { poppy.paint_heart(edit script) }
-  script.wait(7)
+  script.raise_curtain()
+  script.say("Each petal is one press of the mop. Where two of them touch, they run together.")
+  poppies[0].paint_petals(edit script, 0.6)
+  script.say("A stem that meets a wet flower shares its water, and a little of its color.")
+  poppies[0].paint_stem(edit script, 1.2)
+  script.wait(2.5)
+
+  script.say("Thick paint on a wet petal creeps out along the fibers, but doesn't go far.")
+  for poppy in reverse poppies { poppy.paint_heart(edit script) }
+  script.wait(2)
+  script.say("Now wait for the shine to go. The map shows the edges drying first.")
+  script.wait(4)
 
   script.say("Clean water, flicked on the damp meadow, opens into tiny blooms.")
   script.pick_up(:spatter, :mop)
@@ -34,11 +44,11 @@ pub fn lesson() -> Script {
 
   script.say("A stroke on dry paint lies over it like colored glass.")
   grasses(edit script)
-  script.wait(20)
+  script.wait(14)
   script
 }
 
-fn Poppy.paint_petals(self, edit script: Script) {
+fn Poppy.paint_petals(self, edit script: Script, seconds_each: F32) {
   script.pick_up(:brush, :mop)
   for petal in 0..5 {
     chance = random(petal + @x.to_int_clamped())
@@ -50,7 +60,7 @@ fn Poppy.paint_petals(self, edit script: Script) {
 
     out = direction(F32(petal) * 1.257 + @y) * vec2(1, 0.8) * (@size * (34 + chance * 12))
     side = out.perpendicular() * 0.22
-    script.stroke(0.4, [
+    script.stroke(seconds_each, [
       (@x, @y, @size * 0.3),
       (@x + out.x - side.x, @y + out.y - side.y, @size * 0.8),
       (@x + out.x + side.x, @y + out.y + side.y, @size * 0.7),
@@ -58,10 +68,10 @@ fn Poppy.paint_petals(self, edit script: Script) {
   }
 }
 
-fn Poppy.paint_stem(self, edit script: Script) {
+fn Poppy.paint_stem(self, edit script: Script, seconds: F32) {
   script.pick_up(:brush, :rigger)
   script.mix([:viridian, :viridian, :aureolin], 1.1, 1.8)
-  script.stroke(0.8, [
+  script.stroke(seconds, [
     (@root_x, 370, 1.3),
     (@root_x * 0.5 + @x * 0.5 - 12, 190 + @y * 0.6, 1),
     (@x, @y + @size * 34, 1.1),
@@ -70,19 +80,18 @@ fn Poppy.paint_stem(self, edit script: Script) {
 
 fn Poppy.paint_heart(self, edit script: Script) {
   script.pick_up(:brush, :round)
-  script.mix([:ultramarine, :phthalo], 2, 0.7)
+  script.mix([:ultramarine, :phthalo, :sienna], 2, 0.9)
   script.dab(@x, @y, @size * 1.3, seconds: 0.7)
 }
 
 fn meadow(edit script: Script) {
   script.pick_up(:brush, :mop)
   script.mix([:aureolin, :aureolin, :viridian], 0.6, 1.2)
-  script.stroke(1.3, [
+  script.stroke(0.2, [
     (20, 345, 0.7), (150, 335, 1.1), (300, 342, 1), (450, 334, 1.1), (580, 346, 0.7),
   ])
   script.mix([:viridian, :viridian, :phthalo], 0.75, 1.3)
-  script.stroke(1.3, [(595, 376, 0.9), (300, 374, 1), (5, 376, 0.9)])
-  script.wait(3)
+  script.stroke(0.2, [(595, 376, 0.9), (300, 374, 1), (5, 376, 0.9)])
 }
 
 fn grasses(edit script: Script) {

@@ -7,9 +7,9 @@ import ./script { Cue, Script }
 import ./timing
 
 pub table Lesson | title: Str {
+  poppies        | "Poppies"
   lake           | "Evening lake"
   jellyfish      | "Jellyfish"
-  poppies        | "Poppies"
   timing         | "Four drops"
 }
 

@@ -11,5 +11,5 @@ test "the teacher stays over the board, and says what's happening whenever anyon
 }
 
 test "the lessons go round in order" {
-  expect Lesson.all.map(lesson => lesson.following()) == [:jellyfish, :poppies, :timing, :lake]
+  expect Lesson.all.map(lesson => lesson.following()) == [:lake, :jellyfish, :timing, :poppies]
 }

@@ -47,8 +47,8 @@ pub fn contact(mark: Mark, at: Vec2, cell: Cell, grain: Grain, wetness: F32) -> 
   if inside <= fringe or reach < 1 - grain.tooth { return 0 }
 
   // The edge is crisp on dry paper, and soft on wet.
-  mark.eagerness()
-    * mix(1, smoothstep(0, 0.6, inside / mark.radius), smoothstep(0.5, 0.9, dampness(cell)))
+  softened = smoothstep(0, 0.75, inside / mark.radius)
+  mark.effort(at) * mix(1, softened, smoothstep(0.1, 0.3, depth(cell.soaked)))
 }
 
 pub fn trade(load: Load, coverage: Coverage, cell: Cell, firmness: F32) -> Trade {
@@ -57,14 +57,14 @@ pub fn trade(load: Load, coverage: Coverage, cell: Cell, firmness: F32) -> Trade
   drunk = max(film - wetness, 0) * firmness * 0.5
 
   // Even where no water changes hands, the hairs stir some of their color into the paper's.
-  stirring = firmness * 0.25 * smoothstep(0, 0.2, depth(cell.water()))
+  stirring = firmness * 0.3 * smoothstep(0, 0.2, depth(cell.water()))
   giving = max(poured / max(wetness, 0.01), stirring)
   strengths = strengths_of(load, coverage)
   Trade {
     poured: water_units(poured),
     painted: for_each_slot(slot => pigment_units(strengths[slot] * giving)),
     drunk_from_film: share(drunk / max(film, 0.01)),
-    scrubbed_loose: share(stirring * 0.3),
-    picked_up: share(max(drunk / max(film, 0.01), stirring * 0.4)),
+    scrubbed_loose: share(stirring * 0.25),
+    picked_up: share(max(drunk / max(film, 0.01), stirring * 0.8)),
   }
 }

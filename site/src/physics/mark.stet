@@ -1,5 +1,5 @@
 // Where a tool touches the sheet during one step.
-import shading { Vec2, saturate }
+import shading { Vec2, exp, saturate, sqrt }
 import ../rules/sheet { Side }
 
 // The ground that a disk covers as it slides from one place to another.
@@ -12,9 +12,17 @@ pub fn Mark.inwardness(self, at: Vec2) -> F32 {
   1 - (at - @from.mix(@to, along)).length() / @radius
 }
 
-// How much of its work a tool does on a cell in one step. A quick stroke is over each cell for
-// fewer steps, so it does more in each, and paints much as a slow one does.
-pub fn Mark.eagerness(self) -> F32 { min(0.14 + (@to - @from).length() / @radius * 1.1, 0.9) }
+// How much of its work a tool does on a place in this step. That goes by how much of the tool
+// slides over it as well as by time, so a quick stroke paints much as a slow one does, and shows no
+// joints.
+pub fn Mark.effort(self, at: Vec2) -> F32 {
+  (length, heading) = ((@to - @from).length(), (@to - @from).normalize_or_zero())
+  (along, aside) = ((at - @from).dot(heading), (at - @from).cross(heading))
+  half_chord = sqrt(max(@radius * @radius - aside * aside, 0.01))
+  slid_over = max(min(along + half_chord, length) - max(along - half_chord, 0), 0)
+  time_under = (slid_over + 0.01) / (length + 0.01)
+  1 - exp(-slid_over / half_chord * 1.2 - time_under * 0.15)
+}
 
 pub data Band { top: Size, rows: Side }
 

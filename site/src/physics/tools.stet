@@ -13,7 +13,7 @@ pub fn blotting(mark: Mark, at: Vec2, cell: Cell) -> Trade {
   on_tissue = at / (mark.radius + 8)
   creases =
     noise(on_tissue.rotate(vec2(2.6, 1.5))) * 0.65 + noise(on_tissue.rotate(vec2(-4, 7))) * 0.35
-  firmness = mark.eagerness() * smoothstep(0, 0.62, mark.inwardness(at) - creases * 0.5).powi(2)
+  firmness = mark.effort(at) * smoothstep(0, 0.62, mark.inwardness(at) - creases * 0.5).powi(2)
   lifting = firmness * smoothstep(0, 0.2, depth(cell.water()))
   Trade {
     drunk_from_film: share(firmness),

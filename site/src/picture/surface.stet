@@ -13,7 +13,7 @@ import ./colors { density_of, light_through }
 import ./shapes { toward_light }
 
 const paper_white = srgb(0xfbf8f0)
-const masking_fluid = srgb(0xbfe8d8)
+const masking_fluid = srgb(0xcdeadb)
 const smooth = Sampler { repeats: false, mipmaps: false }
 
 // The cells are copied into textures for each frame, since a GPU blends a texture's pixels for
@@ -65,7 +65,7 @@ pub fn Surface.color_at(self, uv: Vec2) -> Rgb {
   spot = uv + relief.ba() * @cell_size() * 0.9
   water = @water.sample(spot)
   flooded = smoothstep(0.1, 0.9, water.r)
-  paper = paper_white.mix(paper_white * rgb(0.84, 0.85, 0.86), sqrt(saturate(water.g)))
+  paper = paper_white.mix(paper_white * rgb(0.87, 0.88, 0.89), sqrt(saturate(water.g)))
   painted = paper * @paint.sample(spot).rgb() * (1 + relief.g * 0.13 * (1 - flooded * 0.6))
   seen = if water.r == 0 { painted } else { @under_water(painted, uv, water.r, relief) }
   seen.mix(masking_fluid * (0.6 + water.b * 0.4), smoothstep(0.2, 0.6, water.b) * 0.8)
