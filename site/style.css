@@ -66,6 +66,20 @@ h1 { margin: 0 0 12px; font: italic 19px/1.2 var(--font-heading); }
 .dish { fill: white; stroke: #b9b09c; stroke-width: 1.5; }
 .bead { fill: var(--primary); }
 
+/* The gauges */
+
+aside { grid-area: gauges; display: grid; gap: 20px; align-content: start; padding: 16px; overflow-y: auto; }
+aside section { display: grid; gap: 8px; font-size: 13px; }
+aside h2 { margin: 0; font: italic 16px/1.2 var(--font-heading); }
+aside p { margin: 0; }
+aside b { font-weight: 600; }
+#damp-map { width: 240px; height: 160px; background: white; box-shadow: 0 1px 3px #0004; }
+
+.key { display: grid; gap: 3px; margin: 0; padding: 0; font-size: 12px; list-style: none; }
+.key li { display: flex; gap: 6px; align-items: center; margin: 0; white-space: nowrap; }
+.key .swatch { flex: none; width: 12px; height: 12px; border-radius: 3px; box-shadow: 0 0 0 1px #0002; }
+.key .number { margin-left: auto; }
+
 /* A narrow window has everything in one column, and scrolls. */
 
 @media (max-width: 860px), (max-height: 500px) {

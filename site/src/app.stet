@@ -1,6 +1,7 @@
 // The page. Its state is in easel.stet.
 import widgets/tooltips { Tooltips }
 import ./easel
+import ./views/dampness { Dampness }
 import ./views/masthead { Masthead }
 import ./views/paint_box { PaintBox }
 import ./views/sheet { Sheet }
@@ -13,6 +14,7 @@ view Page() {
       <Caption/>
     </div>
     <PaintBox/>
+    <aside><Dampness/></aside>
     <Tooltips/>
   </main>
 }

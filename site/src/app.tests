@@ -1,5 +1,5 @@
-import test_tabs { css, open_tab, wait }
-import ./helpers { color_at, drag, is_blue, is_pink, is_white, let_pass, look, open_page }
+import test_tabs { becomes_true, css, open_tab, wait }
+import ./helpers { color_at, drag, is_blue, is_pink, is_white, let_pass, look, move_to, open_page }
 
 with test_tabs
 
@@ -90,4 +90,41 @@ test "a puddle drips the way that the bead is dragged" {
   let_pass(tab, 5s)
   look(tab)
   expect is_blue(color_at(tab, 350, 200)) and is_white(color_at(tab, 50, 200))
+}
+
+test "the map follows a puddle from flooded to dry" {
+  set_time_limit(3m)
+  tab = open_page()
+  expect tab.texts(css("#stages .number")) == ["0%", "0%", "0%", "0%", "100%"]
+  tab.click("Permanent rose")
+  tab.click("Mop")
+  tab.type("Water", "100")
+  drag(tab, (100, 100), (200, 100))
+  move_to(tab, 200, 100)
+  let_pass(tab, 400ms)
+  look(tab)
+  expect tab.texts(css("#spot")) == ["Under the brush: flooded paper"]
+  expect tab.texts(css("#stages .number"))[4] == "96%"
+  expect is_blue(tab.color_at(css("#damp-map"), 60, 40))
+  expect is_white(tab.color_at(css("#damp-map"), 60, 120))
+
+  expect is_pink(color_at(tab, 130, 100))
+  tab.click("Show it on the sheet")
+  look(tab)
+  expect is_blue(color_at(tab, 130, 100))
+
+  tab.set_gpu_drawing(false)
+  tab.click("Hair dryer")
+  expect becomes_true(10s, () => tab.has_text(css("#spot"), "damp paper"))
+  tab.click("Hair dryer")
+  look(tab)
+  amber = tab.color_at(css("#damp-map"), 80, 40)
+  expect amber.r > amber.g > amber.b + 30
+
+  tab.click("Hair dryer")
+  let_pass(tab, 4s)
+  look(tab)
+  expect tab.texts(css("#stages .number")) == ["0%", "0%", "0%", "0%", "100%"]
+  gray = color_at(tab, 130, 100)
+  expect gray.r == gray.g == gray.b and gray.r < 240
 }

@@ -12,10 +12,16 @@ import ./physics/units { steps_per_second }
 import ./picture/scene
 import ./picture/surface { Surface }
 import ./settings { Choice, Settings }
+import ./survey { Reading, Survey }
 import ./world { World }
+
+const survey_gap_ms = 200
 
 pub var has_gpu: Bool? = none
 var screen: HTMLCanvasElement? = none
+var map_screen: HTMLCanvasElement? = none
+pub var shows_dampness = false
+pub var reading: Reading? = none
 var follower = Follower()
 var chosen = Settings {}
 var wants_dip = false
@@ -53,6 +59,10 @@ pub fn peel_masks() {
 
 pub fn draw_on(canvas: HTMLCanvasElement) { @screen = canvas }
 
+pub fn draw_map_on(canvas: HTMLCanvasElement) { @map_screen = canvas }
+
+pub fn show_dampness(shows: Bool) { @shows_dampness = shows }
+
 pub fn point(event: PointerEvent, is_down: Bool) {
   if is_down { take_over() }
   at = place_of(vec2(F32(event.x), F32(event.y)), vec2(F32(event.width), F32(event.height)))
@@ -74,13 +84,13 @@ task find_gpu {
 }
 
 task play {
-  run while @has_gpu == true and @screen is some(canvas)
+  run while @has_gpu == true and @screen is some(canvas) and @map_screen is some(map)
   restart on @sheets_used
 
   var world = World.new(@paper)
   var teacher = @lesson.map(it => Teacher.begin(it, edit world))
   surface = Surface.new(@paper.width, @paper.height)
-  var last_frame = await Window.next_frame(), steps_due = 0.25
+  var last_frame = await Window.next_frame(), steps_due = 0.25, next_survey = 0.0
   loop {
     now = await Window.next_frame()
 
@@ -92,10 +102,27 @@ task play {
       steps_due -= 1
     }
 
-    graphics.resize_to_display(canvas)
-    surface.refresh(world.painting.studio)
-    scene.draw(canvas, surface, @settings.conditions.tilt)
+    if now >= next_survey {
+      next_survey = now + survey_gap_ms
+      update_gauges(world.survey())
+    }
+
+    draw(world, surface, canvas, map)
   }
+}
+
+action update_gauges(survey: Survey) {
+  skip if running
+
+  @reading = await survey.read_back()
+}
+
+fn draw(world: World, surface: Surface, canvas: HTMLCanvasElement, map: HTMLCanvasElement) {
+  graphics.resize_to_display(canvas)
+  graphics.resize_to_display(map)
+  surface.refresh(world.painting.studio)
+  scene.draw(canvas, surface, @settings.conditions.tilt, @shows_dampness)
+  scene.draw_map(map, surface)
 }
 
 fn step(edit world: World, edit teacher: Teacher?) {

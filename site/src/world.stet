@@ -1,9 +1,11 @@
 // Applies the painter's hand to the painting, one step at a time.
+import shading { Vec2 }
 import ./hand { Hand }
 import ./layout { Paper }
 import ./physics/mark { Mark }
 import ./physics/painting { Conditions, Painting }
 import ./settings { Settings }
+import ./survey { Survey }
 
 const steps_per_flick = 5
 
@@ -49,3 +51,7 @@ fn World.use_tool(edit self, settings: Settings, hand: Hand) {
 }
 
 pub fn World.peel_masks(edit self) { @painting.studio.peel_masks() }
+
+pub fn World.survey(self) -> Survey {
+  Survey.of(@painting.studio, (@hand?.at else Vec2.zero()) * @paper.cells_per_point())
+}

@@ -10,6 +10,7 @@ import ../rules/pigment { for_each_slot }
 import ../rules/sheet { Side }
 import ../rules/studio { Studio }
 import ./colors { density_of, light_through }
+import ./damp_map
 import ./shapes { toward_light }
 
 const paper_white = srgb(0xfbf8f0)
@@ -18,7 +19,7 @@ const smooth = Sampler { repeats: false, mipmaps: false }
 
 // The cells are copied into textures for each frame, since a GPU blends a texture's pixels for
 // free. `relief` is the bare paper in finer detail, and never changes.
-pub type Surface { relief: Texture, paint: Texture, water: Texture }
+pub type Surface { relief: Texture, paint: Texture, water: Texture, stages: Texture }
 
 pub fn Surface.new(width: Side, height: Side) -> Surface {
   cells = vec2(F32(width), F32(height))
@@ -26,7 +27,12 @@ pub fn Surface.new(width: Side, height: Side) -> Surface {
     pass.fill_with_alpha(:replace, pixel => relief_at(pixel.uv * cells))
   }, sampler: smooth)
 
-  Surface { relief, paint: blank(width, height), water: blank(width, height) }
+  Surface {
+    relief,
+    paint: blank(width, height),
+    water: blank(width, height),
+    stages: blank(width, height),
+  }
 }
 
 fn blank(width: Side, height: Side) -> Texture { graphics.create_writable_texture(width, height) }
@@ -39,10 +45,18 @@ fn relief_at(at: Vec2) -> Rgba {
 }
 
 pub fn Surface.refresh(self, studio: Studio) {
-  redraw_textures([@paint, @water], none, (edit pass) => pass.fill_with_output(:replace, pixel => {
-    cell = studio.cell(pixel.column(), pixel.row())
-    Output { color: light_through(density_in(cell)).opaque(), second: water_in(cell) }
-  }))
+  redraw_textures(
+    [@paint, @water, @stages],
+    none,
+    (edit pass) => pass.fill_with_output(:replace, pixel => {
+      cell = studio.cell(pixel.column(), pixel.row())
+      Output {
+        color: light_through(density_in(cell)).opaque(),
+        second: water_in(cell),
+        third: damp_map.tint_for(cell),
+      }
+    }),
+  )
 }
 
 // Wet paint looks deeper than it will when it's dry.
@@ -57,6 +71,10 @@ fn water_in(cell: Cell) -> Rgba {
 }
 
 fn Surface.cell_size(self) -> Vec2 { vec2(1 / F32(@paint.width), 1 / F32(@paint.height)) }
+
+pub fn Surface.map_at(self, uv: Vec2) -> Rgb {
+  damp_map.over_painting(@stages.sample(uv), @paint.sample(uv).rgb())
+}
 
 pub fn Surface.color_at(self, uv: Vec2) -> Rgb {
   relief = @relief.sample(uv)

@@ -1,0 +1,26 @@
+// The stages that painters name as paper dries. Timing a stroke means knowing which one it's at.
+import ../rules/cell { Cell }
+import ./units { depth }
+
+pub table Stage | label: Str | color: u32 | advice: Str {
+  flooded       | "Flooded"  | 0x27479e   | "runs if it's tilted"
+  wet           | "Wet"      | 0x4a9fd8   | "color melts in"
+  moist         | "Moist"    | 0x86d5b8   | "soft edges hold"
+  damp          | "Damp"     | 0xf2b544   | "a drop will bloom"
+  dry           | "Dry"      | 0xffffff   | "edges are crisp"
+}
+
+pub const stage_count = 5
+
+// The last unit of water still counts as damp, since the rules let color in until that's gone.
+pub fn stage_of(cell: Cell) -> Stage {
+  if cell.is_dry() { return :dry }
+  if cell.film == 0 { return :damp }
+  if depth(cell.film) < 0.4 { :moist } else if depth(cell.film) < 1.8 { :wet } else { :flooded }
+}
+
+test "a cell's stage follows its water, down to the last unit" {
+  expect stage_of(Cell {}) == :dry and stage_of(Cell { soaked: 1 }) == :damp
+  expect stage_of(Cell { film: 1 }) == :moist and stage_of(Cell { film: 65_536 }) == :wet
+  expect stage_of(Cell { film: 200_000 }) == :flooded
+}

@@ -1,0 +1,48 @@
+// Counts what's on the sheet, for the gauges. The GPU adds up each row, and the page does the rest.
+import gpu
+import shading { Vec2 }
+import ./physics/stage { Stage, stage_count, stage_of }
+import ./rules/cell { Cell }
+import ./rules/studio { Studio }
+
+// `stages` counts the cells at each stage, leaving out those under the tape.
+data Tally { stages: [i32; stage_count] = [0; stage_count] }
+
+fn Tally.count(edit self, cell: Cell) {
+  if cell.cover != :tape { @stages[Int(stage_of(cell))] += 1 }
+}
+
+// Its parts are all from one moment, so they agree however long they take to be read back.
+pub type Survey { rows: gpu.Buffer<Tally>, spots: gpu.Buffer<Cell> }
+
+// `spot` is the place under the hand, in cells.
+pub fn Survey.of(studio: Studio, spot: Vec2) -> Survey {
+  rows = gpu.Buffer.filled_by(studio.height, y => {
+    var tally = Tally {}
+    for x in 0..studio.width { tally.count(studio.cell(x, y)) }
+    tally
+  })
+
+  (column, row) = (spot.x.to_int_clamped(0, studio.width), spot.y.to_int_clamped(0, studio.height))
+  Survey { rows, spots: gpu.Buffer.filled_by(1, _ => studio.cell(column, row)) }
+}
+
+pub type Reading { rows: List<Tally>, pub readonly spot: Cell }
+
+pub fn Survey.read_back(self) -> Reading {
+  Reading { rows: await @rows.read(), spot: (await @spots.read())[0] }
+}
+
+fn Reading.cells_at(self, stage: Stage) -> Int { @rows.sum(row => Int(row.stages[Int(stage)])) }
+
+pub fn Reading.share_at(self, stage: Stage) -> Text {
+  percentage(@cells_at(stage), Stage.all.sum(other => @cells_at(other)))
+}
+
+// A painter waits on "0%" and "100%", so neither is ever the result of rounding.
+fn percentage(count: Int, total: Int) -> Text {
+  if count == 0 { "0%" } else if count * 100 < total { "<1%" } else { "{count * 100 / total}%" }
+}
+
+expect [0, 1, 255, 999, 1000].map(count => percentage(count, 1000))
+  == ["0%", "<1%", "25%", "99%", "100%"]

@@ -1,0 +1,48 @@
+// The map of where the sheet is damp, and its key.
+import browser
+import ../easel
+import ../physics/stage { Stage, stage_of }
+import ../rules/cell { Cell }
+import ./paint_box { Swatch }
+
+pub view Dampness() {
+  <section>
+    <h2>"Where it's still damp"</h2>
+    <canvas
+      id="damp-map"
+      role="img"
+      aria-label="A map of the sheet, colored by how wet it is"
+      on.mount={easel.draw_map_on(element)}
+    ></canvas>
+    <ul class="key" id="stages">
+      for stage in Stage.all {
+        <li>
+          <Swatch color={stage.color}/>
+          <b>{stage.label}</b>
+          <span class="muted">{stage.advice}</span>
+          <span class="number">{easel.reading?.share_at(stage) else ""}</span>
+        </li>
+      }
+    </ul>
+    <p id="spot">
+      "Under the brush: " <b>{easel.reading.map(seen => describe(seen.spot)) else ""}</b>
+    </p>
+    <label>
+      <input
+        type="checkbox"
+        role="switch"
+        checked={easel.shows_dampness}
+        on.change={easel.show_dampness(checked)}
+      />
+      "Show it on the sheet"
+    </label>
+  </section>
+}
+
+fn describe(spot: Cell) -> Text {
+  match spot.cover {
+    :bare => "{stage_of(spot).name} paper"
+    :masking_fluid => "masking fluid"
+    :tape => "no paper"
+  }
+}
