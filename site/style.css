@@ -80,6 +80,12 @@ aside b { font-weight: 600; }
 .key .swatch { flex: none; width: 12px; height: 12px; border-radius: 3px; box-shadow: 0 0 0 1px #0002; }
 .key .number { margin-left: auto; }
 
+aside dl { display: grid; gap: 3px; margin: 0; font-size: 12px; }
+aside dl div { display: grid; grid-template-columns: 78px minmax(0, 1fr) 58px; gap: 6px; align-items: center; }
+aside dt, aside dd { margin: 0; font-size: inherit; color: inherit; white-space: nowrap; }
+aside progress { display: block; width: 100%; }
+#balance { font-size: 12px; }
+
 /* A narrow window has everything in one column, and scrolls. */
 
 @media (max-width: 860px), (max-height: 500px) {

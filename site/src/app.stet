@@ -1,7 +1,9 @@
 // The page. Its state is in easel.stet.
 import widgets/tooltips { Tooltips }
 import ./easel
+import ./survey { Accounts }
 import ./views/dampness { Dampness }
+import ./views/ledger { Ledger }
 import ./views/masthead { Masthead }
 import ./views/paint_box { PaintBox }
 import ./views/sheet { Sheet }
@@ -14,7 +16,10 @@ view Page() {
       <Caption/>
     </div>
     <PaintBox/>
-    <aside><Dampness/></aside>
+    <aside>
+      <Dampness/>
+      <Ledger accounts={easel.reading?.accounts() else Accounts {}}/>
+    </aside>
     <Tooltips/>
   </main>
 }

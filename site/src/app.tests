@@ -128,3 +128,31 @@ test "the map follows a puddle from flooded to dry" {
   gray = color_at(tab, 130, 100)
   expect gray.r == gray.g == gray.b and gray.r < 240
 }
+
+// The round brush covers 22 by 800 points, which is 704 cells of a scrap.
+test "the ledger follows one load from the pan to the brush, the sheet and the tissue" {
+  set_time_limit(3m)
+  tab = open_page()
+  tab.type("Color", "200")
+  tab.type("Water", "100")
+  tab.click("Dip for each stroke")
+  let_pass(tab, 400ms)
+  expect tab.texts(css("#ledger .number")) == ["1.4 mg", "0.0 mg", "0.0 mg"]
+  expect tab.texts(css("#brush-water .number")) == ["100%"]
+
+  // Each cell gets a 704th of what's left, so the 500 or so under these strokes get half the load.
+  drag(tab, (100, 100), (500, 100))
+  drag(tab, (100, 300), (500, 300))
+  let_pass(tab, 400ms)
+  expect tab.texts(css("#ledger .number")) == ["0.7 mg", "0.7 mg", "0.0 mg"]
+  water =
+    tab.texts(css("#brush-water .number"))[0].replace("%", "").to_int() else panic("no number")
+
+  // The hairs stir some color back up as they go, but no water, so that runs out a little sooner.
+  expect 40 < water < 50
+
+  tab.click("Clean water")
+  let_pass(tab, 400ms)
+  expect tab.texts(css("#ledger .number")) == ["0.0 mg", "0.7 mg", "0.7 mg"]
+  expect tab.texts(css("#balance")) == ["Of 1.4 mg from the pans, none is lost."]
+}

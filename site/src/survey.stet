@@ -3,17 +3,20 @@ import gpu
 import shading { Vec2 }
 import ./physics/stage { Stage, stage_count, stage_of }
 import ./rules/cell { Cell }
+import ./rules/kit { Kit }
+import ./rules/pigment { Pigment, pigment_count }
 import ./rules/studio { Studio }
 
 // `stages` counts the cells at each stage, leaving out those under the tape.
-data Tally { stages: [i32; stage_count] = [0; stage_count] }
+data Tally { stages: [i32; stage_count] = [0; stage_count], pigment: Int = 0 }
 
 fn Tally.count(edit self, cell: Cell) {
   if cell.cover != :tape { @stages[Int(stage_of(cell))] += 1 }
+  for slot in 0..pigment_count { @pigment += cell.pigment(slot) }
 }
 
 // Its parts are all from one moment, so they agree however long they take to be read back.
-pub type Survey { rows: gpu.Buffer<Tally>, spots: gpu.Buffer<Cell> }
+pub type Survey { rows: gpu.Buffer<Tally>, spots: gpu.Buffer<Cell>, kits: gpu.Buffer<Kit> }
 
 // `spot` is the place under the hand, in cells.
 pub fn Survey.of(studio: Studio, spot: Vec2) -> Survey {
@@ -24,13 +27,13 @@ pub fn Survey.of(studio: Studio, spot: Vec2) -> Survey {
   })
 
   (column, row) = (spot.x.to_int_clamped(0, studio.width), spot.y.to_int_clamped(0, studio.height))
-  Survey { rows, spots: gpu.Buffer.filled_by(1, _ => studio.cell(column, row)) }
+  Survey { rows, spots: gpu.Buffer.filled_by(1, _ => studio.cell(column, row)), kits: studio.kits }
 }
 
-pub type Reading { rows: List<Tally>, pub readonly spot: Cell }
+pub type Reading { rows: List<Tally>, pub readonly spot: Cell, kit: Kit }
 
 pub fn Survey.read_back(self) -> Reading {
-  Reading { rows: await @rows.read(), spot: (await @spots.read())[0] }
+  Reading { rows: await @rows.read(), spot: (await @spots.read())[0], kit: (await @kits.read())[0] }
 }
 
 fn Reading.cells_at(self, stage: Stage) -> Int { @rows.sum(row => Int(row.stages[Int(stage)])) }
@@ -46,3 +49,25 @@ fn percentage(count: Int, total: Int) -> Text {
 
 expect [0, 1, 255, 999, 1000].map(count => percentage(count, 1000))
   == ["0%", "<1%", "25%", "99%", "100%"]
+
+// The first four are units of pigment. Each is counted by itself, so a leak would show as
+// `missing`.
+pub data Accounts {
+  dipped: Int = 0,
+  brush: Int = 0,
+  sheet: Int = 0,
+  tissue: Int = 0,
+  brush_water_percent: Int = 0,
+}
+
+pub fn Accounts.missing(self) -> Int { @dipped - @brush - @sheet - @tissue }
+
+pub fn Reading.accounts(self) -> Accounts {
+  Accounts {
+    dipped: Pigment.all.sum(pigment => @kit.dipped(pigment.slot())),
+    brush: @kit.brush.pigments.sum(tank => tank.held),
+    sheet: @rows.sum(row => row.pigment),
+    tissue: @kit.tissue.pigments.sum(tank => tank.held),
+    brush_water_percent: @kit.brush.water.held * 100 / max(@kit.brush.water.capacity, 1),
+  }
+}
