@@ -156,3 +156,40 @@ test "the ledger follows one load from the pan to the brush, the sheet and the t
   expect tab.texts(css("#ledger .number")) == ["0.0 mg", "0.7 mg", "0.7 mg"]
   expect tab.texts(css("#balance")) == ["Of 1.4 mg from the pans, none is lost."]
 }
+
+test "each tool is drawn at the pointer, and the brush shows its color" {
+  set_time_limit(3m)
+  tab = open_page()
+  tab.click("Mop")
+  tab.click("Permanent rose")
+  move_to(tab, 300, 300)
+  look(tab)
+  expect is_pink(color_at(tab, 315, 273))
+  handle = color_at(tab, 372, 197)
+  expect handle.r > handle.g * 2 and handle.r < 140
+
+  // The rose is wiped on the tissue, which is held over the brown board.
+  tab.click("Clean water")
+  tab.click("Tissue")
+  move_to(tab, 300, 0)
+  look(tab)
+  wad = List.filled_by(9, k => color_at(tab, 280 + F64(k) * 5, -16))
+  expect wad.all(color => color.b > 160)
+  expect is_white(color_at(tab, 372, 197))
+
+  tab.click("Hair dryer")
+  look(tab)
+  dryer = color_at(tab, 585, 30)
+  expect dryer.r > dryer.g + 80
+}
+
+test "spatter leaves separate drops" {
+  set_time_limit(3m)
+  tab = open_page()
+  tab.click("Spatter")
+  tab.click("Mop")
+  drag(tab, (280, 200), (320, 200))
+  look(tab)
+  samples = List.filled_by(64, k => color_at(tab, 262.5 + F64(k % 8) * 10, 162.5 + F64(k / 8) * 10))
+  expect samples.any(is_blue) and samples.count(is_white) > 25
+}

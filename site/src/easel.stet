@@ -121,7 +121,7 @@ fn draw(world: World, surface: Surface, canvas: HTMLCanvasElement, map: HTMLCanv
   graphics.resize_to_display(canvas)
   graphics.resize_to_display(map)
   surface.refresh(world.painting.studio)
-  scene.draw(canvas, surface, @settings.conditions.tilt, @shows_dampness)
+  scene.draw(canvas, world, surface, @settings, @shows_dampness)
   scene.draw_map(map, surface)
 }
 

@@ -4,6 +4,7 @@ import ./hand { Hand }
 import ./layout { Paper }
 import ./physics/mark { Mark }
 import ./physics/painting { Conditions, Painting }
+import ./physics/units { steps_per_second }
 import ./settings { Settings }
 import ./survey { Survey }
 
@@ -19,6 +20,8 @@ pub type World {
 pub fn World.new(paper: Paper) -> World {
   World { paper, painting: Painting.new(paper.width, paper.height, paper.tape_width) }
 }
+
+pub fn World.seconds(self) -> F32 { F32(@steps) / steps_per_second }
 
 pub fn World.dip(edit self, settings: Settings) {
   area = settings.size.radius * 2 * settings.size.reach * @paper.cells_per_point().powi(2)

@@ -18,6 +18,7 @@ pub fn lesson() -> Script {
   for poppy in poppies[1..] {
     poppy.paint_petals(edit script, 0.08)
     poppy.paint_stem(edit script, 0.2)
+    poppy.paint_heart(edit script, 0.2)
   }
 
   script.raise_curtain()
@@ -28,7 +29,7 @@ pub fn lesson() -> Script {
   script.wait(2.5)
 
   script.say("Thick paint on a wet petal creeps out along the fibers, but doesn't go far.")
-  for poppy in reverse poppies { poppy.paint_heart(edit script) }
+  for poppy in reverse poppies { poppy.paint_heart(edit script, 0.7) }
   script.wait(2)
   script.say("Now wait for the shine to go. The map shows the edges drying first.")
   script.wait(4)
@@ -52,13 +53,13 @@ fn Poppy.paint_petals(self, edit script: Script, seconds_each: F32) {
   script.pick_up(:brush, :mop)
   for petal in 0..5 {
     chance = random(petal + @x.to_int_clamped())
-    if petal % 2 == 0 {
-      script.mix([:rose, :rose, :aureolin], 1.1 + chance * 0.5, 1.5)
+    if petal < 3 {
+      script.mix([:rose, :rose, :aureolin], 1.4, 1.5)
     } else {
-      script.mix([:rose, :aureolin, :aureolin], 0.7 + chance * 0.5, 1.9)
+      script.mix([:rose, :aureolin, :aureolin], 1, 1.9)
     }
 
-    out = direction(F32(petal) * 1.257 + @y) * vec2(1, 0.8) * (@size * (34 + chance * 12))
+    out = direction(F32(petal) * 2.513 + @y) * vec2(1, 0.8) * (@size * (34 + chance * 12))
     side = out.perpendicular() * 0.22
     script.stroke(seconds_each, [
       (@x, @y, @size * 0.3),
@@ -78,10 +79,10 @@ fn Poppy.paint_stem(self, edit script: Script, seconds: F32) {
   ])
 }
 
-fn Poppy.paint_heart(self, edit script: Script) {
+fn Poppy.paint_heart(self, edit script: Script, seconds: F32) {
   script.pick_up(:brush, :round)
   script.mix([:ultramarine, :phthalo, :sienna], 2, 0.9)
-  script.dab(@x, @y, @size * 1.3, seconds: 0.7)
+  script.dab(@x, @y, @size * 1.3, seconds)
 }
 
 fn meadow(edit script: Script) {

@@ -12,6 +12,8 @@ pub table full_color(pigment: Pigment) -> u32 {
   :phthalo     => 0x1484be
 }
 
+pub const masking_fluid = srgb(0xcdeadb)
+
 const absorptions: [Rgb; pigment_count] = work_out_absorptions()
 
 fn work_out_absorptions() -> [Rgb; pigment_count] {

@@ -1,19 +1,60 @@
 // Draws the main picture, and the small map beside it.
 import browser
-import graphics { Frame }
+import gpu
+import graphics { Frame, RenderPass }
 import shading { Rgb, Vec2, vec2 }
+import ../hand { Hand }
 import ../layout { board_margin, camera_for, sheet_size, tape_points }
+import ../physics/painting { Painting }
+import ../settings { Settings }
+import ../world { World }
 import ./board { board_at, desk, tape_at }
+import ./dryer { Dryer }
+import ./held_tool { HeldTool }
 import ./shapes { outside_box }
 import ./surface { Surface }
 
-pub fn draw(canvas: HTMLCanvasElement, surface: Surface, tilt: Vec2, shows_dampness: Bool) {
+pub fn draw(
+  canvas: HTMLCanvasElement,
+  world: World,
+  surface: Surface,
+  settings: Settings,
+  shows_dampness: Bool,
+) {
+  tilt = settings.conditions.tilt
   frame = Frame.new(canvas)
   camera = camera_for(vec2(F32(frame.width), F32(frame.height)))
   frame.render_to_screen(desk, (edit pass) => {
     pass.camera = camera
     pass.fill(pixel => color_at(pixel.position_2d(), surface, tilt, shows_dampness))
+    if world.hand is some(hand) { draw_tool(edit pass, world.painting, settings, hand) }
+    if settings.conditions.has_dryer { draw_dryer(edit pass, Dryer { seconds: world.seconds() }) }
   })
+}
+
+fn draw_tool(edit pass: RenderPass, painting: Painting, settings: Settings, hand: Hand) {
+  held = HeldTool {
+    tool: settings.tool,
+    size: settings.size.radius,
+    reach: settings.radius(),
+    hand,
+  }
+
+  pass.draw_quads(
+    gpu.Buffer.of([held]),
+    :premultiplied,
+    tool => tool.quad(),
+    (pixel, tool) => tool.color_at(pixel.position_2d(), painting),
+  )
+}
+
+fn draw_dryer(edit pass: RenderPass, blowing: Dryer) {
+  pass.draw_quads(
+    gpu.Buffer.of([blowing]),
+    :premultiplied,
+    dryer => dryer.quad(),
+    (pixel, dryer) => dryer.color_at(pixel.position_2d()),
+  )
 }
 
 fn color_at(at: Vec2, surface: Surface, tilt: Vec2, shows_dampness: Bool) -> Rgb {

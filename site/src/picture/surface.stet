@@ -9,12 +9,11 @@ import ../rules/cell { Cell }
 import ../rules/pigment { for_each_slot }
 import ../rules/sheet { Side }
 import ../rules/studio { Studio }
-import ./colors { density_of, light_through }
+import ./colors { density_of, light_through, masking_fluid }
 import ./damp_map
 import ./shapes { toward_light }
 
 const paper_white = srgb(0xfbf8f0)
-const masking_fluid = srgb(0xcdeadb)
 const smooth = Sampler { repeats: false, mipmaps: false }
 
 // The cells are copied into textures for each frame, since a GPU blends a texture's pixels for
@@ -92,12 +91,14 @@ pub fn Surface.color_at(self, uv: Vec2) -> Rgb {
 // A bead catches the window on one side and is shaded on the other. As a film thins, it drapes over
 // the paper's tooth, and its shine breaks up into sparkles.
 fn Surface.under_water(self, painted: Rgb, uv: Vec2, height: F32, relief: Rgba) -> Rgb {
-  step = toward_light * @cell_size() * 1.6
-  facing = @water.sample(uv - step).r - @water.sample(uv + step).r
-  glint = smoothstep(0.55, 1.5, facing) * smoothstep(0.6, 1.1, height)
+  step = toward_light * @cell_size() * 1.3
+  (near, far) = (@water.sample(uv + step).r, @water.sample(uv + step * 2.2).r)
+  facing = @water.sample(uv - step).r - near
+  glint = smoothstep(0.3, 1.1, near - far) * smoothstep(0.5, 1.1, height)
   window = smoothstep(0.9, 0.1, (uv - vec2(0.25, 0.15)).length())
   draped = smoothstep(0, 0.25, height) * smoothstep(1, 0.4, height)
   sparkle = smoothstep(0.2, 0.55, relief.g) * draped * (0.05 + window * 0.16)
-  shine = glint * 0.55 + sparkle + window * smoothstep(0.3, 1, height) * 0.04
+  sheen = smoothstep(0.55, 0.8, noise(uv * vec2(9, 13) + height * 1.5) + relief.g * 0.16)
+  shine = glint * 0.6 + sparkle + sheen * smoothstep(0.4, 1, height) * (0.03 + window * 0.09)
   (painted * (1 - smoothstep(-0.2, -1.6, facing) * 0.3)).mix(rgb(1, 1, 1), shine)
 }
