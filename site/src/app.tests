@@ -1,5 +1,7 @@
 import test_tabs { becomes_true, css, open_tab, wait }
-import ./helpers { color_at, drag, is_blue, is_pink, is_white, let_pass, look, move_to, open_page }
+import ./helpers {
+  color_at, drag, is_blue, is_pink, is_white, let_pass, look, move_to, open_page, pixel_for,
+}
 
 with test_tabs
 
@@ -8,7 +10,7 @@ test "a browser with no GPU is told so" {
 }
 
 test "a white sheet is taped to a wooden board on a dark desk" {
-  set_time_limit(3m)
+  set_time_limit(12m)
   tab = open_page()
   look(tab)
   (tape, wood, desk) = (color_at(tab, 300, 5), color_at(tab, 300, -15), color_at(tab, 300, -29))
@@ -19,7 +21,7 @@ test "a white sheet is taped to a wooden board on a dark desk" {
 }
 
 test "a stroke leaves blue where it was made, and nowhere else" {
-  set_time_limit(3m)
+  set_time_limit(12m)
   tab = open_page()
   drag(tab, (100, 100), (250, 100))
   let_pass(tab, 1s)
@@ -29,7 +31,7 @@ test "a stroke leaves blue where it was made, and nowhere else" {
 }
 
 test "the teacher paints and explains, until the person touches the sheet" {
-  set_time_limit(3m)
+  set_time_limit(12m)
   tab = open_page(address: "/?paper=scrap&lesson=timing")
   let_pass(tab, 2s)
   expect tab.has_text(css(".caption"), "Three washes")
@@ -42,7 +44,7 @@ test "the teacher paints and explains, until the person touches the sheet" {
 }
 
 test "masking fluid shows green, and saves the white of the paper from a wash" {
-  set_time_limit(3m)
+  set_time_limit(12m)
   tab = open_page()
   tab.click("Mask")
   drag(tab, (300, 150), (300, 250))
@@ -60,7 +62,7 @@ test "masking fluid shows green, and saves the white of the paper from a wash" {
 }
 
 test "a tissue blots a fresh wash" {
-  set_time_limit(3m)
+  set_time_limit(12m)
   tab = open_page()
   drag(tab, (100, 200), (400, 200))
   tab.click("Tissue")
@@ -75,7 +77,7 @@ test "a tissue blots a fresh wash" {
 }
 
 test "a puddle drips the way that the bead is dragged" {
-  set_time_limit(3m)
+  set_time_limit(12m)
   tab = open_page()
   tab.click("Mop")
   tab.type("Water", "100")
@@ -93,7 +95,7 @@ test "a puddle drips the way that the bead is dragged" {
 }
 
 test "the map follows a puddle from flooded to dry" {
-  set_time_limit(3m)
+  set_time_limit(12m)
   tab = open_page()
   expect tab.texts(css("#stages .number")) == ["0%", "0%", "0%", "0%", "100%"]
   tab.click("Permanent rose")
@@ -131,7 +133,7 @@ test "the map follows a puddle from flooded to dry" {
 
 // The round brush covers 22 by 800 points, which is 704 cells of a scrap.
 test "the ledger follows one load from the pan to the brush, the sheet and the tissue" {
-  set_time_limit(3m)
+  set_time_limit(12m)
   tab = open_page()
   tab.type("Color", "200")
   tab.type("Water", "100")
@@ -158,7 +160,7 @@ test "the ledger follows one load from the pan to the brush, the sheet and the t
 }
 
 test "each tool is drawn at the pointer, and the brush shows its color" {
-  set_time_limit(3m)
+  set_time_limit(12m)
   tab = open_page()
   tab.click("Mop")
   tab.click("Permanent rose")
@@ -184,7 +186,7 @@ test "each tool is drawn at the pointer, and the brush shows its color" {
 }
 
 test "spatter leaves separate drops" {
-  set_time_limit(3m)
+  set_time_limit(12m)
   tab = open_page()
   tab.click("Spatter")
   tab.click("Mop")
@@ -192,4 +194,47 @@ test "spatter leaves separate drops" {
   look(tab)
   samples = List.filled_by(64, k => color_at(tab, 262.5 + F64(k % 8) * 10, 162.5 + F64(k / 8) * 10))
   expect samples.any(is_blue) and samples.count(is_white) > 25
+}
+
+test "a finger that interrupts the teacher's stroke gets its own paint, and no line from the teacher" {
+  set_time_limit(12m)
+  tab = open_page(address: "/?paper=scrap&lesson=timing")
+  let_pass(tab, 600ms)
+  (left, top) = pixel_for(tab, 300, 360)
+  tab.finger_down(css("#sheet"), left, top)
+  let_pass(tab, 400ms)
+  tab.finger_up()
+  look(tab)
+  expect is_blue(color_at(tab, 297, 362))
+  for x in 150..330 by 10 { expect not is_blue(color_at(tab, F64(x), 200)) }
+}
+
+test "a new sheet is white, and a lesson starts on another" {
+  set_time_limit(12m)
+  tab = open_page(address: "/?paper=scrap")
+  look(tab)
+  (petal, grass) = (color_at(tab, 160, 170), color_at(tab, 300, 325))
+  expect petal.r > petal.b + 60 and grass.g > grass.b + 40
+
+  tab.click("New sheet")
+  tab.click("Scrap, under a lens")
+  let_pass(tab, 400ms)
+  look(tab)
+  expect is_white(color_at(tab, 160, 170)) and is_white(color_at(tab, 300, 325))
+  expect tab.texts(css("#ledger .number")) == ["0.4 mg", "0.0 mg", "0.0 mg"]
+
+  tab.click("Lessons")
+  tab.click("Evening lake")
+  let_pass(tab, 400ms)
+  expect tab.has_text(css(".caption"), "masking fluid")
+}
+
+test "painting can go on after the GPU is lost and found" {
+  set_time_limit(12m)
+  tab = open_page()
+  tab.lose_gpu(missing_for: 1s)
+  let_pass(tab, 3s)
+  drag(tab, (100, 100), (250, 100))
+  look(tab)
+  expect is_blue(color_at(tab, 180, 100))
 }

@@ -89,6 +89,7 @@ task play {
 
   var world = World.new(@paper)
   var teacher = @lesson.map(it => Teacher.begin(it, edit world))
+  @wants_dip = teacher is none
   surface = Surface.new(@paper.width, @paper.height)
   var last_frame = await Window.next_frame(), steps_due = 0.25, next_survey = 0.0
   loop {
@@ -126,11 +127,13 @@ fn draw(world: World, surface: Surface, canvas: HTMLCanvasElement, map: HTMLCanv
 }
 
 fn step(edit world: World, edit teacher: Teacher?) {
+  // The teacher may have been stopped in mid-stroke, and the person mustn't go on from there.
+  if @lesson is none and teacher.take() is not none { world.move_hand(@chosen, none) }
   if replace(edit @wants_dip, false) { world.dip(@chosen) }
   if replace(edit @wants_peel, false) { world.peel_masks() }
 
   own_hand = @follower.step()
-  if @lesson is not none and edit teacher is some(present) {
+  if edit teacher is some(present) {
     teach(edit present, edit world)
   } else {
     world.move_hand(@chosen, own_hand)

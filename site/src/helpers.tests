@@ -30,7 +30,7 @@ pub fn let_pass(tab: BrowserTab, time: Duration) {
 }
 
 // The sheet is centered, with 32 points to spare on its tighter sides.
-fn pixel_for(tab: BrowserTab, x: F64, y: F64) -> (F64, F64) {
+pub fn pixel_for(tab: BrowserTab, x: F64, y: F64) -> (F64, F64) {
   box = tab.bounding_box(css("#sheet"))
   scale = min(box.width / 664, box.height / 464)
   (box.width / 2 + (x - 300) * scale, box.height / 2 + (y - 200) * scale)

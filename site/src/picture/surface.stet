@@ -94,7 +94,10 @@ fn Surface.under_water(self, painted: Rgb, uv: Vec2, height: F32, relief: Rgba) 
   step = toward_light * @cell_size() * 1.3
   (near, far) = (@water.sample(uv + step).r, @water.sample(uv + step * 2.2).r)
   facing = @water.sample(uv - step).r - near
-  glint = smoothstep(0.3, 1.1, near - far) * smoothstep(0.5, 1.1, height)
+
+  // A thin line has no room for a glint, which would hide its color.
+  bulk = min(height, @water.sample(uv - step * 3).r)
+  glint = smoothstep(0.3, 1.1, near - far) * smoothstep(0.5, 1.1, bulk)
   window = smoothstep(0.9, 0.1, (uv - vec2(0.25, 0.15)).length())
   draped = smoothstep(0, 0.25, height) * smoothstep(1, 0.4, height)
   sparkle = smoothstep(0.2, 0.55, relief.g) * draped * (0.05 + window * 0.16)
