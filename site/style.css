@@ -81,9 +81,11 @@ aside b { font-weight: 600; }
 .key .number { margin-left: auto; }
 
 aside dl { display: grid; gap: 3px; margin: 0; font-size: 12px; }
-aside dl div { display: grid; grid-template-columns: 78px minmax(0, 1fr) 58px; gap: 6px; align-items: center; }
+#ledger div, #brush-water div { display: grid; grid-template-columns: 78px minmax(0, 1fr) 58px; gap: 6px; align-items: center; }
 aside dt, aside dd { margin: 0; font-size: inherit; color: inherit; white-space: nowrap; }
 aside progress { display: block; width: 100%; }
+aside .number { text-align: right; }
+aside .shortcuts div { padding: 0; border: 0; }
 #balance { font-size: 12px; }
 
 /* A narrow window has everything in one column, and scrolls. */
@@ -92,5 +94,6 @@ aside progress { display: block; width: 100%; }
   main { grid-template: "masthead" "desk" "box" "gauges" 1fr / minmax(0, 1fr); height: auto; min-height: 100dvh; }
   main > header { padding-bottom: 12px; }
   #sheet { flex: none; height: min(70vw, 80dvh); }
+  aside .keys { display: none; }
   .caption { height: 78px; font-size: 15px; }
 }

@@ -3,13 +3,14 @@ import widgets/tooltips { Tooltips }
 import ./easel
 import ./survey { Accounts }
 import ./views/dampness { Dampness }
+import ./views/keys { Keys }
 import ./views/ledger { Ledger }
 import ./views/masthead { Masthead }
 import ./views/paint_box { PaintBox }
 import ./views/sheet { Sheet }
 
 view Page() {
-  <main class="light">
+  <main class="light" on.keydown={keys.press(event)}>
     <Masthead/>
     <div class="desk">
       <Sheet/>
@@ -19,6 +20,7 @@ view Page() {
     <aside>
       <Dampness/>
       <Ledger accounts={easel.reading?.accounts() else Accounts {}}/>
+      <Keys/>
     </aside>
     <Tooltips/>
   </main>

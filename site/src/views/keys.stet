@@ -1,0 +1,37 @@
+// Keyboard shortcuts, since a wash won't wait while the painter hunts for a button.
+import widgets/shortcuts { Command, Listener, Sheet }
+import ../easel
+import ../physics/brush { dripping }
+
+type Shortcut = brush | tissue | drop | dryer | dampness
+
+const commands: List<Command<Shortcut>> = [
+  Command { id: :brush, label: "Take the brush", keys: "b" },
+  Command { id: :tissue, label: "Take the tissue", keys: "t" },
+  Command { id: :drop, label: "Fill with clean water", keys: "w" },
+  Command { id: :dryer, label: "Hair dryer on or off", keys: "h" },
+  Command { id: :dampness, label: "Show or hide the damp", keys: "d" },
+]
+
+var listener = Listener()
+
+pub fn press(event: KeyEvent) {
+  shortcut = @listener.press(event, commands) else return
+  match shortcut {
+    :brush => easel.choose(:tool(:brush))
+    :tissue => easel.choose(:tool(:tissue))
+    :drop => {
+      easel.choose(:clean_water)
+      easel.choose(:wetness(dripping))
+    }
+    :dryer => easel.choose(:dryer(not easel.settings.conditions.has_dryer))
+    :dampness => easel.show_dampness(not easel.shows_dampness)
+  }
+}
+
+pub view Keys() {
+  <section class="keys">
+    <h2>"Keys"</h2>
+    <Sheet commands={commands}/>
+  </section>
+}

@@ -1,0 +1,15 @@
+import test_tabs { css, open_tab }
+
+test "each key does what the list says" with test_tabs {
+  tab = open_tab("/")
+  tab.press("t")
+  expect tab.attribute("Tissue", "aria-pressed") == "true"
+  tab.press("b")
+  expect tab.attribute("Brush", "aria-pressed") == "true"
+  tab.press("w")
+  expect tab.texts(css("#recipe")) == ["Clean water"] and tab.value("Water") == "100"
+  tab.press("h")
+  expect tab.attribute("Hair dryer", "aria-pressed") == "true"
+  tab.press("d")
+  expect tab.is_checked("Show it on the sheet")
+}
