@@ -73,7 +73,7 @@ aside section { display: grid; gap: 8px; font-size: 13px; }
 aside h2 { margin: 0; font: italic 16px/1.2 var(--font-heading); }
 aside p { margin: 0; }
 aside b { font-weight: 600; }
-#damp-map { width: 240px; height: 160px; background: white; box-shadow: 0 1px 3px #0004; }
+#damp-map { justify-self: center; width: 240px; height: 160px; background: white; box-shadow: 0 1px 3px #0004; }
 
 .key { display: grid; gap: 3px; margin: 0; padding: 0; font-size: 12px; list-style: none; }
 .key li { display: flex; gap: 6px; align-items: center; margin: 0; white-space: nowrap; }

@@ -102,6 +102,6 @@ fn Surface.under_water(self, painted: Rgb, uv: Vec2, height: F32, relief: Rgba) 
   draped = smoothstep(0, 0.25, height) * smoothstep(1, 0.4, height)
   sparkle = smoothstep(0.2, 0.55, relief.g) * draped * (0.05 + window * 0.16)
   sheen = smoothstep(0.55, 0.8, noise(uv * vec2(9, 13) + height * 1.5) + relief.g * 0.16)
-  shine = glint * 0.6 + sparkle + sheen * smoothstep(0.4, 1, height) * (0.03 + window * 0.09)
+  shine = glint * 0.36 + sparkle + sheen * smoothstep(0.4, 1, height) * (0.015 + window * 0.025)
   (painted * (1 - smoothstep(-0.2, -1.6, facing) * 0.3)).mix(rgb(1, 1, 1), shine)
 }
