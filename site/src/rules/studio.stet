@@ -9,7 +9,7 @@ import ./flow { Plan }
 import ./kit { Holder, Kit, deal, gather }
 import ./load { Load }
 import ./pigment { Slot, pigment_count }
-import ./sheet { Side, pigment_on }
+import ./sheet { Side, is_fenced, pigment_on, pigment_within }
 import ./trade { Trade, is_fair, trade_with_rows, water_on }
 
 // `kits` has just one Kit, which is in a Buffer so that it can stay on the GPU.
@@ -51,6 +51,14 @@ pub fn Studio.advance(edit self, plans: gpu.Buffer<Plan>) {
   require plans.size == @cells.size
   claim every slot in 0..pigment_count { @unaccounted(slot) == (old self).unaccounted(slot) }
   claim every k in 0..@cells.size { keeps_stains((old @cells).items()[k], @cells.items()[k]) }
+  claim every slot in 0..pigment_count {
+    every region: List<Bool> {
+      if is_fenced(region, (old @cells).items(), @width) {
+        pigment_within(region, @cells.items(), slot)
+          == pigment_within(region, (old @cells).items(), slot)
+      }
+    }
+  }
 
   sheet.advance(@cells, plans, @width, edit @spare_cells)
   swap(edit @cells, edit @spare_cells)
