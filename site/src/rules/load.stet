@@ -58,19 +58,6 @@ pub proof fn equal_portions_add_up(load: Load, portions: [Load], count: Side) {
   require portions.size == count
     and every portion in portions { identical(portion, load.portion(count)) }
   claim add_up_to(load, load, portions, count)
-
-  sum_bounds(
-    portions,
-    portion => portion.water.held,
-    load.water.held / count,
-    load.water.held / count,
-  )
-  prove every slot in 0..pigment_count {
-    pigment_in_all(portions, slot) == load.pigments[slot].held / count * count
-  } by {
-    share = load.pigments[slot].held / count
-    sum_bounds(portions, portion => portion.pigments[slot].held, share, share)
-  }
 }
 
 // Puts this load's portions back together.

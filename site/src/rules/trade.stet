@@ -106,6 +106,7 @@ fn trade_with_band(edit band: [Cell], width: Side, edit portions: [Load], trades
   claim is_exchange(old band, old portions, band, portions)
 
   gpu.each_index(portions.size, y => {
+    // The rows are proved as if they traded one after another, which gives the same result.
     invariant is_exchange(old band, old portions, band, portions)
 
     spec (band_before, portions_before) = (band, portions)

@@ -24,8 +24,6 @@ proof fn one_row_balances(
   } by {
     splits_in_three(cells, slot, from, to)
     splits_in_three(old_cells, slot, from, to)
-    sum_without(loads, y, load => load.pigments[slot].held)
-    sum_without(old_loads, y, load => load.pigments[slot].held)
     prove identical(loads.without(y), old_loads.without(y))
   }
 }
@@ -36,6 +34,4 @@ proof fn splits_in_three(cells: [Cell], slot: Slot, from: Size, to: Size) {
     == pigment_on(cells[..from], slot)
       + pigment_on(cells[from..to], slot)
       + pigment_on(cells[to..], slot)
-
-  prove identical(cells, cells[..from] + cells[from..to] + cells[to..])
 }
