@@ -88,6 +88,16 @@ aside .number { text-align: right; }
 aside .shortcuts div { padding: 0; border: 0; }
 #balance { font-size: 12px; }
 
+/* A small laptop keeps the paint box to one row. */
+
+@media (861px <= width <= 1220px) {
+  .paint-box, .board { column-gap: 8px; }
+  .pans { gap: 5px; }
+  .pan, .pan .swatch { width: 24px; }
+  #recipe { width: 135px; }
+  .loading input[type="range"] { width: 100px; }
+}
+
 /* A narrow window has everything in one column, and scrolls. */
 
 @media (max-width: 860px), (max-height: 500px) {

@@ -1,4 +1,4 @@
-import test_tabs { becomes_true, css, open_tab, wait }
+import test_tabs { BrowserTab, becomes_true, css, open_tab, wait }
 import ./helpers {
   color_at, drag, is_blue, is_pink, is_white, let_pass, look, move_to, open_page, pixel_for,
 }
@@ -237,4 +237,57 @@ test "painting can go on after the GPU is lost and found" {
   drag(tab, (100, 100), (250, 100))
   look(tab)
   expect is_blue(color_at(tab, 180, 100))
+}
+
+test "clean water shows as a gray patch" {
+  set_time_limit(12m)
+  tab = open_page()
+  tab.click("Mop")
+  tab.click("Clean water")
+  drag(tab, (100, 100), (250, 100))
+  let_pass(tab, 1s)
+  look(tab)
+  wet = color_at(tab, 180, 100)
+  expect wet.r + 8 < color_at(tab, 180, 200).r and (wet.r - wet.b).abs() < 12
+}
+
+// How pale the sheet is along three lines from its middle. One might find a gap in a ragged rim.
+fn paleness_from_middle(tab: BrowserTab) -> List<Int> {
+  List.filled_by(72, k => {
+    (distance, slope) = (F64(k / 3) * 5, F64(k % 3 - 1) * 0.4)
+    color_at(tab, 300 + distance, 200 + distance * slope).g
+  })
+}
+
+test "a drop on a damp wash leaves a pale bloom with a dark rim" {
+  set_time_limit(12m)
+  tab = open_page()
+  tab.click("Mop")
+  tab.click("Phthalo blue")
+  tab.type("Water", "25")
+  for y in 120..=280 by 40 { drag(tab, (180, F64(y)), (420, F64(y))) }
+  move_to(tab, 300, 200)
+  expect becomes_true(30s, () => tab.has_text(css("#spot"), "damp paper"))
+  move_to(tab, 625, 200)
+  look(tab)
+  before = paleness_from_middle(tab)
+
+  tab.press("w")
+  drag(tab, (300, 200), (300, 200))
+  let_pass(tab, 5s)
+  look(tab)
+  after = paleness_from_middle(tab)
+  expect after[0] > before[0] + 40
+  expect List.filled_by(after.size, k => before[k] - after[k]).any(darkening => darkening > 25)
+}
+
+test "a lesson that's left alone gives way to the next, and loses no pigment on the way" {
+  set_time_limit(20m)
+  tab = open_page(address: "/?paper=scrap")
+  let_pass(tab, 55s)
+  expect tab.has_text(css(".caption"), "colored glass")
+    and tab.has_text(css("#balance"), "none is lost")
+  expect becomes_true(10s, () => tab.has_text(css(".caption"), "masking fluid"))
+  look(tab)
+  expect is_white(color_at(tab, 160, 170))
 }
