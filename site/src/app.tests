@@ -206,7 +206,7 @@ test "a finger that interrupts the teacher's stroke gets its own paint, and no l
   tab.finger_up()
   look(tab)
   expect is_blue(color_at(tab, 297, 362))
-  for x in 150..330 by 10 { expect not is_blue(color_at(tab, F64(x), 200)) }
+  for x in 100..500 by 4 { expect is_white(color_at(tab, F64(x), 160)) }
 }
 
 test "a new sheet is white, and a lesson starts on another" {
