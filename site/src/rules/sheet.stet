@@ -60,6 +60,13 @@ pub fn advance(
 
   claim every k in 0..before.size { keeps_stains(before.items()[k], after.items()[k]) }
 
+  // Nothing is left floating on dry paper.
+  claim every cell in after.items() {
+    if cell.is_dry() {
+      every slot in 0..pigment_count { cell.deposits[slot].floating == 0 }
+    }
+  }
+
   // A white that the painter has saved can't be spoiled, and a dry painting can't fade.
   claim every k in 0..before.size {
     if not is_open(before.items()[k]) {
