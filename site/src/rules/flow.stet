@@ -24,7 +24,7 @@ pub fn is_open(cell: Cell) -> Bool {
 
 // Water can run onto dry paper, but it arrives clean. Each neighbor may fill a quarter of the room
 // in a cell, so that all four together can't make it overflow.
-fn spilled(from: Cell, to: Cell, share: Share) -> Amount {
+pub fn spilled(from: Cell, to: Cell, share: Share) -> Amount {
   claim result * whole <= from.film * share and result * 4 <= brim - to.film
 
   if from.is_masked() or to.is_masked() { return 0 }
@@ -82,6 +82,7 @@ pub fn color_taken(here: Site, around: Neighbors, slot: Slot) -> i32 {
 pub fn flowed(here: Site, around: Neighbors) -> Cell {
   claim never panics
   claim result.cover == here.cell.cover
+  claim result.water() == here.cell.water() - water_given(here, around) + water_taken(here, around)
   claim if here.cell.is_masked() { result.water() == here.cell.water() }
   claim every slot in 0..pigment_count {
     result.deposits[slot].settled == here.cell.deposits[slot].settled

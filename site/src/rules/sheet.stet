@@ -6,11 +6,19 @@ import ./flow { Neighbors, Plan, Site, flowed, is_open }
 import ./pigment { Slot, pigment_count }
 
 part lemmas/sheet
+part lemmas/water
 
 // How many cells a sheet has along one side.
 pub type Side = Int where 1 <= it <= 2048
 
 pub spec fn pigment_on(cells: [Cell], slot: Slot) -> Int { cells.sum(cell => cell.pigment(slot)) }
+
+pub spec fn water_on(cells: [Cell]) -> Int { cells.sum(cell => cell.water()) }
+
+// Whether no water has been made, and no more has gone than the plans asked to evaporate.
+pub spec fn only_evaporates(before: [Cell], plans: [Plan], after: [Cell]) -> Bool {
+  0 <= water_on(before) - water_on(after) <= plans.sum(plan => plan.rates.evaporating)
+}
 
 // A region is any choice of cells, with a Bool for each.
 pub spec fn pigment_within(region: [Bool], cells: [Cell], slot: Slot) -> Int {
@@ -49,6 +57,8 @@ pub fn advance(
     pigment_on(after.items(), slot) == pigment_on(before.items(), slot)
   }
 
+  claim only_evaporates(before.items(), plans.items(), after.items())
+
   // Color never crosses dry or masked paper, in either direction.
   claim every slot in 0..pigment_count {
     every region: List<Bool> {
@@ -78,6 +88,7 @@ pub fn advance(
 
   after.each((k, edit cell) => { cell = next_cell(before.items(), plans.items(), width, k) })
   proof step_is_lawful(before.items(), plans.items(), width, after.items())
+  proof water_is_kept(before.items(), plans.items(), width, after.items())
 }
 
 fn next_cell(cells: [Cell], plans: [Plan], width: Side, k: Size) -> Cell {

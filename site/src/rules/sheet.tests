@@ -30,6 +30,13 @@ test "color leaves by each side as planned, and heavy grains lag" {
   expect amounts_of(:sienna, after) == [0, 1200, 0, 300, 1900, 600, 0, 2400, 0]
 }
 
+test "a flood leaves by each side as planned, and all of it arrives" {
+  var cells = List.filled(9, Cell {})
+  cells[4].film = 1_600_000
+  expect after_steps(cells, 3, 1).map(cell => Int(cell.film))
+    == [0, 400_000, 0, 100_000, 100_000, 200_000, 0, 800_000, 0]
+}
+
 test "water that runs onto dry paper arrives clean" {
   after = after_steps([colored, Cell {}], 2, 1)
   expect after.map(cell => Int(cell.film)) == [56, 8]

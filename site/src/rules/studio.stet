@@ -9,8 +9,8 @@ import ./flow { Plan }
 import ./kit { Holder, Kit, deal, gather }
 import ./load { Load }
 import ./pigment { Slot, pigment_count }
-import ./sheet { Side, is_fenced, pigment_on, pigment_within }
-import ./trade { Trade, is_fair, trade_with_rows, water_on }
+import ./sheet { Side, is_fenced, only_evaporates, pigment_on, pigment_within, water_on }
+import ./trade { Trade, is_fair, trade_with_rows }
 
 // `kits` has just one Kit, which is in a Buffer so that it can stay on the GPU.
 pub type Studio {
@@ -59,6 +59,8 @@ pub fn Studio.advance(edit self, plans: gpu.Buffer<Plan>) {
       }
     }
   }
+
+  claim only_evaporates((old @cells).items(), plans.items(), @cells.items())
 
   sheet.advance(@cells, plans, @width, edit @spare_cells)
   swap(edit @cells, edit @spare_cells)

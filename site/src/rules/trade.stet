@@ -4,7 +4,7 @@ import ./amounts { Amount, Share, brim, part }
 import ./cell { Cell, Deposit, keeps_stains }
 import ./load { Load, Tank, pigment_in_all, same_capacity, water_in_all }
 import ./pigment { Slot, pigment_count, pigment_in }
-import ./sheet { Side, pigment_on }
+import ./sheet { Side, pigment_on, water_on }
 
 part lemmas/trade
 
@@ -25,8 +25,6 @@ pub spec fn is_fair(before: Cell, after: Cell) -> Bool {
     and after.cover == before.cover
     and if before.is_masked() { identical(after, before) }
 }
-
-pub spec fn water_on(cells: [Cell]) -> Int { cells.sum(cell => cell.water()) }
 
 fn trade_water(edit cell: Cell, edit tank: Tank, trade: Trade) {
   claim cell.water() + tank.held == old cell.water() + old tank.held
