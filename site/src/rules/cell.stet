@@ -49,3 +49,8 @@ pub spec fn keeps_stains(before: Cell, after: Cell) -> Bool {
     }
   }
 }
+
+// Whether the cell is covered as it was, and no water has got under the cover.
+pub spec fn keeps_cover(before: Cell, after: Cell) -> Bool {
+  after.cover == before.cover and if before.cover != :bare { after.water() <= before.water() }
+}

@@ -1,6 +1,6 @@
 // One step of the whole sheet, whose cells are kept in rows from the top.
 import gpu
-import ./cell { Cell, keeps_stains }
+import ./cell { Cell, keeps_cover, keeps_stains }
 import ./drying { dried }
 import ./flow { Neighbors, Plan, Site, flowed, is_open }
 import ./pigment { Slot, pigment_count }
@@ -85,6 +85,9 @@ pub fn advance(
       }
     }
   }
+
+  // A mask stays on, and lets no water in.
+  claim every k in 0..before.size { keeps_cover(before.items()[k], after.items()[k]) }
 
   after.each((k, edit cell) => { cell = next_cell(before.items(), plans.items(), width, k) })
   proof step_is_lawful(before.items(), plans.items(), width, after.items())

@@ -4,7 +4,7 @@
 // A type's claim can't read a Buffer. So `new` claims that no pigment is unaccounted for, and each
 // method claims to keep it so. Any method that's added has to claim that too.
 import gpu
-import ./cell { Cell, keeps_stains }
+import ./cell { Cell, keeps_cover, keeps_stains }
 import ./flow { Plan }
 import ./kit { Holder, Kit, deal, gather }
 import ./load { Load }
@@ -36,6 +36,12 @@ pub fn Studio.cell(self, x: Int, y: Int) -> Cell {
 // A dry white sheet, with tape over the outermost `tape_width` cells.
 pub fn Studio.new(width: Side, height: Side, tape_width: Side) -> Studio {
   claim every slot in 0..pigment_count { result.unaccounted(slot) == 0 }
+  claim result.width == width and result.height == height
+  claim every k in 0..width * height {
+    (x, y) = (k % width, k / width)
+    is_inside = tape_width <= x < width - tape_width and tape_width <= y < height - tape_width
+    result.cells.items()[k] == Cell { cover: if is_inside { :bare } else { :tape } }
+  }
 
   cells = gpu.Buffer.filled_by(width * height, k => {
     (x, y) = (k % width, k / width)
@@ -61,6 +67,8 @@ pub fn Studio.advance(edit self, plans: gpu.Buffer<Plan>) {
   }
 
   claim only_evaporates((old @cells).items(), plans.items(), @cells.items())
+  claim every k in 0..@cells.size { keeps_cover((old @cells).items()[k], @cells.items()[k]) }
+  claim identical(@kit(), (old self).kit())
 
   sheet.advance(@cells, plans, @width, edit @spare_cells)
   swap(edit @cells, edit @spare_cells)
@@ -95,8 +103,12 @@ pub fn Studio.touch(edit self, holder: Holder, top: Size, rows: Side, trades: gp
 pub fn Studio.mask(edit self, top: Size, marks: gpu.Buffer<Bool>) {
   require top < @height
   claim every slot in 0..pigment_count { @unaccounted(slot) == (old self).unaccounted(slot) }
+  claim identical(@kit(), (old self).kit())
   claim every k in 0..@cells.size {
-    @cells.items()[k].deposits == (old @cells).items()[k].deposits
+    before = (old @cells).items()[k]
+    takes =
+      marks.items().get(k - top * @width) == true and before.cover == :bare and before.water() == 0
+    @cells.items()[k] == if takes { Cell { ..before, cover: :masking_fluid } } else { before }
   }
 
   first = top * @width
@@ -109,8 +121,10 @@ pub fn Studio.mask(edit self, top: Size, marks: gpu.Buffer<Bool>) {
 
 pub fn Studio.peel_masks(edit self) {
   claim every slot in 0..pigment_count { @unaccounted(slot) == (old self).unaccounted(slot) }
+  claim identical(@kit(), (old self).kit())
   claim every k in 0..@cells.size {
-    @cells.items()[k].deposits == (old @cells).items()[k].deposits
+    before = (old @cells).items()[k]
+    @cells.items()[k] == Cell { ..before, cover: if before.cover == :tape { :tape } else { :bare } }
   }
 
   @cells.each((_, edit cell) => {
