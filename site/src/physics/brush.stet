@@ -11,6 +11,10 @@ import ./units { depth, pigment_units, share, units_per_depth, units_per_strengt
 // A brush's wetness is the depth of water that it would leave on dry paper.
 pub const dripping = 3.6
 
+// The strength of each pigment at which the hairs are clogged, and pick up no more of it. It's
+// twice the strongest paint that can be mixed.
+pub const clogged = 4
+
 // The area that a load could cover at its first wetness. By then a real stroke is getting dry.
 pub type Coverage = Int where 1 <= it <= 1_000_000
 
@@ -18,14 +22,21 @@ pub type Coverage = Int where 1 <= it <= 1_000_000
 pub data Paint { parts: List<Pigment> = [], strength: F32 = 0, wetness: F32 }
 
 pub fn Paint.load(self, coverage: Coverage) -> Load {
+  // A brush's room goes by its size alone, whatever it's dipped in.
+  claim result.water.capacity == water_units(dripping) * coverage
+  claim every slot in 0..pigment_count {
+    result.pigments[slot].capacity == clogged * units_per_strength * coverage
+  }
+
   capacity = water_units(dripping) * coverage
   var load = Load {
     water: Tank { held: min(water_units(@wetness) * coverage, capacity), capacity },
+    pigments: [Tank { capacity: clogged * units_per_strength * coverage }; pigment_count],
   }
 
   for pigment in @parts {
     edit tank = load.pigments[pigment.slot()]
-    tank = tank.plus(pigment_units(@strength / F32(@parts.size)) * coverage)
+    tank = tank.plus(min(pigment_units(@strength / F32(@parts.size)) * coverage, tank.room()))
   }
 
   load

@@ -23,6 +23,23 @@ test "the same brush wets dry paper, and drinks from a puddle" {
   expect puddle.studio.kit().brush.pigments[Pigment.rose.slot()].held > 0
 }
 
+test "a load is shared among its parts, and cut down to what the brush can hold" {
+  mixed = Paint { parts: [:rose, :sienna, :rose], strength: 1.5, wetness: 2 }.load(100)
+  expect strengths_of(mixed, 100) == [0, 0.5, 0, 0, 1, 0] and wetness_of(mixed, 100) == 2
+
+  heaped = Paint { parts: [:rose, :rose], strength: 50, wetness: 50 }.load(100)
+  expect strengths_of(heaped, 100) == [0, 0, 0, 0, 4, 0] and 3.59 < wetness_of(heaped, 100) <= 3.6
+}
+
+test "a small brush in a deep, thick puddle fills up, and then takes no more" {
+  var sheet = scrap()
+  pour(edit sheet, 20, 20, :rose, 30)
+  sheet.dip(Paint { wetness: 0 }, 100)
+  press(edit sheet, 60)
+  expect 3.5 < brush_wetness(sheet) <= 3.6
+  expect 3.5 < strengths_of(sheet.studio.kit().brush, 100)[Pigment.rose.slot()] <= 4
+}
+
 test "a long stroke fades, and ends up skipping the hollows" {
   var sheet = Painting.new(300, 20, 1)
   sheet.dip(Paint { parts: [:sienna], strength: 1, wetness: 1 }, 1200)

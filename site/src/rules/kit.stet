@@ -28,6 +28,12 @@ pub fn Kit.with_load(self, holder: Holder, load: Load) -> Kit {
   if holder == :brush { Kit { ..self, brush: load } } else { Kit { ..self, tissue: load } }
 }
 
+// Whether the brush has just the room that's wanted, and just the pigment, unless the pan ran out.
+pub spec fn is_loaded(brush: Tank, wanted: Tank, pan: Tank) -> Bool {
+  brush.capacity == wanted.capacity
+    and (brush.held == wanted.held or (brush.held < wanted.held and pan.held == 0))
+}
+
 // Brings the brush to the wanted load. Pigment that it lacks comes from the pans, and any that it
 // has too much of is wiped on the tissue, so none is ever rinsed away or put back.
 pub fn Kit.after_dip(self, wanted: Load) -> Kit {
@@ -37,16 +43,26 @@ pub fn Kit.after_dip(self, wanted: Load) -> Kit {
     result.painted(slot) == @painted(slot) and result.dipped(slot) >= @dipped(slot)
   }
 
+  claim load.same_capacity(result.tissue, @tissue)
+  claim every slot in 0..pigment_count {
+    if @brush.pigments[slot].held <= @tissue.pigments[slot].room() {
+      is_loaded(result.brush.pigments[slot], wanted.pigments[slot], result.pans[slot])
+    }
+  }
+
   var after = self
   after.brush.water = wanted.water
   for slot in 0..pigment_count {
     (pan, brush, tissue) = (@pans[slot], @brush.pigments[slot], @tissue.pigments[slot])
     lack = wanted.pigments[slot].held - brush.held
-    taken = lack.clamp(0, min(pan.held, brush.room()))
+    taken = lack.clamp(0, pan.held)
     wiped = (-lack).clamp(0, tissue.room())
+    held = brush.held + taken - wiped
     after.pans[slot] = pan.plus(-taken)
-    after.brush.pigments[slot] = brush.plus(taken - wiped)
     after.tissue.pigments[slot] = tissue.plus(wiped)
+
+    // Only a full tissue could leave too much on the brush, and a studio's is never full.
+    after.brush.pigments[slot] = Tank { held, capacity: max(wanted.pigments[slot].capacity, held) }
   }
 
   after

@@ -6,8 +6,8 @@
 import gpu
 import ./cell { Cell, keeps_cover, keeps_stains }
 import ./flow { Plan }
-import ./kit { Holder, Kit, deal, gather }
-import ./load { Load }
+import ./kit { Holder, Kit, deal, gather, is_loaded }
+import ./load { Load, plenty, same_capacity }
 import ./pigment { Slot, pigment_count }
 import ./sheet { Side, is_fenced, only_evaporates, pigment_on, pigment_within, water_on }
 import ./trade { Trade, is_fair, trade_with_rows }
@@ -26,6 +26,12 @@ pub spec fn Studio.unaccounted(self, slot: Slot) -> Int {
   @kit().painted(slot) - pigment_on(@cells.items(), slot)
 }
 
+// A tissue that could hold a whole pan always has room for what's wiped off the brush. `new` claims
+// this too, and no method changes the tissue's size.
+pub spec fn Studio.has_roomy_tissue(self) -> Bool {
+  every slot in 0..pigment_count { @kit().tissue.pigments[slot].capacity == plenty }
+}
+
 // On a page, only code that runs on the GPU can call these two.
 pub fn Studio.kit(self) -> Kit { @kits.items()[0] }
 
@@ -36,6 +42,7 @@ pub fn Studio.cell(self, x: Int, y: Int) -> Cell {
 // A dry white sheet, with tape over the outermost `tape_width` cells.
 pub fn Studio.new(width: Side, height: Side, tape_width: Side) -> Studio {
   claim every slot in 0..pigment_count { result.unaccounted(slot) == 0 }
+  claim result.has_roomy_tissue()
   claim result.width == width and result.height == height
   claim every k in 0..width * height {
     (x, y) = (k % width, k / width)
@@ -77,6 +84,13 @@ pub fn Studio.advance(edit self, plans: gpu.Buffer<Plan>) {
 pub fn Studio.dip(edit self, wanted: Load) {
   claim every slot in 0..pigment_count { @unaccounted(slot) == (old self).unaccounted(slot) }
   claim identical(@cells.items(), (old @cells).items())
+  claim same_capacity(@kit().tissue, (old self).kit().tissue)
+  claim @kit().brush.water == wanted.water
+  claim every slot in 0..pigment_count {
+    if (old self).unaccounted(slot) == 0 and (old self).has_roomy_tissue() {
+      is_loaded(@kit().brush.pigments[slot], wanted.pigments[slot], @kit().pans[slot])
+    }
+  }
 
   @kits.each((_, edit kit) => { kit = kit.after_dip(wanted) })
 }
@@ -87,10 +101,11 @@ pub fn Studio.touch(edit self, holder: Holder, top: Size, rows: Side, trades: gp
   claim every slot in 0..pigment_count { @unaccounted(slot) == (old self).unaccounted(slot) }
   claim every k in 0..@cells.size { is_fair((old @cells).items()[k], @cells.items()[k]) }
 
-  // The sheet gains just the water that the holder loses, and the holder gets no bigger.
+  // The sheet gains just the water that the holder loses, and neither holder gets any bigger.
   claim water_on(@cells.items()) + @kit().load(holder).water.held
     == water_on((old @cells).items()) + (old self).kit().load(holder).water.held
-  claim load.same_capacity(@kit().load(holder), (old self).kit().load(holder))
+  claim same_capacity(@kit().brush, (old self).kit().brush)
+  claim same_capacity(@kit().tissue, (old self).kit().tissue)
 
   spec before = @kit().load(holder)
   var portions = deal(@kits, holder, rows)
