@@ -10,7 +10,7 @@ import ./kit { Holder, Kit, deal, gather, is_loaded }
 import ./load { Load, plenty, same_capacity }
 import ./pigment { Slot, pigment_count }
 import ./sheet { Side, is_fenced, only_evaporates, pigment_on, pigment_within, water_on }
-import ./trade { Trade, is_fair, trade_with_rows }
+import ./trade { Trade, is_fair, spares_the_rest, trade_with_rows }
 
 // `kits` has just one Kit, which is in a Buffer so that it can stay on the GPU.
 pub type Studio {
@@ -100,6 +100,11 @@ pub fn Studio.touch(edit self, holder: Holder, top: Size, rows: Side, trades: gp
   require top + rows <= @height and trades.size == rows * @width
   claim every slot in 0..pigment_count { @unaccounted(slot) == (old self).unaccounted(slot) }
   claim every k in 0..@cells.size { is_fair((old @cells).items()[k], @cells.items()[k]) }
+  claim spares_the_rest((old @cells).items(), @cells.items(), top * @width, trades.items())
+  claim identical(@kit(), match holder {
+    :brush => Kit { ..(old self).kit(), brush: @kit().brush }
+    :tissue => Kit { ..(old self).kit(), tissue: @kit().tissue }
+  })
 
   // The sheet gains just the water that the holder loses, and neither holder gets any bigger.
   claim water_on(@cells.items()) + @kit().load(holder).water.held

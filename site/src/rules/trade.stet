@@ -26,6 +26,14 @@ pub spec fn is_fair(before: Cell, after: Cell) -> Bool {
     and if before.is_masked() { identical(after, before) }
 }
 
+// Whether only the cells that have a trade were changed. The trades begin at cell `first`.
+pub spec fn spares_the_rest(before: [Cell], after: [Cell], first: Int, trades: [Trade?]) -> Bool {
+  before.size == after.size and every k in 0..after.size {
+    has_trade = first <= k < first + trades.size and trades[k - first] is not none
+    has_trade or identical(after[k], before[k])
+  }
+}
+
 fn trade_water(edit cell: Cell, edit tank: Tank, trade: Trade) {
   claim cell.water() + tank.held == old cell.water() + old tank.held
 
@@ -70,6 +78,7 @@ fn trade_with_row(edit row: [Cell], edit load: Load, trades: [Trade?]) {
   require trades.size == row.size
   claim same_capacity(load, old load)
   claim every x in 0..row.size { is_fair((old row)[x], row[x]) }
+  claim spares_the_rest(old row, row, 0, trades)
   claim water_on(row) + load.water.held == water_on(old row) + old load.water.held
   claim every slot in 0..pigment_count {
     pigment_on(row, slot) + load.pigments[slot].held
@@ -92,6 +101,7 @@ pub fn trade_with_rows(
 ) {
   require trades.size == portions.size * width and top * width + trades.size <= cells.size
   claim is_exchange((old cells).items(), (old portions).items(), cells.items(), portions.items())
+  claim spares_the_rest((old cells).items(), cells.items(), top * width, trades.items())
 
   first = top * width
   cells.edit_items((edit all) => portions.edit_items((edit loads) => {
@@ -102,10 +112,12 @@ pub fn trade_with_rows(
 fn trade_with_band(edit band: [Cell], width: Side, edit portions: [Load], trades: [Trade?]) {
   require band.size == trades.size == portions.size * width
   claim is_exchange(old band, old portions, band, portions)
+  claim spares_the_rest(old band, band, 0, trades)
 
   gpu.each_index(portions.size, y => {
     // The rows are proved as if they traded one after another, which gives the same result.
     invariant is_exchange(old band, old portions, band, portions)
+    invariant spares_the_rest(old band, band, 0, trades)
 
     spec (band_before, portions_before) = (band, portions)
     edit row = band.chunk(y, width)
