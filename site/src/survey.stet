@@ -2,17 +2,44 @@
 import gpu
 import shading { Vec2 }
 import ./physics/stage { Stage, stage_count, stage_of }
+import ./rules/amounts { brim }
 import ./rules/cell { Cell }
 import ./rules/kit { Kit }
 import ./rules/pigment { Pigment, pigment_count }
+import ./rules/sheet { Side, longest_side }
 import ./rules/studio { Studio }
+
+spec fn all_pigment_in(cell: Cell) -> Int {
+  cell.deposits.sum(deposit => deposit.floating + deposit.settled)
+}
+
+spec fn all_pigment_on(cells: [Cell]) -> Int { cells.sum(all_pigment_in) }
 
 // `stages` counts the cells at each stage, leaving out those under the tape.
 data Tally { stages: [i32; stage_count] = [0; stage_count], pigment: Int = 0 }
 
 fn Tally.count(edit self, cell: Cell) {
+  claim @pigment == old @pigment + all_pigment_in(cell)
+
   if cell.cover != :tape { @stages[Int(stage_of(cell))] += 1 }
   for slot in 0..pigment_count { @pigment += cell.pigment(slot) }
+}
+
+fn tally_of(row: [Cell]) -> Tally {
+  require row.size <= longest_side
+  claim never panics
+  claim result.pigment == all_pigment_on(row)
+
+  var tally = Tally {}
+  for x, cell in row {
+    invariant every stage in 0..stage_count { 0 <= tally.stages[stage] <= x }
+    invariant 0 <= tally.pigment <= x * pigment_count * brim
+    invariant tally.pigment == all_pigment_on(row[..x])
+
+    tally.count(cell)
+  }
+
+  tally
 }
 
 // Its parts are all from one moment, so they agree however long they take to be read back.
@@ -20,14 +47,29 @@ pub type Survey { rows: gpu.Buffer<Tally>, spots: gpu.Buffer<Cell>, kits: gpu.Bu
 
 // `spot` is the place under the hand, in cells.
 pub fn Survey.of(studio: Studio, spot: Vec2) -> Survey {
+  // Each unit of pigment on the sheet is counted once.
+  claim result.rows.items().sum(tally => tally.pigment) == all_pigment_on(studio.cells.items())
+  claim identical(result.kits.items(), studio.kits.items())
+
   rows = gpu.Buffer.filled_by(studio.height, y => {
-    var tally = Tally {}
-    for x in 0..studio.width { tally.count(studio.cell(x, y)) }
-    tally
+    tally_of(studio.cells.items()[y * studio.width..(y + 1) * studio.width])
   })
+
+  proof rows_add_up(rows.items(), studio.cells.items(), studio.width, studio.height)
 
   (column, row) = (spot.x.to_int_clamped(0, studio.width), spot.y.to_int_clamped(0, studio.height))
   Survey { rows, spots: gpu.Buffer.filled_by(1, _ => studio.cell(column, row)), kits: studio.kits }
+}
+
+proof fn rows_add_up(rows: [Tally], cells: [Cell], width: Side, count: Size) {
+  require count <= rows.size and rows.size * width == cells.size
+  require every y in 0..rows.size {
+    identical(rows[y], tally_of(cells[y * width..(y + 1) * width]))
+  }
+
+  claim rows[..count].sum(tally => tally.pigment) == all_pigment_on(cells[..count * width])
+
+  if count > 0 { rows_add_up(rows, cells, width, count - 1) }
 }
 
 pub type Reading { rows: List<Tally>, pub readonly spot: Cell, kit: Kit }
@@ -60,9 +102,17 @@ pub data Accounts {
   brush_water_percent: Int = 0,
 }
 
-pub fn Accounts.missing(self) -> Int { @dipped - @brush - @sheet - @tissue }
+pub fn Accounts.missing(self) -> Int {
+  claim @brush + @sheet + @tissue + result == @dipped
+
+  @dipped - @brush - @sheet - @tissue
+}
 
 pub fn Reading.accounts(self) -> Accounts {
+  claim result.sheet == @rows.sum(tally => tally.pigment)
+  claim result.dipped - result.brush - result.tissue
+    == range_list(0, pigment_count).sum(slot => @kit.painted(slot))
+
   Accounts {
     dipped: Pigment.all.sum(pigment => @kit.dipped(pigment.slot())),
     brush: @kit.brush.pigments.sum(tank => tank.held),

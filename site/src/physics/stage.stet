@@ -1,6 +1,6 @@
 // The stages that painters name as paper dries. Timing a stroke means knowing which one it's at.
 import ../rules/cell { Cell }
-import ./units { depth }
+import ./units { water_units }
 
 pub table Stage | label: Str | color: u32 | advice: Str {
   flooded       | "Flooded"  | 0x27479e   | "runs if it's tilted"
@@ -12,15 +12,25 @@ pub table Stage | label: Str | color: u32 | advice: Str {
 
 pub const stage_count = 5
 
+// The deepest film at each of these stages. They're whole numbers, so that a claim holds on any
+// GPU.
+const moist_film = water_units(0.4)
+const wet_film = water_units(1.8)
+
 // The last unit of water still counts as damp, since the rules let color in until that's gone.
 pub fn stage_of(cell: Cell) -> Stage {
+  claim (result == :dry) == (cell.film == 0 and cell.soaked == 0)
+  claim (result == :damp) == (cell.film == 0 and cell.soaked > 0)
+
   if cell.is_dry() { return :dry }
   if cell.film == 0 { return :damp }
-  if depth(cell.film) < 0.4 { :moist } else if depth(cell.film) < 1.8 { :wet } else { :flooded }
+  if cell.film <= moist_film { :moist } else if cell.film <= wet_film { :wet } else { :flooded }
 }
 
 test "a cell's stage follows its water, down to the last unit" {
   expect stage_of(Cell {}) == :dry and stage_of(Cell { soaked: 1 }) == :damp
   expect stage_of(Cell { film: 1 }) == :moist and stage_of(Cell { film: 65_536 }) == :wet
   expect stage_of(Cell { film: 200_000 }) == :flooded
+  expect [26_214, 26_215, 117_964, 117_965].map(film => stage_of(Cell { film: i32(film) }))
+    == [:moist, :wet, :wet, :flooded]
 }

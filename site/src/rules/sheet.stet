@@ -8,8 +8,10 @@ import ./pigment { Slot, pigment_count }
 part lemmas/sheet
 part lemmas/water
 
+pub const longest_side = 2048
+
 // How many cells a sheet has along one side.
-pub type Side = Int where 1 <= it <= 2048
+pub type Side = Int where 1 <= it <= longest_side
 
 pub spec fn pigment_on(cells: [Cell], slot: Slot) -> Int { cells.sum(cell => cell.pigment(slot)) }
 

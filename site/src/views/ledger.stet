@@ -13,10 +13,7 @@ pub view Ledger(accounts: Accounts) {
       <Entry name="On the sheet" amount={accounts.sheet} total={accounts.dipped}/>
       <Entry name="On the tissue" amount={accounts.tissue} total={accounts.dipped}/>
     </dl>
-    <p id="balance" class="muted">
-      "Of {milligrams(accounts.dipped)} from the pans, "
-      if accounts.missing() == 0 { "none is lost." } else { "{accounts.missing()} units are lost." }
-    </p>
+    <p id="balance" class="muted">{balance(accounts)}</p>
     <dl id="brush-water">
       <div>
         <dt>"Brush's water"</dt>
@@ -39,6 +36,11 @@ view Entry(name: Str, amount: Int, total: Int) {
     <dd><progress aria-label={name} max={max(total, 1)} value={amount}></progress></dd>
     <dd class="number">{milligrams(amount)}</dd>
   </div>
+}
+
+fn balance(accounts: Accounts) -> Text {
+  loss = if accounts.missing() == 0 { "none is" } else { "{accounts.missing()} units are" }
+  "Of {milligrams(accounts.dipped)} from the pans, {loss} lost."
 }
 
 fn milligrams(amount: Int) -> Text { "{(F64(amount) / units_per_milligram).to_fixed(1)} mg" }
