@@ -30,6 +30,20 @@ test "a stroke leaves blue where it was made, and nowhere else" {
   expect is_white(color_at(tab, 180, 125)) and is_white(color_at(tab, 280, 100))
 }
 
+test "the page opens on the full sheet, which takes paint from corner to corner, as the postcard does" {
+  set_time_limit(12m)
+  (address, load) = each(("/?lesson=none", "57.6 mg"), ("/?paper=postcard&lesson=none", "14.4 mg"))
+  tab = open_page(address: address)
+  tab.click("Mop")
+  drag(tab, (0, 0), (600, 400))
+  look(tab)
+
+  // The bead's top left edge has a glint, so that corner is looked at from a little farther in.
+  expect is_blue(color_at(tab, 18, 18)) and is_blue(color_at(tab, 587, 387))
+  expect is_blue(color_at(tab, 300, 200)) and is_white(color_at(tab, 300, 250))
+  expect tab.texts(css("#balance")) == ["Of {load} from the pans, none is lost."]
+}
+
 test "the teacher paints and explains, until the person touches the sheet" {
   set_time_limit(12m)
   tab = open_page(address: "/?paper=scrap&lesson=timing")

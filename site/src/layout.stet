@@ -15,6 +15,11 @@ pub table Paper | label: Str              | width: Side | height: Side | tape_wi
   scrap         | "Scrap, under a lens"   | 120         | 80           | 2
 }
 
+// Cells are square, and the tape that stops the paint is as wide as the tape that's drawn.
+claim every paper: Paper {
+  paper.width * 400 == paper.height * 600 and paper.tape_width * 600 == tape_points * paper.width
+}
+
 pub fn Paper.cells_per_point(self) -> F32 { F32(@width) / sheet_size.x }
 
 // Centers the board in a picture of this size, with a little of the desk around it.
