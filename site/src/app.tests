@@ -1,4 +1,4 @@
-import test_tabs { BrowserTab, becomes_true, css, open_tab, wait }
+import test_tabs { BrowserTab, TestColor, becomes_true, css, open_tab, wait }
 import ./helpers {
   color_at, drag, is_blue, is_pink, is_white, let_pass, look, move_to, open_page, pixel_for,
 }
@@ -73,6 +73,38 @@ test "masking fluid shows green, and saves the white of the paper from a wash" {
   look(tab)
   expect is_white(color_at(tab, 300, 200))
   expect is_pink(color_at(tab, 270, 215)) and is_pink(color_at(tab, 330, 185))
+}
+
+// A column of the picture, at steps that don't line up with the cells.
+fn colors_down(tab: BrowserTab, x: F64) -> List<TestColor> {
+  List.filled_by(30, k => color_at(tab, x, 140 + F64(k) * 4))
+}
+
+// The line is one cell wide, from 300 to 305, and the picture blends each cell with its neighbors.
+test "no color shows beyond the thinnest line of masking fluid, even once it's peeled" {
+  set_time_limit(12m)
+  tab = open_page()
+  look(tab)
+  bare = colors_down(tab, 306)
+  tab.click("Mask")
+  tab.click("Rigger")
+  drag(tab, (302.5, 0), (302.5, 400))
+  look(tab)
+  beside_the_mask = colors_down(tab, 306)
+
+  tab.click("Permanent rose")
+  tab.click("Mop")
+  tab.type("Color", "200")
+  drag(tab, (277, 100), (277, 300))
+  tab.click("Rigger")
+  drag(tab, (297.5, 100), (297.5, 300))
+  look(tab)
+  expect colors_down(tab, 297.5).all(is_pink)
+  expect colors_down(tab, 306) == beside_the_mask
+
+  tab.click("Peel mask")
+  look(tab)
+  expect colors_down(tab, 306) == bare
 }
 
 test "a tissue blots a fresh wash" {

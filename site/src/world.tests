@@ -54,3 +54,23 @@ test "a stroke is as wide on every paper, and uses as much of the load" {
   // The stroke covers a little over a quarter of the mop's reach, and the mop began 83% full.
   expect 62 <= world.survey().read_back().accounts().brush_water_percent <= 68
 }
+
+test "the rigger's lightest line of masking fluid holds back a flood, at any slant" {
+  set_time_limit(3m)
+  var world = World.new(:scrap)
+  (top, bottom) = (vec2(302.5, 0), vec2(each(302.5, 340, 500, 702.5, 900), 400))
+  draw(edit world, Settings { tool: :mask, size: :rigger }, top, bottom, pressure: 0.01)
+
+  // Both sides are wet, so nothing but the mask can stop the rose.
+  water_mop = Settings { size: :mop, paint: Paint { wetness: 2 } }
+  for y in 0..=400 by 40 {
+    draw(edit world, water_mop, vec2(0, F32(y)), vec2(600, F32(y)))
+  }
+
+  draw(edit world, rose_mop, top - vec2(60, 0), bottom - vec2(60, 0))
+  for _ in 0..60 { world.pass_time(Conditions { tilt: vec2(1, 0) }) }
+
+  past_the_line = rosy_places(world).map(at => (at - top).cross((bottom - top).normalize_or_zero()))
+  expect past_the_line.all(distance => distance < 0)
+  expect past_the_line.count(distance => distance > -10) > 60
+}
