@@ -1,6 +1,6 @@
 import shading { vec2 }
-import ./helpers { color_in_ring, mean, middle, pour, scrap, water_in_ring }
-import ./painting { Painting }
+import ./helpers { color_in_ring, leave_until, mean, middle, pour, scrap, water_in_ring }
+import ./painting { Conditions, Painting }
 import ./units { strength }
 
 fn press(edit sheet: Painting, steps: Int) {
@@ -38,6 +38,21 @@ test "a small brush in a deep, thick puddle fills up, and then takes no more" {
   press(edit sheet, 60)
   expect 3.5 < brush_wetness(sheet) <= 3.6
   expect 3.5 < strengths_of(sheet.studio.kit().brush, 100)[Pigment.rose.slot()] <= 4
+}
+
+test "a wet brush scrubs up dry paint, and a dry one can't" {
+  set_time_limit(3m)
+  var sheet = scrap()
+  pour(edit sheet, 20, 0.3, :sienna, 1)
+  _ = leave_until(edit sheet, cell => cell.is_dry(), Conditions { has_dryer: true })
+  dried = color_in_ring(sheet, :sienna, 0, 5)
+  sheet.dip(Paint { wetness: 0 }, 2000)
+  press(edit sheet, 60)
+  expect color_in_ring(sheet, :sienna, 0, 5) == dried
+
+  sheet.dip(Paint { wetness: 1 }, 2000)
+  press(edit sheet, 60)
+  expect color_in_ring(sheet, :sienna, 0, 5) < dried * 0.8
 }
 
 test "a long stroke fades, and ends up skipping the hollows" {

@@ -80,3 +80,67 @@ test "a late drop pushes color out into a bloom, but leaves a dry stain as it is
   expect color_in_ring(sheet, :phthalo, 0, 6) < before * 0.7
   expect color_in_ring(sheet, :phthalo, 9, 16) > color_in_ring(dry, :phthalo, 9, 16) * 1.1
 }
+
+// The length of a patch's outline, over that of the box around it. Outlines follow the cells'
+// sides, so this is 1.0 for a disk or any other shape without bays, and more for a frilly one.
+fn raggedness(patch: [Bool], width: Int) -> F32 {
+  var outline = 0, rows = Set<Int>(), columns = Set<Int>()
+  for k, is_inside in patch {
+    if not is_inside { continue }
+    outline += [k - 1, k + 1, k - width, k + width].count(beside => not patch[beside])
+    _ = rows.add(k / width)
+    _ = columns.add(k % width)
+  }
+
+  F32(outline) / F32(2 * (rows.size + columns.size))
+}
+
+test "a round drop on a damp wash opens into a ragged bloom" {
+  set_time_limit(3m)
+  var sheet = wash(:phthalo, radius: 99)
+  _ = leave_until(edit sheet, cell => cell.film == 0)
+  leave(edit sheet, each(0, 4))
+  before = copy sheet.studio.cells.items()
+
+  pour(edit sheet, 6, 3, :phthalo, 0)
+  expect raggedness(sheet.studio.cells.items().map(cell => cell.film > 0), sheet.studio.width) == 1
+
+  // On paper that resists evenly, this comes to 1.03.
+  leave(edit sheet, 3)
+  (after, slot) = (sheet.studio.cells.items(), Pigment.phthalo.slot())
+  bloom = List.filled_by(after.size, k => after[k].pigment(slot) != before[k].pigment(slot))
+  expect raggedness(bloom, sheet.studio.width) > 1.25
+}
+
+fn share_shining(sheet: Painting, inner: F32, outer: F32) -> F32 {
+  mean(
+    sheet,
+    at => inner <= (at - middle).length() < outer,
+    cell => if cell.film > 0 { 1 } else { 0 },
+  )
+}
+
+test "a wash soaks into the fibers, and loses its shine at the edge first" {
+  set_time_limit(3m)
+  var sheet = wash(:rose)
+  leave(edit sheet, 3)
+  expect 0.28 < mean(sheet, at => (at - middle).length() < 20, cell => depth(cell.soaked)) <= 0.3
+
+  while share_shining(sheet, 0, 20) > 0.5 { sheet.step(Conditions {}) }
+  expect share_shining(sheet, 0, 10) > share_shining(sheet, 18, 20) * 2
+}
+
+test "water that stands on dry paint loosens it by itself, unless it stains" {
+  set_time_limit(3m)
+  pigment = each(Pigment.sienna, Pigment.rose)
+  var sheet = wash(pigment, deep: 0.3)
+  _ = leave_until(edit sheet, cell => cell.is_dry(), Conditions { has_dryer: true })
+  pour(edit sheet, 20, 2, pigment, 0)
+  leave(edit sheet, 3)
+  loose = mean(
+    sheet,
+    at => (at - middle).length() < 10,
+    cell => strength(cell.deposits[pigment.slot()].floating),
+  )
+  expect if pigment == :rose { loose == 0 } else { 0.01 < loose < 0.1 }
+}
