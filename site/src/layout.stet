@@ -22,6 +22,14 @@ claim every paper: Paper {
 
 pub fn Paper.cells_per_point(self) -> F32 { F32(@width) / sheet_size.x }
 
+// How long a wash keeps its shine, as a share of that time on a full sheet. With fewer cells, more
+// of it is near an edge.
+pub table shine_time(paper: Paper) -> F32 {
+  :full     => 1
+  :postcard => 0.8
+  :scrap    => 0.5
+}
+
 // Centers the board in a picture of this size, with a little of the desk around it.
 pub fn camera_for(picture: Vec2) -> Camera2d {
   needed = sheet_size + (board_margin + 10) * 2

@@ -1,14 +1,15 @@
 // A landscape in layers, from the wettest and farthest to the driest and nearest.
 import shading { random, sin }
+import ../layout { Paper, shine_time }
 import ./script { Script }
 
-pub fn lesson() -> Script {
+pub fn lesson(paper: Paper) -> Script {
   var script = Script()
   save_whites(edit script)
   first_wash(edit script)
   clouds(edit script)
   mountains(edit script)
-  shore(edit script)
+  shore(edit script, paper)
   pines(edit script)
 
   script.say("Peel off the masking fluid, and the moon is the white of the paper.")
@@ -106,7 +107,7 @@ fn mountains(edit script: Script) {
   ])
 }
 
-fn shore(edit script: Script) {
+fn shore(edit script: Script, paper: Paper) {
   script.say("Touch the foot of the wet hills with thick color, and trees grow by themselves.")
   script.wait(4)
   script.pick_up(:brush, :round)
@@ -122,7 +123,7 @@ fn shore(edit script: Script) {
   }
 
   script.stroke(0.5, [(595, 277, 0.7), (460, 278, 0.2)])
-  script.wait(5)
+  script.wait(14 * shine_time(paper))
   script.say("The hills have lost their shine. Clean water now blooms into mist.")
   script.rinse(3.6)
   script.stroke(1.2, [(150, 228, 0.5), (215, 222, 0.9), (290, 232, 0.6)])

@@ -1,5 +1,6 @@
 // Loose flowers, whose shapes come from colors that meet while they're wet.
 import shading { direction, random, vec2 }
+import ../layout { Paper, shine_time }
 import ./script { Script }
 
 data Poppy { x: F32, y: F32, size: F32, root_x: F32 }
@@ -12,7 +13,7 @@ const poppies = [
   Poppy { x: 72, y: 246, size: 0.5, root_x: 105 },
 ]
 
-pub fn lesson() -> Script {
+pub fn lesson(paper: Paper) -> Script {
   var script = Script()
   meadow(edit script)
   for poppy in poppies[1..] {
@@ -28,11 +29,11 @@ pub fn lesson() -> Script {
   poppies[0].paint_stem(edit script, 1.2)
   script.wait(2.5)
 
-  script.say("Thick paint on a wet petal creeps out along the fibers, but doesn't go far.")
+  script.say("Thick paint on a shiny petal creeps out along the fibers, but doesn't go far.")
   for poppy in reverse poppies { poppy.paint_heart(edit script, 0.7) }
   script.wait(2)
   script.say("Now wait for the shine to go. The map shows the edges drying first.")
-  script.wait(4)
+  script.wait(8 * shine_time(paper))
 
   script.say("Clean water, flicked on the damp meadow, opens into tiny blooms.")
   script.pick_up(:spatter, :mop)

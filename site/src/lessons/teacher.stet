@@ -1,4 +1,5 @@
 // Plays a lesson on the world.
+import ../layout { Paper }
 import ../world { World }
 import ./jellyfish
 import ./lake
@@ -15,12 +16,12 @@ pub table Lesson | title: Str {
 
 pub fn Lesson.following(self) -> Lesson { Lesson.all[(Int(self) + 1) % Lesson.all.size] }
 
-fn Lesson.script(self) -> Script {
+fn Lesson.script(self, paper: Paper) -> Script {
   match self {
-    :lake => lake.lesson()
+    :lake => lake.lesson(paper)
     :jellyfish => jellyfish.lesson()
-    :poppies => poppies.lesson()
-    :timing => timing.lesson()
+    :poppies => poppies.lesson(paper)
+    :timing => timing.lesson(paper)
   }
 }
 
@@ -32,7 +33,7 @@ pub type Teacher {
 }
 
 pub fn Teacher.begin(lesson: Lesson, edit world: World) -> Teacher {
-  written = lesson.script()
+  written = lesson.script(world.paper)
   var teacher = Teacher { lesson, cues: written.cues }
   while teacher.index < written.unseen_cues { teacher.act(edit world) }
   teacher

@@ -1,7 +1,7 @@
 import ../layout { board_margin, sheet_size }
 
 test "the teacher stays over the board, and says what's happening whenever anyone can see" {
-  written = each(Lesson.all).script()
+  written = each(Lesson.all).script(each(Paper.all))
   for index, cue in written.cues {
     expect index < written.unseen_cues or not cue.caption.is_empty()
     expect cue.path.all(

@@ -1,10 +1,11 @@
 // The first exercise in most books: the same drop, at four stages of drying.
+import ../layout { Paper, shine_time }
 import ../rules/pigment { Pigment }
 import ./script { Script }
 
 const rows: [F32; 3] = [82, 200, 318]
 
-pub fn lesson() -> Script {
+pub fn lesson(paper: Paper) -> Script {
   var script = Script()
   script.say("Three washes: one that stains, one that's grainy, and a mixture of both kinds.")
   script.pick_up(:brush, :mop)
@@ -14,10 +15,10 @@ pub fn lesson() -> Script {
 
   script.say("A drop of clean water, while the wash is still wet, melts softly away.")
   drops(edit script, 100)
-  script.wait(8)
+  script.wait(8 * shine_time(paper))
   script.say("The shine is going. Now the same drop leaves a pale patch.")
   drops(edit script, 235)
-  script.wait(8)
+  script.wait(9)
   script.say("It's only damp. The drop shoves the loose color ahead of it, into a ragged bloom.")
   drops(edit script, 370)
   script.wait(12)
