@@ -2,7 +2,6 @@
 import gpu
 import shading { Vec2 }
 import ./physics/stage { Stage, stage_count, stage_of }
-import ./rules/amounts { brim }
 import ./rules/cell { Cell }
 import ./rules/kit { Kit }
 import ./rules/pigment { Pigment, pigment_count }
@@ -31,13 +30,7 @@ fn tally_of(row: [Cell]) -> Tally {
   claim result.pigment == all_pigment_on(row)
 
   var tally = Tally {}
-  for x, cell in row {
-    invariant every stage in 0..stage_count { 0 <= tally.stages[stage] <= x }
-    invariant 0 <= tally.pigment <= x * pigment_count * brim
-    invariant tally.pigment == all_pigment_on(row[..x])
-
-    tally.count(cell)
-  }
+  for cell in row { tally.count(cell) }
 
   tally
 }

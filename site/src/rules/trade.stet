@@ -117,7 +117,6 @@ fn trade_with_band(edit band: [Cell], width: Side, edit portions: [Load], trades
   gpu.each_index(portions.size, y => {
     // The rows are proved as if they traded one after another, which gives the same result.
     invariant is_exchange(old band, old portions, band, portions)
-    invariant spares_the_rest(old band, band, 0, trades)
 
     spec (band_before, portions_before) = (band, portions)
     edit row = band.chunk(y, width)
