@@ -73,6 +73,12 @@ pub fn Studio.advance(edit self, plans: gpu.Buffer<Plan>) {
     }
   }
 
+  claim every cell in @cells.items() {
+    if cell.water() == 0 {
+      every slot in 0..pigment_count { cell.deposits[slot].floating == 0 }
+    }
+  }
+
   claim only_evaporates((old @cells).items(), plans.items(), @cells.items())
   claim every k in 0..@cells.size { keeps_cover((old @cells).items()[k], @cells.items()[k]) }
   claim identical(@kit(), (old self).kit())
