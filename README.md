@@ -4,29 +4,36 @@ A sheet of watercolor paper in the browser, for practicing your timing. Water ru
 
 A teacher paints four short lessons in turn, until you touch the sheet. Then you can paint, mix colors, spatter, blot, mask, tilt the board and use a hair dryer. To make a bloom, lay a wash, wait for the map to turn amber, press W for clean water, and touch the wash.
 
-    stet run      # serves it at http://127.0.0.1:8080, for a browser that has WebGPU
+    stet run               # serves it at http://127.0.0.1:8080, for a browser that has WebGPU
     stet prove
-    stet test     # takes a few minutes, since its GPU is drawn in software
+    stet test --scripts    # takes about ten minutes, since its GPU is drawn in software
+    slow/lessons.sh        # as long again. Run it after changing a lesson or the physics
 
 ## Its rules
 These are proved of the whole-number code that the GPU runs, whatever the physics asks of it:
-- **Every unit of pigment that has left a pan is on the brush, the sheet or the tissue.** That's true of a new sheet, and each step, touch, dip, mask and peel keeps it true, for each pigment.
-- **Color never crosses dry or masked paper.** Any region that such paper fences in has just as much of each pigment after a step as before it. A heavy bead can still run onto dry paper, but the water gets there first, and the color follows once it's wet. Neither the brush nor the tissue changes masked paper.
+- **Every unit of pigment that has left a pan is on the brush, the sheet or the tissue.** That's true of a new sheet, and each step, touch, dip, mask and peel keeps it true, for each pigment. The ledger's survey counts each unit on the sheet once, and what it calls lost is whatever the three counts leave over.
+- **Color never crosses dry or masked paper.** Any region that such paper fences in has just as much of each pigment after a step as before it. A heavy bead can still run onto dry paper, but the water gets there first, and the color follows once it's wet. A step takes no mask off, and lets no water under one. The brush and the tissue change only the cells that they're aimed at, and never masked ones.
 - **A stain never lifts.** Once a staining pigment has settled, no water, brush or tissue takes any of it away. A step leaves nothing unsettled on dry paper.
-- **The brush holds a limited load.** It can't give more water or pigment than it has, or drink more than it has room for, and the sheet gains just the water that the brush loses.
+- **A step makes no water,** and the sheet loses no more than the physics asked to evaporate.
+- **Masking and peeling move no water or pigment.** The fluid takes on just the bare, dry cells that it's aimed at. Peeling takes it all off, and leaves the tape.
+- **The brush holds a limited load.** A load's room, for water and for each pigment, goes by the brush's size alone. A dip leaves just that load on the brush, or less of a pigment whose pan has run out, and nothing else changes its room. It can't give more than it has, or take more than it has room for, and the sheet gains just the water that the brush loses.
+- **Paper is called dry only when it has no water at all,** and damp just when all of its water is in the fibers.
 
-The proofs trust the generated shaders, the browser and the GPU. They would also hold of a sheet on which nothing moved, so these are only tested:
-- Water runs downhill and drips, a wash dries with a dark edge, heavy pigments gather in the hollows, and a late drop blooms.
+The proofs trust the generated shaders, the browser and the GPU. The rules about the sheet are claimed of each method of Studio, so a new method needs its own claims. They would also hold of a sheet on which nothing moved, and they stop at the cells, so these are only tested:
+- Water runs downhill and drips, soaks in, and dries from the edge at about the right speed. A wash gets a dark edge, heavy pigments gather in the hollows, and a late drop makes a ragged bloom.
 - The brush gives to drier paper and takes from wetter, and it skips as it runs dry.
-- Rose and phthalo blue are the pigments that stain, and rewetting does lift the other four.
-- The picture, the map, the ledger and the controls show what's happening.
+- A tool is aimed where the pointer is, and a dip asks for the chosen paint and the right size of load. Each of the three papers takes paint right up to its tape.
+- The rigger's thinnest line of masking fluid has no gaps, and the picture shows no color beyond it. The picture does blend each cell with its neighbors, so a wash's edge can tint the line itself.
+- Rose and phthalo blue are the pigments that stain. Rewetting does lift the other four, and a dry brush or tissue doesn't.
+- The picture, the map, the ledger and the controls show what's happening. That includes reading the survey back from the GPU.
+- The paper is at the stage that a lesson's caption names, and each painting ends as it should. The lessons are played on the CPU for this: on the scrap by test/lessons.sh, and on the larger papers only by slow/lessons.sh.
 
 The page has only been run on a software GPU, so its frame rate on a real one hasn't been measured.
 
 ## What was decided
 - The pans are where pigment comes from, and there's no rinsing jar. When you change color, what's left on the brush is wiped on the tissue.
-- The brush is dipped for each stroke, unless you switch that off.
-- A wash dries in about 40 seconds, which is much quicker than a real one.
+- The brush is dipped for each stroke, unless you switch that off. It can pick up each pigment to twice the strength of the strongest paint.
+- A wash dries in about 40 seconds, which is much quicker than a real one. It loses its shine sooner on the smaller papers, so the teacher waits less there.
 - A new sheet or a lesson comes with a clean brush, tissue and ledger. Nothing is saved, so a reload or a lost GPU starts a new sheet too.
 - The smaller papers under New sheet show the grain from closer up, and suit a slow GPU. The address can choose one, as in `/?paper=postcard&lesson=none`.
 
@@ -38,7 +45,7 @@ It's in site/src. The physics proposes, in floats, and the rules decide, in whol
 | rules/ | The state, and all that may change it. Start with studio.stet |
 | physics/ | The paper, air, currents and tools. Start with painting.stet |
 | picture/ | The shaders |
-| lessons/ | The teacher, who uses the same tools that you do |
+| lessons/ | The teacher, who uses the same tools that you do. A caption that names a stage needs a line in slow/rehearse.stet, at the project's top |
 | easel.stet, views/ | The page's state and its controls |
 
 The page uses Stet's look, icons, menus, tooltips and shortcuts. It leaves out extra/zoomable, because that pans on a drag, and here a drag paints.
