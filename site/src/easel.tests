@@ -21,3 +21,43 @@ test "someone who doesn't dip for each stroke still gets their own paint back fr
   expect tab.texts(css("#recipe")) == ["Permanent rose: smooth, stains"]
   expect is_pink(color_at(tab, 200, 300))
 }
+
+type Interruption = touch_the_board | press(Text) | click(Text) | tilt
+
+const interruptions: List<Interruption> = [
+  :touch_the_board,
+  :click("Peel mask"),
+  :click("Spatter"),
+  :click("Viridian"),
+  :click("Dip for each stroke"),
+  :press("h"),
+  :tilt,
+]
+
+fn brush_gauges(tab: BrowserTab) -> List<Text> {
+  let_pass(tab, 400ms)
+  [tab.texts(css("#ledger .number"))[0], tab.texts(css("#brush-water .number"))[0]]
+}
+
+test "however the teacher is interrupted, the brush then holds what the paint box shows" {
+  set_time_limit(12m)
+  tab = open_page()
+  for interruption in interruptions {
+    tab.click("New sheet")
+    tab.click("Scrap, under a lens")
+    tab.click("Round")
+    if tab.is_checked("Dip for each stroke") { tab.click("Dip for each stroke") }
+    watch_a_stroke_of_phthalo(tab)
+    match interruption {
+      :touch_the_board => drag(tab, (300, 418), (300, 418))
+      :click(label) => tab.click(label)
+      :press(key) => tab.press(key)
+      :tilt => tab.press_in(css(".tilt svg"), "down")
+    }
+
+    // Choosing the same size again loads the brush as the box says.
+    handed_over = brush_gauges(tab)
+    tab.click(css("[aria-label=Size] [aria-pressed=true]"))
+    expect (interruption, handed_over) == (interruption, brush_gauges(tab))
+  }
+}
