@@ -127,8 +127,13 @@ fn draw(world: World, surface: Surface, canvas: HTMLCanvasElement, map: HTMLCanv
 }
 
 fn step(edit world: World, edit teacher: Teacher?) {
-  // The teacher may have been stopped in mid-stroke, and the person mustn't go on from there.
-  if @lesson is none and teacher.take() is not none { world.move_hand(@chosen, none) }
+  // The teacher may have been stopped in mid-stroke. The person mustn't go on from there, or with
+  // that paint.
+  if @lesson is none and teacher.take() is not none {
+    world.move_hand(@chosen, none)
+    @wants_dip = true
+  }
+
   if replace(edit @wants_dip, false) { world.dip(@chosen) }
   if replace(edit @wants_peel, false) { world.peel_masks() }
 
