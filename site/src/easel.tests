@@ -1,5 +1,5 @@
 import test_tabs { BrowserTab, css }
-import ./helpers { color_at, drag, is_pink, let_pass, look, open_page }
+import ./helpers { color_at, drag, is_pink, is_white, let_pass, look, open_page }
 
 with test_tabs
 
@@ -60,4 +60,15 @@ test "however the teacher is interrupted, the brush then holds what the paint bo
     tab.click(css("[aria-label=Size] [aria-pressed=true]"))
     expect (interruption, handed_over) == (interruption, brush_gauges(tab))
   }
+}
+
+test "a stroke that's made while the GPU is lost doesn't turn up on the next sheet" {
+  set_time_limit(12m)
+  tab = open_page()
+  tab.lose_gpu(missing_for: 1s)
+  let_pass(tab, 200ms)
+  drag(tab, (100, 100), (250, 100))
+  let_pass(tab, 2s)
+  look(tab)
+  expect is_white(color_at(tab, 180, 100))
 }
