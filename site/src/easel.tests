@@ -1,5 +1,5 @@
 import test_tabs { BrowserTab, css }
-import ./helpers { color_at, drag, is_pink, is_white, let_pass, look, open_page }
+import ./helpers { color_at, drag, is_pink, is_white, let_pass, look, move_to, open_page }
 
 with test_tabs
 
@@ -71,4 +71,37 @@ test "a stroke that's made while the GPU is lost doesn't turn up on the next she
   let_pass(tab, 2s)
   look(tab)
   expect is_white(color_at(tab, 180, 100))
+}
+
+// No time passes, so the taps are all still waiting for a step, as they would be on a slow GPU.
+fn tap_quickly(tab: BrowserTab) {
+  for x in 100..=500 by 50 {
+    move_to(tab, F64(x), 200)
+    tab.pointer_down()
+    tab.pointer_up()
+  }
+}
+
+test "a new sheet is dry and bare, whatever was being done to the last one" {
+  set_time_limit(12m)
+  tab = open_page()
+  for tool in ["Brush", "Spatter", "Mask"] {
+    for loses_gpu in [false, true] {
+      tab.click(tool)
+      tap_quickly(tab)
+      if loses_gpu {
+        tab.lose_gpu(missing_for: 1s)
+        let_pass(tab, 2s)
+      } else {
+        tab.click("New sheet")
+        tab.click("Scrap, under a lens")
+      }
+
+      let_pass(tab, 1s)
+      move_to(tab, 500, 200)
+      let_pass(tab, 400ms)
+      expect tab.texts(css("#stages .number")).last() == "100%"
+      expect tab.texts(css("#spot")) == ["Under the brush: dry paper"]
+    }
+  }
 }
