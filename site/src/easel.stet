@@ -89,8 +89,11 @@ task play {
 
   var world = World.new(@paper)
   var teacher = @lesson.map(it => Teacher.begin(it, edit world))
-  @wants_dip = teacher is none
   surface = Surface.new(@paper.width, @paper.height)
+
+  // Whatever is still waiting for a step was meant for the last sheet.
+  (@follower, @wants_peel, @wants_dip) = (Follower(), false, teacher is none)
+
   var last_frame = await Window.next_frame(), steps_due = 0.25, next_survey = 0.0
   loop {
     now = await Window.next_frame()
