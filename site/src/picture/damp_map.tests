@@ -1,0 +1,38 @@
+import test_tabs { BrowserTab, TestColor, css }
+import ../helpers { let_pass, look, move_to, open_page }
+
+with test_tabs
+
+// One tap of the rigger wets about five cells of a full sheet.
+fn sprinkle(tab: BrowserTab, places: [(F64, F64)]) {
+  tab.click("Rigger")
+  tab.press("w")
+  for (x, y) in places {
+    move_to(tab, x, y)
+    tab.pointer_down()
+    tab.pointer_up()
+  }
+
+  move_to(tab, 625, 200)
+  let_pass(tab, 50ms * places.size + 100ms)
+}
+
+// Whether the map is plainly colored at this pixel, or at one that touches it.
+fn is_tinted_near(tab: BrowserTab, canvas: Str, pixel: (F64, F64)) -> Bool {
+  List
+    .filled_by(9, k => (pixel.0 + F64(k % 3 - 1), pixel.1 + F64(k / 3 - 1)))
+    .any(((x, y)) => is_tinted(tab.color_at(canvas, x, y)))
+}
+
+fn is_tinted(color: TestColor) -> Bool {
+  max(color.r, max(color.g, color.b)) - min(color.r, min(color.g, color.b)) > 50
+}
+
+test "the map shows a speck of water that lies between the middles of its pixels" {
+  set_time_limit(12m)
+  tab = open_page(address: "/?lesson=none")
+  sprinkle(tab, [(102.5, 102.5)])
+  look(tab)
+  expect tab.texts(css("#stages .number")).last() == "99%"
+  expect is_tinted_near(tab, css("#damp-map"), (41, 41))
+}
