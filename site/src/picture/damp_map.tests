@@ -1,5 +1,5 @@
 import test_tabs { BrowserTab, TestColor, css }
-import ../helpers { let_pass, look, move_to, open_page }
+import ../helpers { let_pass, look, move_to, open_page, pixel_for }
 
 with test_tabs
 
@@ -35,4 +35,22 @@ test "the map shows a speck of water that lies between the middles of its pixels
   look(tab)
   expect tab.texts(css("#stages .number")).last() == "99%"
   expect is_tinted_near(tab, css("#damp-map"), (41, 41))
+}
+
+// The small map has two pixels for every five cells, and these specks lie in each of the 25 ways
+// across that pattern.
+test "both maps show each speck of water and none between them, even in a small window" {
+  set_time_limit(12m)
+  tab = open_page(address: "/?lesson=none")
+  specks = List.filled_by(25, k => (100.5 + F64(k % 5) * 51, 100.5 + F64(k / 5) * 51))
+  sprinkle(tab, specks)
+  tab.click("Show it on the sheet")
+  tab.resize(300, 620)
+  look(tab)
+  for (x, y) in specks {
+    for (past, is_wet) in [(0.0, true), (20.0, false)] {
+      expect is_tinted_near(tab, css("#damp-map"), ((x + past) * 0.4, y * 0.4)) == is_wet
+      expect is_tinted_near(tab, css("#sheet"), pixel_for(tab, x + past, y)) == is_wet
+    }
+  }
 }
