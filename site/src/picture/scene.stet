@@ -23,14 +23,17 @@ pub fn draw(
 ) {
   tilt = settings.conditions.tilt
   frame = Frame.new(canvas)
-  camera = camera_for(vec2(F32(frame.width), F32(frame.height)))
+  camera = camera_for(size_of(frame))
+  pixel_size = camera.size / size_of(frame)
   frame.render_to_screen(desk, (edit pass) => {
     pass.camera = camera
-    pass.fill(pixel => color_at(pixel.position_2d(), surface, tilt, shows_dampness))
+    pass.fill(pixel => color_at(pixel.position_2d(), pixel_size, surface, tilt, shows_dampness))
     if world.hand is some(hand) { draw_tool(edit pass, world.painting, settings, hand) }
     if settings.conditions.has_dryer { draw_dryer(edit pass, Dryer { seconds: world.seconds() }) }
   })
 }
+
+fn size_of(frame: Frame) -> Vec2 { vec2(F32(frame.width), F32(frame.height)) }
 
 fn draw_tool(edit pass: RenderPass, painting: Painting, settings: Settings, hand: Hand) {
   held = HeldTool {
@@ -57,12 +60,12 @@ fn draw_dryer(edit pass: RenderPass, blowing: Dryer) {
   )
 }
 
-fn color_at(at: Vec2, surface: Surface, tilt: Vec2, shows_dampness: Bool) -> Rgb {
+fn color_at(at: Vec2, pixel_size: Vec2, surface: Surface, tilt: Vec2, shows_dampness: Bool) -> Rgb {
   outside = outside_box(at - sheet_size / 2, sheet_size / 2)
   below = if outside >= 0 {
     board_at(at, tilt)
   } else if shows_dampness {
-    surface.map_at(at / sheet_size)
+    surface.map_at(at / sheet_size, pixel_size / sheet_size)
   } else {
     surface.color_at(at / sheet_size)
   }
@@ -74,6 +77,9 @@ fn color_at(at: Vec2, surface: Surface, tilt: Vec2, shows_dampness: Bool) -> Rgb
 }
 
 pub fn draw_map(canvas: HTMLCanvasElement, surface: Surface) {
-  Frame.new(canvas)
-    .render_to_screen(desk, (edit pass) => pass.fill(pixel => surface.map_at(pixel.uv)))
+  frame = Frame.new(canvas)
+  pixel_size = vec2(1, 1) / size_of(frame)
+  frame.render_to_screen(desk, (edit pass) => {
+    pass.fill(pixel => surface.map_at(pixel.uv, pixel_size))
+  })
 }

@@ -7,7 +7,7 @@ import ../physics/paper { dampness, tooth_at }
 import ../physics/units { depth, strength }
 import ../rules/cell { Cell }
 import ../rules/pigment { for_each_slot }
-import ../rules/sheet { Side }
+import ../rules/sheet { Side, longest_side }
 import ../rules/studio { Studio }
 import ./colors { density_of, light_through, masking_fluid }
 import ./damp_map
@@ -71,9 +71,29 @@ fn water_in(cell: Cell) -> Rgba {
 
 fn Surface.cell_size(self) -> Vec2 { vec2(1 / F32(@paint.width), 1 / F32(@paint.height)) }
 
-pub fn Surface.map_at(self, uv: Vec2) -> Rgb {
-  damp_map.over_painting(@stages.sample(uv), @paint.sample(uv).rgb())
+// `pixel_size` is how much of the sheet one pixel covers, in the same units as `uv`.
+pub fn Surface.map_at(self, uv: Vec2, pixel_size: Vec2) -> Rgb {
+  damp_map.over_painting(@tint_under(uv, pixel_size), @paint.sample(uv).rgb())
 }
+
+// A pixel that's larger than a cell shows the strongest tint under it, so that it's only drawn dry
+// if all of its cells are.
+fn Surface.tint_under(self, uv: Vec2, pixel_size: Vec2) -> Rgba {
+  if pixel_size.x <= @cell_size().x { return @stages.sample(uv) }
+
+  (from, to) = ((uv - pixel_size / 2) / @cell_size(), (uv + pixel_size / 2) / @cell_size())
+  var strongest = transparent
+  for y in cell_at(from.y)..=cell_at(to.y) {
+    for x in cell_at(from.x)..=cell_at(to.x) {
+      tint = @stages.load(x, y)
+      if tint.a > strongest.a { strongest = tint }
+    }
+  }
+
+  strongest
+}
+
+fn cell_at(distance: F32) -> Int { distance.to_int_clamped(0, longest_side) }
 
 pub fn Surface.color_at(self, uv: Vec2) -> Rgb {
   relief = @relief.sample(uv)
