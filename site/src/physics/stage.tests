@@ -1,0 +1,29 @@
+import ../rules/pigment { Pigment }
+import ./helpers { color_in_ring, leave, leave_until, pour, scrap }
+import ./painting { Painting }
+
+fn wash(pigment: Pigment) -> Painting {
+  var sheet = scrap()
+  pour(edit sheet, 99, 0.8, pigment, 0.5)
+  sheet
+}
+
+fn promises_a_bloom(sheet: Painting) -> Bool {
+  stage_of(sheet.studio.cell(24, 24)).advice == "a drop will bloom"
+}
+
+// Whether a drop in the middle would push a third of the color out from under it.
+fn would_bloom(sheet: Painting, pigment: Pigment) -> Bool {
+  var tried = copy sheet
+  pour(edit tried, 5, 3, pigment, 0)
+  leave(edit tried, 2)
+  color_in_ring(tried, pigment, 0, 5) < color_in_ring(sheet, pigment, 0, 5) * 2 / 3
+}
+
+test "the map promises no bloom in a wash's last seconds, when a drop just sits" {
+  set_time_limit(3m)
+  var sheet = wash(:phthalo)
+  _ = leave_until(edit sheet, cell => cell.water() < water_units(0.04))
+  expect not sheet.studio.cell(24, 24).is_dry() and not would_bloom(sheet, :phthalo)
+  expect not promises_a_bloom(sheet)
+}
