@@ -27,3 +27,19 @@ test "the map promises no bloom in a wash's last seconds, when a drop just sits"
   expect not sheet.studio.cell(24, 24).is_dry() and not would_bloom(sheet, :phthalo)
   expect not promises_a_bloom(sheet)
 }
+
+test "a drop blooms for as long as the map says that it will, which is at least eight seconds" {
+  set_time_limit(6m)
+  pigment = each(Pigment.phthalo, Pigment.sienna)
+  var sheet = wash(pigment), seconds_promised = 0
+  while not sheet.studio.cell(24, 24).is_dry() {
+    if promises_a_bloom(sheet) {
+      expect would_bloom(sheet, pigment)
+      seconds_promised += 1
+    }
+
+    leave(edit sheet, 1)
+  }
+
+  expect seconds_promised >= 8
+}
