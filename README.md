@@ -17,7 +17,7 @@ These are proved of the whole-number code that the GPU runs, whatever the physic
 - **A step makes no water,** and the sheet loses no more than the physics asked to evaporate.
 - **Masking and peeling move no water or pigment.** The fluid takes on just the bare, dry cells that it's aimed at. Peeling takes it all off, and leaves the tape.
 - **The brush holds a limited load.** A load's room, for water and for each pigment, goes by the brush's size alone. A dip leaves just that load on the brush, or less of a pigment whose pan has run out, and nothing else changes its room. It can't give more than it has, or take more than it has room for, and the sheet gains just the water that the brush loses.
-- **Paper is called dry only when it has no water at all,** and damp just when all of its water is in the fibers.
+- **Paper is called dry only when it has no water at all,** and damp or nearly dry just when all of its water is in the fibers.
 
 The proofs trust the generated shaders, the browser and the GPU. The rules about the sheet are claimed of each method of Studio, so a new method needs its own claims. They would also hold of a sheet on which nothing moved, and they stop at the cells, so these are only tested:
 - Water runs downhill and drips, soaks in, and dries from the edge at about the right speed. A wash gets a dark edge, heavy pigments gather in the hollows, and a late drop makes a ragged bloom.

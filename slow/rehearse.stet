@@ -34,7 +34,7 @@ const promises: List<Promise> = [
   promise(:lake, "On dry paper", :everywhere, [:dry]),
   promise(:lake, "the wet hills", :at(vec2(180, 220)), [:wet]),
   promise(:lake, "lost their shine", :under_each_stroke, [:damp]),
-  promise(:jellyfish, "only damp", :under_each_stroke, [:damp]),
+  promise(:jellyfish, "nearly dry", :under_each_stroke, [:nearly_dry]),
 ]
 
 // Any other caption that names a stage has to be one of these, which only give advice.
@@ -101,7 +101,10 @@ fn Rehearsal.check_cue(edit self, cue: Cue) {
     }
 
     for stage in seen {
-      @want(made.stages.has(stage), "The caption says \"{made.words}\", but it's {stage.name}.")
+      @want(
+        made.stages.has(stage),
+        "The caption says \"{made.words}\", but it's {stage.label.lower_ascii()}.",
+      )
     }
   }
 }

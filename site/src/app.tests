@@ -143,7 +143,7 @@ test "a puddle drips the way that the bead is dragged" {
 test "the map follows a puddle from flooded to dry" {
   set_time_limit(12m)
   tab = open_page()
-  expect tab.texts(css("#stages .number")) == ["0%", "0%", "0%", "0%", "100%"]
+  expect tab.texts(css("#stages .number")) == ["0%", "0%", "0%", "0%", "0%", "100%"]
   tab.click("Permanent rose")
   tab.click("Mop")
   tab.type("Water", "100")
@@ -152,7 +152,7 @@ test "the map follows a puddle from flooded to dry" {
   let_pass(tab, 400ms)
   look(tab)
   expect tab.texts(css("#spot")) == ["Under the brush: flooded paper"]
-  expect tab.texts(css("#stages .number"))[4] == "96%"
+  expect tab.texts(css("#stages .number"))[5] == "96%"
   expect is_blue(tab.color_at(css("#damp-map"), 60, 40))
   expect is_white(tab.color_at(css("#damp-map"), 60, 120))
 
@@ -169,10 +169,18 @@ test "the map follows a puddle from flooded to dry" {
   amber = tab.color_at(css("#damp-map"), 80, 40)
   expect amber.r > amber.g > amber.b + 30
 
+  tab.set_gpu_drawing(false)
+  tab.click("Hair dryer")
+  expect becomes_true(10s, () => tab.has_text(css("#spot"), "nearly dry paper"))
+  tab.click("Hair dryer")
+  look(tab)
+  clay = tab.color_at(css("#damp-map"), 80, 40)
+  expect clay.r > clay.b + 20 and clay.g < clay.b + 20
+
   tab.click("Hair dryer")
   let_pass(tab, 4s)
   look(tab)
-  expect tab.texts(css("#stages .number")) == ["0%", "0%", "0%", "0%", "100%"]
+  expect tab.texts(css("#stages .number")) == ["0%", "0%", "0%", "0%", "0%", "100%"]
   gray = color_at(tab, 130, 100)
   expect gray.r == gray.g == gray.b and gray.r < 240
 }

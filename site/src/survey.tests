@@ -31,6 +31,6 @@ test "a survey counts the paper inside the tape, and finds the cell under the ha
   studio.touch(:brush, 1, 2, gpu.Buffer.of(trades))
 
   reading = Survey.of(studio, vec2(5.9, 2.1)).read_back()
-  expect Stage.all.map(stage => reading.share_at(stage)) == ["10%", "20%", "0%", "0%", "70%"]
+  expect Stage.all.map(stage => reading.share_at(stage)) == ["10%", "20%", "0%", "0%", "0%", "70%"]
   expect reading.spot.film == 50_000 and reading.accounts().sheet == 21
 }

@@ -31,7 +31,7 @@ pub fn lesson() -> Script {
     script.wait(2.5)
   }
 
-  script.say("Lay it flat again. The bells have drained and are only damp, so new lines go furry.")
+  script.say("Lay it flat again. The drained bells are nearly dry, so new lines only go furry.")
   script.tilt(0, 0)
   for jelly in jellies { jelly.paint_ribs(edit script) }
 

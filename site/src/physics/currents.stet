@@ -2,7 +2,7 @@
 import shading { mix, smoothstep }
 import ../rules/cell { Cell }
 import ./air { Humidity }
-import ./paper { Grain, dampness }
+import ./paper { Grain, dampness, setting_dampness }
 import ./units { depth }
 
 // The depth of water that crosses a cell's east side, and its south side, in one step.
@@ -30,7 +30,7 @@ fn resistance(cell: Cell, grain: Grain, humidity: Humidity) -> F32 {
   // Surface tension is strongest where the water sticks out, so a drip has a round head.
   when_dry = mix(10, 4.4, smoothstep(0, 0.6, humidity.near)) + grain.sizing * 0.8
   when_damp = grain.sizing * grain.sizing * 1.1
-  mix(when_dry, when_damp, smoothstep(0, 0.3, dampness(cell)))
+  mix(when_dry, when_damp, smoothstep(0, setting_dampness, dampness(cell)))
     * smoothstep(0.1, 0.01, depth(cell.film))
 }
 

@@ -6,6 +6,10 @@ import ./units { depth }
 // The fibers can hold this depth of water.
 pub const absorbency = 0.3
 
+// Below this dampness the paint starts to set, and the paper to hold water back as it does when
+// dry.
+pub const setting_dampness = 0.3
+
 // From 0.0 for dry fibers to 1.0 for sodden ones.
 pub fn dampness(cell: Cell) -> F32 { saturate(depth(cell.soaked) / absorbency) }
 

@@ -4,7 +4,7 @@ import ../rules/amounts { whole }
 import ../rules/cell { Cell }
 import ../rules/drying { Rates }
 import ../rules/flow { Outflow, Plan }
-import ./paper { Grain, absorbency, dampness }
+import ./paper { Grain, absorbency, dampness, setting_dampness }
 import ./units { depth, share, steps_per_second, water_units }
 
 // `leaving` and `mingling` are depths of water, for the west, east, north and south sides in turn.
@@ -42,7 +42,7 @@ fn rates_for(cell: Cell, grain: Grain, evaporation: F32) -> Rates {
 
   // These are fractions in a second. Deep water keeps grains afloat, and as the fibers dry out, the
   // gum in the paint fixes whatever is still loose.
-  fixing = 0.5 * smoothstep(0.3, 0, dampness(cell) + film)
+  fixing = 0.5 * smoothstep(setting_dampness, 0, dampness(cell) + film)
   heavy = (0.008 + 0.058 * hollowness * hollowness) * mix(1, 0.4, smoothstep(0.5, 2, film))
   lifting = 0.025 * smoothstep(0.2, 1.2, film) * (0.4 + grain.tooth)
   Rates {

@@ -17,7 +17,7 @@ pub fn tint_for(cell: Cell) -> Rgba {
   stage = stage_of(cell)
   if stage == :dry { return transparent }
   stage_colors[Int(stage)].opaque()
-    * if stage == :damp { 0.65 + dampness(cell) * 0.3 } else { 0.95 }
+    * if cell.film == 0 { 0.65 + dampness(cell) * 0.3 } else { 0.95 }
 }
 
 // The painting shows through in pale gray, so that the only colors are those of the stages.

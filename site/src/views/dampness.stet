@@ -41,7 +41,7 @@ pub view Dampness() {
 
 fn describe(spot: Cell) -> Text {
   match spot.cover {
-    :bare => "{stage_of(spot).name} paper"
+    :bare => "{stage_of(spot).label.lower_ascii()} paper"
     :masking_fluid => "masking fluid"
     :tape => "no paper"
   }
