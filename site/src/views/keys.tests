@@ -13,3 +13,11 @@ test "each key does what the list says" with test_tabs {
   tab.press("d")
   expect tab.is_checked("Show it on the sheet")
 }
+
+test "holding H down leaves the hair dryer on" with test_tabs {
+  tab = open_tab("/")
+  tab.key_down("h")
+  tab.key_repeat("h")
+  tab.key_up("h")
+  expect tab.attribute("Hair dryer", "aria-pressed") == "true"
+}
