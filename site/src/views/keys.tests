@@ -21,3 +21,14 @@ test "holding H down leaves the hair dryer on" with test_tabs {
   tab.key_up("h")
   expect tab.attribute("Hair dryer", "aria-pressed") == "true"
 }
+
+test "every key does the same however long it's held" with test_tabs {
+  key = commands[each(0..commands.size)].keys
+  tab = open_tab("/")
+  tab.key_down(key)
+  pressed = tab.screen()
+  for _ in 0..3 {
+    tab.key_repeat(key)
+    expect tab.screen() == pressed
+  }
+}
