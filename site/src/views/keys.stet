@@ -17,6 +17,7 @@ var listener = Listener()
 
 pub fn press(event: KeyEvent) {
   shortcut = @listener.press(event, commands) else return
+  if event.repeat { return }
   match shortcut {
     :brush => easel.choose(:tool(:brush))
     :tissue => easel.choose(:tool(:tissue))
