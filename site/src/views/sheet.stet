@@ -1,21 +1,17 @@
 // The canvas that the person paints on.
 import browser
 import ../easel
+import ./grip { Grip }
 
 pub view Sheet() {
-  // This is the pointer that's painting. A second finger or a resting palm is ignored.
-  var held: Int? = none
+  var grip = Grip()
 
-  fn press(event: PointerEvent) {
-    if @held is not none or event.button != 0 { return }
-    @held = event.id
-    easel.point(event, true)
+  fn follow(event: PointerEvent) {
+    if @grip.is_held_by(event) or not @grip.is_held() { easel.point(event, @grip.is_held()) }
   }
 
   fn release(event: PointerEvent) {
-    if @held != event.id { return }
-    @held = none
-    easel.point(event, false)
+    if @grip.release(event) { easel.point(event, false) }
   }
 
   <canvas
@@ -23,8 +19,8 @@ pub view Sheet() {
     role="img"
     aria-label="A sheet of watercolor paper, taped to a board. Drag across it to paint."
     on.mount={easel.draw_on(element)}
-    on.pointerdown={press(event)}
-    on.pointermove={if (@held else event.id) == event.id { easel.point(event, @held is not none) }}
+    on.pointerdown={if @grip.press(event) { easel.point(event, true) }}
+    on.pointermove={follow(event)}
     on.pointerup={release(event)}
     on.pointercancel={release(event)}
   ></canvas>

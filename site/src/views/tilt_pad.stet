@@ -1,14 +1,15 @@
 // A bead in a dish, which is dragged toward the side of the board that should be lowest.
 import shading { Vec2, vec2 }
+import ./grip { Grip }
 
 const steepest_degrees = 40
 
 pub view TiltPad(tilt: Vec2, on.tilt: Vec2) {
-  var is_held = false
+  var grip = Grip()
 
   fn drag(event: PointerEvent) {
     across = vec2(F32(event.x / event.width), F32(event.y / event.height))
-    if @is_held { on.tilt((across - 0.5) * 2.5) }
+    if @grip.is_held_by(event) { on.tilt((across - 0.5) * 2.5) }
   }
 
   <div class="tilt" data-tip="Drag the bead the way that water should run">
@@ -17,13 +18,10 @@ pub view TiltPad(tilt: Vec2, on.tilt: Vec2) {
       role="application"
       aria-label="Tilt the board, with the arrow keys"
       tabindex="0"
-      on.pointerdown={
-        @is_held = true
-        drag(event)
-      }
+      on.pointerdown={if @grip.press(event) { drag(event) }}
       on.pointermove={drag(event)}
-      on.pointerup={@is_held = false}
-      on.pointercancel={@is_held = false}
+      on.pointerup={_ = @grip.release(event)}
+      on.pointercancel={_ = @grip.release(event)}
       on.keydown.left.prevent={on.tilt(tilt + vec2(-0.25, 0))}
       on.keydown.right.prevent={on.tilt(tilt + vec2(0.25, 0))}
       on.keydown.up.prevent={on.tilt(tilt + vec2(0, -0.25))}

@@ -1,0 +1,22 @@
+// Which pointer is dragging something. A second finger, a resting palm or another button is ignored.
+pub type Grip { pointer: Int? = none }
+
+pub fn Grip.new() -> Grip { Grip {} }
+
+pub fn Grip.is_held(self) -> Bool { @pointer is not none }
+
+pub fn Grip.is_held_by(self, event: PointerEvent) -> Bool { @pointer == event.id }
+
+// Returns whether this press took hold.
+pub fn Grip.press(edit self, event: PointerEvent) -> Bool {
+  if @is_held() or event.button != 0 { return false }
+  @pointer = event.id
+  true
+}
+
+// Returns whether this was the pointer that had hold.
+pub fn Grip.release(edit self, event: PointerEvent) -> Bool {
+  if not @is_held_by(event) { return false }
+  @pointer = none
+  true
+}
