@@ -34,3 +34,13 @@ test "the bead follows the pointer that took it, and no other" {
   tab.point_at(pad, 0, 45)
   expect tab.texts(css("#tilt")) == ["Tilt 30°"]
 }
+
+test "the arrow keys level a board that was left between their steps" {
+  tab = open_tab("/")
+  tab.point_at(pad, 15, 15)
+  tab.pointer_down()
+  tab.pointer_up()
+  tab.press_in(pad, "left")
+  tab.press_in(pad, "up")
+  expect tab.texts(css("#tilt")) == ["Level"]
+}
