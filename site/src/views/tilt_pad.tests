@@ -1,4 +1,4 @@
-import test_tabs { css, open_tab }
+import test_tabs { BrowserTab, css, open_tab }
 
 with test_tabs
 
@@ -43,4 +43,26 @@ test "the arrow keys level a board that was left between their steps" {
   tab.press_in(pad, "left")
   tab.press_in(pad, "up")
   expect tab.texts(css("#tilt")) == ["Level"]
+}
+
+fn bead(tab: BrowserTab, attribute: Str) -> F64 {
+  tab.attribute(css(".bead"), attribute)?.to_float() else panic("The bead has no place.")
+}
+
+test "wherever the bead is left, pressing toward the middle levels the board" {
+  set_time_limit(3m)
+  tab = open_tab("/")
+  for spot in 0..81 {
+    tab.point_at(pad, F64(spot % 9 - 4) * 7.5, F64(spot / 9 - 4) * 7.5)
+    tab.pointer_down()
+    tab.pointer_up()
+    for _ in 0..6 {
+      (x, y) = (bead(tab, "cx"), bead(tab, "cy"))
+      if x == 0 and y == 0 { break }
+      (across, along) = (if x > 0 { "left" } else { "right" }, if y > 0 { "up" } else { "down" })
+      tab.press_in(pad, if x.abs() > y.abs() { across } else { along })
+    }
+
+    expect tab.texts(css("#tilt")) == ["Level"]
+  }
 }
