@@ -3,6 +3,12 @@ import shading { Vec2, vec2 }
 import ./grip { Grip }
 
 const steepest_degrees = 40
+const notches_to_the_rim = 4
+
+// A key goes from notch to notch, so it can't step over level, wherever the bead began.
+fn nudged(slope: F32, notches: F32) -> F32 {
+  ((slope * notches_to_the_rim).round() + notches) / notches_to_the_rim
+}
 
 pub view TiltPad(tilt: Vec2, on.tilt: Vec2) {
   var grip = Grip()
@@ -22,10 +28,10 @@ pub view TiltPad(tilt: Vec2, on.tilt: Vec2) {
       on.pointermove={drag(event)}
       on.pointerup={_ = @grip.release(event)}
       on.pointercancel={_ = @grip.release(event)}
-      on.keydown.left.prevent={on.tilt(tilt + vec2(-0.25, 0))}
-      on.keydown.right.prevent={on.tilt(tilt + vec2(0.25, 0))}
-      on.keydown.up.prevent={on.tilt(tilt + vec2(0, -0.25))}
-      on.keydown.down.prevent={on.tilt(tilt + vec2(0, 0.25))}
+      on.keydown.left.prevent={on.tilt(vec2(nudged(tilt.x, -1), tilt.y))}
+      on.keydown.right.prevent={on.tilt(vec2(nudged(tilt.x, 1), tilt.y))}
+      on.keydown.up.prevent={on.tilt(vec2(tilt.x, nudged(tilt.y, -1)))}
+      on.keydown.down.prevent={on.tilt(vec2(tilt.x, nudged(tilt.y, 1)))}
     >
       <circle class="dish" r="48"/>
       <circle class="dish" r="13"/>

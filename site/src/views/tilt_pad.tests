@@ -40,8 +40,7 @@ test "the arrow keys level a board that was left between their steps" {
   tab.point_at(pad, 15, 15)
   tab.pointer_down()
   tab.pointer_up()
-  tab.press_in(pad, "left")
-  tab.press_in(pad, "up")
+  for key in ["left", "left", "up", "up"] { tab.press_in(pad, key) }
   expect tab.texts(css("#tilt")) == ["Level"]
 }
 
