@@ -1,4 +1,4 @@
-import test_tabs { css, open_tab }
+import test_tabs { css, open_tab, role, wait }
 
 with test_tabs
 
@@ -30,4 +30,12 @@ test "the board tilts as far as 40 degrees, and comes back level" {
   expect tab.texts(css("#tilt")) == ["Tilt 40°"]
   for _ in 0..4 { tab.press_in(css(".tilt svg"), "up") }
   expect tab.texts(css("#tilt")) == ["Level"]
+}
+
+test "the switch for dipping explains itself to someone who tabs to it" {
+  tab = open_tab("/")
+  tab.press_in("Color", "tab")
+  wait(1s)
+  expect tab.is_focused("Dip for each stroke")
+  expect tab.texts(role(:tooltip)).any(tip => tip.starts_with("With this off"))
 }
