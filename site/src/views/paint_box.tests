@@ -39,3 +39,10 @@ test "the switch for dipping explains itself to someone who tabs to it" {
   expect tab.is_focused("Dip for each stroke")
   expect tab.texts(role(:tooltip)).any(tip => tip.starts_with("With this off"))
 }
+
+test "every tip is on something that can have the focus, or on a label round such a tip" {
+  tab = open_tab("/")
+  expect tab.count(css("button[data-tip]")) > 0
+  expect tab.count(css("[data-tip]:not(button, input, [tabindex], label:has(input[data-tip]))"))
+    == 0
+}
