@@ -104,6 +104,9 @@ fn describe(parts: [Pigment]) -> Text {
   }
 }
 
+const dipping_tip =
+  "With this off, the brush keeps what's left in it until you choose a paint or a size"
+
 view Loading() {
   live water = percent(easel.settings.paint.wetness / dripping)
   live color = percent(easel.settings.paint.strength)
@@ -129,10 +132,11 @@ view Loading() {
         on.input={easel.choose(:strength(F32(value) / 100))}
       />
     </label>
-    <label data-tip="With this off, the brush keeps what's left in it until you choose a pan">
+    <label data-tip={dipping_tip}>
       <input
         type="checkbox"
         role="switch"
+        data-tip={dipping_tip}
         checked={easel.settings.dips_each_stroke}
         on.change={easel.choose(:dips_each_stroke(checked))}
       />

@@ -18,11 +18,12 @@ pub view TiltPad(tilt: Vec2, on.tilt: Vec2) {
     if @grip.is_held_by(event) { on.tilt((across - 0.5) * 2.5) }
   }
 
-  <div class="tilt" data-tip="Drag the bead the way that water should run">
+  <div class="tilt">
     <svg
       viewBox="-50 -50 100 100"
       role="application"
       aria-label="Tilt the board, with the arrow keys"
+      data-tip="Drag the bead the way that water should run, or use the arrow keys"
       tabindex="0"
       on.pointerdown={if @grip.press(event) { drag(event) }}
       on.pointermove={drag(event)}
