@@ -32,3 +32,62 @@ test "a stroke can be made with the keyboard alone" {
   expect is_blue(color_at(tab, 295, 152)) and is_blue(color_at(tab, 205, 152))
   expect is_white(color_at(tab, 300, 190)) and is_white(color_at(tab, 200, 190))
 }
+
+fn spot(tab: BrowserTab) -> Text {
+  let_pass(tab, 400ms)
+  tab.texts(css("#spot b"))[0]
+}
+
+fn take_up(tab: BrowserTab, tool: Str) {
+  tab.press_in(tool, "enter")
+  tab.focus(sheet)
+}
+
+test "the keyboard does all that the pointer does on the sheet" {
+  set_time_limit(12m)
+  tab = open_page(address: "/?paper=scrap&lesson=jellyfish")
+  tab.press_in(sheet, "down")
+  expect spot(tab) == "dry paper" and not tab.has_text(css(".caption"), "lesson")
+
+  take_up(tab, "Mask")
+  stroke(tab, "down", 1)
+  expect spot(tab) == "masking fluid"
+
+  take_up(tab, "Brush")
+  stroke(tab, "down", 4)
+  expect spot(tab) == "wet paper"
+
+  // The tissue has to cover the whole stroke, or the rest of it would run back in.
+  take_up(tab, "Mop")
+  take_up(tab, "Tissue")
+  stroke(tab, "shift+up", 15)
+  expect spot(tab) is "damp paper" | "nearly dry paper" | "dry paper"
+
+  // The tool can't be lost off the edge.
+  move(tab, "down", 20)
+  expect spot(tab) == "no paper"
+  move(tab, "up", 2)
+  expect spot(tab) == "dry paper"
+
+  tab.press_in("New sheet", "enter")
+  tab.press_in("Scrap, under a lens", "enter")
+  take_up(tab, "Spatter")
+  let_pass(tab, 400ms)
+  expect tab.texts(css("#stages .number")).last() == "100%"
+  stroke(tab, "up", 4)
+  let_pass(tab, 400ms)
+  expect tab.texts(css("#stages .number")).last() != "100%"
+}
+
+test "the tool lifts if the sheet loses the focus while Space is down" {
+  set_time_limit(12m)
+  tab = open_page()
+  tab.focus(sheet)
+  tab.key_down("space")
+  expect spot(tab) == "wet paper"
+  tab.focus("Color")
+  tab.key_up("space")
+  tab.focus(sheet)
+  move(tab, "right", 4)
+  expect spot(tab) == "dry paper"
+}
