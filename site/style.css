@@ -18,6 +18,7 @@ h1 { margin: 0 0 12px; font: italic 19px/1.2 var(--font-heading); }
 
 .desk { grid-area: desk; position: relative; display: flex; flex-direction: column; background: #283335; }
 #sheet { flex: 1; width: 100%; height: 0; touch-action: none; cursor: crosshair; }
+#sheet:focus-visible { outline: 2px solid #b4c2c2; outline-offset: -2px; }
 .desk .alert { position: absolute; inset: 16px 16px auto; }
 
 .caption {

@@ -3,9 +3,9 @@ import browser
 import gpu
 import graphics
 import router
-import shading { vec2 }
+import shading { Vec2, vec2 }
 import ./hand { Follower, Hand }
-import ./layout { Paper, place_of }
+import ./layout { Paper, place_of, sheet_size }
 import ./lessons/script { Cue }
 import ./lessons/teacher { Lesson, Teacher }
 import ./physics/units { steps_per_second }
@@ -23,6 +23,7 @@ var map_screen: HTMLCanvasElement? = none
 pub var shows_dampness = false
 pub var reading: Reading? = none
 var follower = Follower()
+var aim = sheet_size / 2
 var chosen = Settings {}
 var wants_dip = false
 var wants_peel = false
@@ -65,9 +66,16 @@ pub fn show_dampness(shows: Bool) { @shows_dampness = shows }
 
 pub fn point(event: PointerEvent, is_down: Bool) {
   if is_down { take_over() }
-  at = place_of(vec2(F32(event.x), F32(event.y)), vec2(F32(event.width), F32(event.height)))
+  @aim = place_of(vec2(F32(event.x), F32(event.y)), vec2(F32(event.width), F32(event.height)))
   pressure = if event.pen { 0.2 + F32(event.pressure) } else { 1 }
-  @follower.point(Hand { at, pressure: if is_down { pressure } else { 0 } })
+  @follower.point(Hand { at: @aim, pressure: if is_down { pressure } else { 0 } })
+}
+
+// The keys move the tool on from wherever they or the pointer left it.
+pub fn nudge(offset: Vec2, is_down: Bool) {
+  take_over()
+  @aim = (@aim + offset).max(Vec2.zero()).min(sheet_size)
+  @follower.point(Hand { at: @aim, pressure: if is_down { 1 } else { 0 } })
 }
 
 // A browser may take its GPU away, as after a long sleep, and then have none for a while.

@@ -34,5 +34,8 @@ pub view Keys() {
   <section class="keys">
     <h2>"Keys"</h2>
     <Sheet commands={commands}/>
+    <p class="muted">
+      "On the sheet, the arrow keys move the tool, more finely with Shift, and Space holds it down."
+    </p>
   </section>
 }

@@ -1,30 +1,70 @@
-// The canvas that the person paints on.
+// The canvas that the person paints on, with a pointer or with the keys.
 import browser
+import shading { Vec2, vec2 }
 import ../easel
 import ./grip { Grip }
 
+// How many points an arrow key moves the tool, without Shift and with it.
+const stride = 10
+const fine_stride = 2
+
 pub view Sheet() {
+  // Whichever of these has the tool down keeps it, and the other is ignored.
   var grip = Grip()
+  var is_space_down = false
+
+  fn press(event: PointerEvent) {
+    if not @is_space_down and @grip.press(event) { easel.point(event, true) }
+  }
 
   fn follow(event: PointerEvent) {
-    if @grip.is_held_by(event) or not @grip.is_held() { easel.point(event, @grip.is_held()) }
+    is_free = not @grip.is_held() and not @is_space_down
+    if is_free or @grip.is_held_by(event) { easel.point(event, not is_free) }
   }
 
   fn release(event: PointerEvent) {
     if @grip.release(event) { easel.point(event, false) }
   }
 
+  fn press_key(event: KeyEvent) {
+    if event.ctrl or event.alt or event.meta { return }
+    heading = heading_for(event.key) else return
+    event.prevent_default()
+    if @grip.is_held() { return }
+    if event.key == " " { @is_space_down = true }
+    easel.nudge(heading * if event.shift { fine_stride } else { stride }, @is_space_down)
+  }
+
+  fn release_space() {
+    if replace(edit @is_space_down, false) { easel.nudge(Vec2.zero(), false) }
+  }
+
   <canvas
     id="sheet"
-    role="img"
-    aria-label="A sheet of watercolor paper, taped to a board. Drag across it to paint."
+    role="application"
+    aria-label="A sheet of watercolor paper, taped to a board. To paint, drag across it, or hold Space and press the arrow keys."
+    tabindex="0"
     on.mount={easel.draw_on(element)}
-    on.pointerdown={if @grip.press(event) { easel.point(event, true) }}
+    on.pointerdown={press(event)}
     on.pointermove={follow(event)}
     on.pointerup={release(event)}
     on.pointercancel={release(event)}
+    on.keydown={press_key(event)}
+    on.keyup={if event.key == " " { release_space() }}
+    on.blur={release_space()}
   ></canvas>
   if easel.has_gpu == false {
     <p class="alert warning" role="alert">"This page needs WebGPU."</p>
+  }
+}
+
+fn heading_for(key: Str) -> Vec2? {
+  match key {
+    "ArrowLeft" => vec2(-1, 0)
+    "ArrowRight" => vec2(1, 0)
+    "ArrowUp" => vec2(0, -1)
+    "ArrowDown" => vec2(0, 1)
+    " " => Vec2.zero()
+    else => none
   }
 }
