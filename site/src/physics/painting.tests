@@ -64,6 +64,22 @@ test "a puddle holds on a level board, and drips on a steep one" {
   expect mean(sheet, at => at.y > 42, cell => strength(cell.pigment(Pigment.rose.slot()))) > 0.01
 }
 
+// The claims let water wet any dry paper, and a thin line between two puddles resists it least.
+test "on a level board, one dry cell keeps two dripping washes apart until they've dried" {
+  set_time_limit(3m)
+  var sheet = scrap()
+  sheet.mask(Mark { from: vec2(24.5, 0), to: vec2(each(24.5, 40), 48), radius: 0.55 })
+  line = sheet.studio.cells.items().map(cell => cell.cover == :masking_fluid)
+  pour(edit sheet, 99, brush.dripping, :rose, 1)
+  sheet.studio.peel_masks()
+  leave(edit sheet, 3)
+  _ = leave_until(edit sheet, cell => cell.is_dry(), Conditions { has_dryer: true })
+  expect line.count(is_on => is_on) >= 46
+  for k, cell in sheet.studio.cells.items() {
+    if cell.cover == :bare { expect (cell.pigment(Pigment.rose.slot()) == 0) == line[k] }
+  }
+}
+
 test "a late drop pushes color out into a bloom, but leaves a dry stain as it is" {
   set_time_limit(3m)
   var sheet = wash(:phthalo, radius: 99)
