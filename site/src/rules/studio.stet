@@ -89,6 +89,7 @@ pub fn Studio.advance(edit self, plans: gpu.Buffer<Plan>) {
 
 pub fn Studio.dip(edit self, wanted: Load) {
   claim every slot in 0..pigment_count { @unaccounted(slot) == (old self).unaccounted(slot) }
+  claim every slot in 0..pigment_count { @kit().dipped(slot) >= (old self).kit().dipped(slot) }
   claim identical(@cells.items(), (old @cells).items())
   claim same_capacity(@kit().tissue, (old self).kit().tissue)
   claim @kit().brush.water == wanted.water
