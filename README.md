@@ -2,16 +2,21 @@
 
 A sheet of watercolor paper in the browser, for practicing your timing. Water runs with the board's tilt, soaks in and dries from the edges, and it carries six pigments into blooms, grainy washes and dark rims. A map shows exactly where the sheet is still damp, and a ledger counts where all the pigment is.
 
-A teacher paints four short lessons in turn, until you touch the sheet. Then you can paint, mix colors, spatter, blot, mask, tilt the board and use a hair dryer. To make a bloom, lay a wash, wait for the map to turn amber, press W for clean water, and touch the wash.
+A teacher paints four short lessons in turn, until you touch the sheet. Then you can paint, mix colors, spatter, blot, mask, tilt the board and use a hair dryer. To make a bloom, lay a wash, wait for the map to turn amber, press W for clean water, and touch the wash. Without a pointer, tab to the sheet, move with the arrow keys and hold Space to paint.
 
     stet run               # serves it at http://127.0.0.1:8080, for a browser that has WebGPU
     stet prove
-    stet test --scripts    # takes about ten minutes, since its GPU is drawn in software
-    slow/lessons.sh        # as long again. Run it after changing a lesson or the physics
+    stet test --scripts    # takes about a quarter of an hour, since its GPU is drawn in software
+    slow/lessons.sh        # takes about ten minutes. Run it after changing a lesson or the physics
+
+## Open questions
+- **May a drip carry color over paper that was dry?** The spec has water run with the tilt, and color never cross dry paper. Here a heavy bead wets the paper below it, and its color follows, even into another wash. That can take 10 to 20 degrees for a dripping wash and 40 for an ordinary one, and heaped spatter can creep a little on a level board. Otherwise dry paper would be a wall, and there would be no drips.
+- **Should a painting be kept?** New sheet and Lessons replace it without asking, and a reload or a lost GPU wipes it without a word. It's treated as practice paper. The page could ask first, or save it in the browser.
+- **Should a brush with no water spatter?** It flicks specks of dry color, though it leaves no stroke on dry paper. It could flick nothing.
 
 ## Its rules
 These are proved of the whole-number code that the GPU runs, whatever the physics asks of it:
-- **Every unit of pigment that has left a pan is on the brush, the sheet or the tissue.** That's true of a new sheet, and each step, touch, dip, mask and peel keeps it true, for each pigment. The ledger's survey counts each unit on the sheet once, and what it calls lost is whatever the three counts leave over.
+- **Every unit of pigment that has left a pan is on the brush, the sheet or the tissue.** That's true of a new sheet, and each step, touch, dip, mask and peel keeps it true, for each pigment, and a dip puts none back. The ledger's survey counts each unit on the sheet once, and what it calls lost is whatever the three counts leave over.
 - **Color never crosses dry or masked paper.** Any region that such paper fences in has just as much of each pigment after a step as before it. A heavy bead can still run onto dry paper, but the water gets there first, and the color follows once it's wet. A step takes no mask off, and lets no water under one. The brush and the tissue change only the cells that they're aimed at, and never masked ones.
 - **A stain never lifts.** Once a staining pigment has settled, no water, brush or tissue takes any of it away. A step leaves nothing unsettled on dry paper.
 - **A step makes no water,** and the sheet loses no more than the physics asked to evaporate.
@@ -21,11 +26,13 @@ These are proved of the whole-number code that the GPU runs, whatever the physic
 
 The proofs trust the generated shaders, the browser and the GPU. The rules about the sheet are claimed of each method of Studio, so a new method needs its own claims. They would also hold of a sheet on which nothing moved, and they stop at the cells, so these are only tested:
 - Water runs downhill and drips, soaks in, and dries from the edge at about the right speed. A wash gets a dark edge, heavy pigments gather in the hollows, and a late drop makes a ragged bloom.
+- On a level board, one dry cell keeps two dripping washes apart.
+- A drop blooms for as long as the map says that it will.
 - The brush gives to drier paper and takes from wetter, and it skips as it runs dry.
-- A tool is aimed where the pointer is, and a dip asks for the chosen paint and the right size of load. Each of the three papers takes paint right up to its tape.
+- A tool is aimed where the pointer or the keys put it, and a dip asks for the chosen paint and the right size of load. After a lesson the brush holds what the paint box shows, and a new sheet gets no strokes from the last. Each of the three papers takes paint right up to its tape.
 - The rigger's thinnest line of masking fluid has no gaps, and the picture shows no color beyond it. The picture does blend each cell with its neighbors, so a wash's edge can tint the line itself.
 - Rose and phthalo blue are the pigments that stain. Rewetting does lift the other four, and a dry brush or tissue doesn't.
-- The picture, the map, the ledger and the controls show what's happening. That includes reading the survey back from the GPU.
+- The picture, the map, the ledger and the controls show what's happening. That includes reading the survey back from the GPU, and showing a speck of water where the map has fewer pixels than the sheet has cells.
 - The paper is at the stage that a lesson's caption names, and each painting ends as it should. The lessons are played on the CPU for this: on the scrap by test/lessons.sh, and on the larger papers only by slow/lessons.sh.
 
 The page has only been run on a software GPU, so its frame rate on a real one hasn't been measured.
@@ -33,8 +40,8 @@ The page has only been run on a software GPU, so its frame rate on a real one ha
 ## What was decided
 - The pans are where pigment comes from, and there's no rinsing jar. When you change color, what's left on the brush is wiped on the tissue.
 - The brush is dipped for each stroke, unless you switch that off. It can pick up each pigment to twice the strength of the strongest paint.
-- A wash dries in about 40 seconds, which is much quicker than a real one. It loses its shine sooner on the smaller papers, so the teacher waits less there.
-- A new sheet or a lesson comes with a clean brush, tissue and ledger. Nothing is saved, so a reload or a lost GPU starts a new sheet too.
+- A wash dries in about 50 seconds on the full sheet and 35 on the scrap, which is much quicker than a real one. It loses its shine sooner on the smaller papers, so the teacher waits less there.
+- A new sheet or a lesson comes with a clean brush, tissue and ledger.
 - The smaller papers under New sheet show the grain from closer up, and suit a slow GPU. The address can choose one, as in `/?paper=postcard&lesson=none`.
 
 ## The code
