@@ -1,4 +1,5 @@
-// Which pointer is dragging something. A second finger, a resting palm or another button is ignored.
+// Which pointer is dragging something. A second finger, a resting palm or another button is
+// ignored.
 pub type Grip { pointer: Int? = none }
 
 pub fn Grip.new() -> Grip { Grip {} }
