@@ -1,5 +1,8 @@
-import test_tabs { BrowserTab, css }
-import ./helpers { color_at, drag, is_blue, is_pink, is_white, let_pass, look, move_to, open_page }
+import test_tabs { BrowserTab, becomes_true, css }
+import ./helpers {
+  color_at, drag, is_blue, is_pink, is_white, let_pass, look, move_to, open_page, pixel_for,
+}
+import ./settings { Tool }
 
 with test_tabs
 
@@ -218,4 +221,214 @@ test "the page says when a lost GPU has taken a painting, and not when it took a
   expect not tells_of_loss(tab)
   let_pass(tab, 3s)
   expect is_teaching(tab) and not tells_of_loss(tab)
+}
+
+// Returns whether the page asked first.
+fn start_again(tab: BrowserTab) -> Bool {
+  pick(tab, "New sheet", "Scrap, under a lens")
+  asked = is_asking(tab)
+  if asked { tab.click("Replace it") }
+  asked
+}
+
+type Input = mouse | finger | keyboard
+
+fn put_down(tab: BrowserTab, input: Input) {
+  match input {
+    :mouse => {
+      move_to(tab, 300, 200)
+      tab.pointer_down()
+    }
+    :finger => {
+      (left, top) = pixel_for(tab, 300, 200)
+      tab.finger_down(css("#sheet"), left, top)
+    }
+    :keyboard => {
+      tab.focus(css("#sheet"))
+      tab.key_down("space")
+    }
+  }
+}
+
+fn slide(tab: BrowserTab, input: Input) {
+  (left, top) = pixel_for(tab, 400, 200)
+  match input {
+    :mouse => tab.point_at(css("#sheet"), left, top)
+    :finger => tab.finger_move(css("#sheet"), left, top)
+    :keyboard => {
+      tab.key_repeat("space")
+      tab.press("right")
+    }
+  }
+}
+
+fn lift(tab: BrowserTab, input: Input) {
+  match input {
+    :mouse => tab.pointer_up()
+    :finger => tab.finger_up()
+    :keyboard => tab.key_up("space")
+  }
+}
+
+test "the briefest touch of any tool makes a sheet the person's own, even the teacher's" {
+  set_time_limit(12m)
+  tab = open_page()
+  for tool in Tool.all {
+    for input in Input.all {
+      tab.click(tool.label)
+      pick(tab, "Lessons", "Four drops")
+      let_pass(tab, 200ms)
+      put_down(tab, input)
+      lift(tab, input)
+      expect (tool, input, start_again(tab)) == (tool, input, true)
+      expect not start_again(tab)
+    }
+  }
+}
+
+test "a tool on the board makes the sheet the person's own just when it reaches the paper" {
+  set_time_limit(12m)
+  tab = open_page()
+  drag(tab, (100, 418), (500, 418))
+  expect not start_again(tab)
+
+  tab.click("Mop")
+  drag(tab, (100, 412), (500, 412))
+  expect start_again(tab)
+
+  // The pointer is never on the sheet, but the brush trails it, and cuts the corner.
+  tab.click("Round")
+  move_to(tab, -25, 200)
+  tab.pointer_down()
+  move_to(tab, -25, -25)
+  move_to(tab, 300, -25)
+  tab.pointer_up()
+  let_pass(tab, 400ms)
+  expect tab.texts(css("#stages .number")).last() != "100%"
+  expect start_again(tab)
+}
+
+test "no control makes a sheet the person's own, and nor does moving the tool over it" {
+  set_time_limit(12m)
+  tab = open_page(address: "/?paper=scrap&lesson=timing")
+  let_pass(tab, 600ms)
+  for label in ["Peel mask", "Spatter", "Mop", "Viridian", "Dip for each stroke", "Hair dryer"] {
+    tab.click(label)
+  }
+
+  tab.type("Water", "80")
+  for key in ["b", "t", "w", "h", "d", "left"] { tab.press_in(css("#sheet"), key) }
+  move_to(tab, 300, 200)
+  let_pass(tab, 400ms)
+  expect not start_again(tab)
+}
+
+test "every item of both menus asks first, and keeping the painting changes nothing" {
+  set_time_limit(12m)
+  tab = open_page()
+  tab.click("Mask")
+  drag(tab, (100, 100), (250, 100))
+  move_to(tab, 200, 100)
+  let_pass(tab, 400ms)
+  before = tab.screen()
+  expect before.contains("masking fluid")
+  for menu in ["New sheet", "Lessons"] {
+    tab.click(menu)
+    items = tab.texts(css("[role=menuitemradio]"))
+    tab.press("escape")
+    expect items.size >= 3
+    for item in items {
+      pick(tab, menu, item)
+      tab.click("Keep painting")
+      let_pass(tab, 400ms)
+      expect (item, tab.screen()) == (item, before)
+    }
+  }
+
+  expect chosen_in(tab, "New sheet") == ["Scrap, under a lens"]
+  expect chosen_in(tab, "Lessons").is_empty()
+}
+
+test "while the question is open the sheet dries, and no shortcut reaches it" {
+  set_time_limit(12m)
+  tab = open_page()
+  tab.click("Hair dryer")
+  tab.click("Spatter")
+  drag(tab, (100, 100), (250, 100))
+  pick(tab, "Lessons", "Poppies")
+  expect tab.texts(css("#stages .number")).last() != "100%"
+  controls = tab.texts(css("#recipe, [aria-pressed=true], input:checked"))
+  for key in ["b", "t", "w", "h", "d"] {
+    tab.press(key)
+    expect tab.attribute(css("[aria-label=Spatter]"), "aria-pressed") == "true"
+    expect tab.texts(css("#recipe, [aria-pressed=true], input:checked")) == controls
+  }
+
+  expect becomes_true(10s, () => tab.texts(css("#stages .number")).last() == "100%")
+  expect is_asking(tab)
+}
+
+test "a tool that's held down as the question opens is lifted, and doesn't stick" {
+  set_time_limit(12m)
+  tab = open_page()
+  tab.click("Spatter")
+  for input in Input.all {
+    put_down(tab, input)
+    let_pass(tab, 200ms)
+    tab.press_in("Lessons", "enter")
+    tab.press_in("Poppies", "enter")
+    painted = ledger(tab)
+    slide(tab, input)
+    expect (input, ledger(tab)) == (input, painted)
+
+    lift(tab, input)
+    tab.press("escape")
+    move_to(tab, 100, 100)
+    expect (input, ledger(tab)) == (input, painted)
+    drag(tab, (100, 300), (200, 300))
+    expect ledger(tab) != painted
+  }
+}
+
+test "word of a lost painting outlasts all but the next stroke, new sheet or lesson" {
+  set_time_limit(12m)
+  tab = open_page()
+  for input in Input.all {
+    // The stroke that was under way goes with its sheet, and one on no sheet is no stroke.
+    put_down(tab, input)
+    let_pass(tab, 200ms)
+    expect not tells_of_loss(tab)
+    tab.lose_gpu(missing_for: 1s)
+    let_pass(tab, 2500ms)
+    slide(tab, input)
+    let_pass(tab, 200ms)
+    lift(tab, input)
+    tab.lose_gpu(missing_for: 1s)
+    let_pass(tab, 200ms)
+    put_down(tab, input)
+    lift(tab, input)
+    let_pass(tab, 2300ms)
+    tab.click("Viridian")
+    expect (input, tells_of_loss(tab)) == (input, true)
+  }
+
+  pick(tab, "Lessons", "Four drops")
+  expect not is_asking(tab) and not tells_of_loss(tab)
+}
+
+test "once a painting is replaced or lost, nothing asks about it" {
+  set_time_limit(12m)
+  tab = open_page()
+  drag(tab, (100, 100), (250, 100))
+  expect start_again(tab)
+  tab.reload()
+  let_pass(tab, 400ms)
+
+  drag(tab, (100, 100), (250, 100))
+  pick(tab, "Lessons", "Poppies")
+  tab.lose_gpu(missing_for: 1s)
+  let_pass(tab, 3s)
+  expect tells_of_loss(tab) and not is_asking(tab) and not is_teaching(tab)
+  tab.reload()
+  expect tab.browser_messages().is_empty()
 }
