@@ -11,7 +11,6 @@ A teacher paints four short lessons in turn, until you touch the sheet. Then you
 
 ## Open questions
 - **May a drip carry color over paper that was dry?** The spec has water run with the tilt, and color never cross dry paper. Here a heavy bead wets the paper below it, and its color follows, even into another wash. That can take 10 to 20 degrees for a dripping wash and 40 for an ordinary one, and heaped spatter can creep a little on a level board. Otherwise dry paper would be a wall, and there would be no drips.
-- **Should a painting be kept?** New sheet and Lessons replace it without asking, and a reload or a lost GPU wipes it without a word. It's treated as practice paper. The page could ask first, or save it in the browser.
 - **Should a brush with no water spatter?** It flicks specks of dry color, though it leaves no stroke on dry paper. It could flick nothing.
 
 ## Its rules
@@ -24,12 +23,16 @@ These are proved of the whole-number code that the GPU runs, whatever the physic
 - **The brush holds a limited load.** A load's room, for water and for each pigment, goes by the brush's size alone. A dip leaves just that load on the brush, or less of a pigment whose pan has run out, and nothing else changes its room. It can't give more than it has, or take more than it has room for, and the sheet gains just the water that the brush loses.
 - **Paper is called dry only when it has no water at all,** and damp or nearly dry just when all of its water is in the fibers.
 
+One more is proved of the page itself:
+- **New sheet and Lessons replace your own sheet only if you answer yes.** Knowing that a sheet is yours is only tested.
+
 The proofs trust the generated shaders, the browser and the GPU. The rules about the sheet are claimed of each method of Studio, so a new method needs its own claims. They would also hold of a sheet on which nothing moved, and they stop at the cells, so these are only tested:
 - Water runs downhill and drips, soaks in, and dries from the edge at about the right speed. A wash gets a dark edge, heavy pigments gather in the hollows, and a late drop makes a ragged bloom.
 - On a level board, one dry cell keeps two dripping washes apart.
 - A drop blooms for as long as the map says that it will.
 - The brush gives to drier paper and takes from wetter, and it skips as it runs dry.
 - A tool is aimed where the pointer or the keys put it, and a dip asks for the chosen paint and the right size of load. After a lesson the brush holds what the paint box shows, and a new sheet gets no strokes from the last. Each of the three papers takes paint right up to its tape.
+- Any tool makes a sheet yours, and no control does. Keeping it changes nothing, nothing is painted while the page asks, the browser asks before a reload, and a lost painting is reported.
 - The rigger's thinnest line of masking fluid has no gaps, and the picture shows no color beyond it. The picture does blend each cell with its neighbors, so a wash's edge can tint the line itself.
 - Rose and phthalo blue are the pigments that stain. Rewetting does lift the other four, and a dry brush or tissue doesn't.
 - The picture, the map, the ledger and the controls show what's happening. That includes reading the survey back from the GPU, and showing a speck of water where the map has fewer pixels than the sheet has cells.
@@ -41,6 +44,9 @@ The page has only been run on a software GPU, so its frame rate on a real one ha
 - The pans are where pigment comes from, and there's no rinsing jar. When you change color, what's left on the brush is wiped on the tissue.
 - The brush is dipped for each stroke, unless you switch that off. It can pick up each pigment to twice the strength of the strongest paint.
 - A wash dries in about 50 seconds on the full sheet and 35 on the scrap, which is much quicker than a real one. It loses its shine sooner on the smaller papers, so the teacher waits less there.
+- A painting isn't stored, so the page asks before it's wiped. A sheet becomes yours when you put any tool down on it, or close enough to reach it from the board. New sheet and Lessons then offer "Keep painting" and "Replace it", and the browser asks before you reload or leave. Any other sheet is replaced unasked.
+- While that question is open the sheet goes on drying, and takes no stroke or shortcut. A stroke that was under way ends.
+- If a lost GPU takes your sheet, the caption says so until your next stroke, new sheet or lesson, and an open question is withdrawn. A stroke that's made while there's no GPU lands nowhere, and doesn't count.
 - A new sheet or a lesson comes with a clean brush, tissue and ledger.
 - The smaller papers under New sheet show the grain from closer up, and suit a slow GPU. The address can choose one, as in `/?paper=postcard&lesson=none`.
 
@@ -55,4 +61,4 @@ It's in site/src. The physics proposes, in floats, and the rules decide, in whol
 | lessons/ | The teacher, who uses the same tools that you do. A caption that names a stage needs a line in slow/rehearse.stet, at the project's top |
 | easel.stet, views/ | The page's state and its controls |
 
-The page uses Stet's look, icons, menus, tooltips and shortcuts. It leaves out extra/zoomable, because that pans on a drag, and here a drag paints.
+The page uses Stet's look, icons, dialog, menus, tooltips and shortcuts. It leaves out extra/zoomable, because that pans on a drag, and here a drag paints.

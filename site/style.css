@@ -32,6 +32,7 @@ h1 { margin: 0 0 12px; font: italic 19px/1.2 var(--font-heading); }
   color: #f4efe4;
 }
 
+.caption strong { color: #ffc46b; }
 .caption small { font: 12px/1.6 var(--font-sans); color: #b4c2c2; }
 
 /* The paint box */

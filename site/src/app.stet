@@ -1,4 +1,5 @@
 // The page. Its state is in easel.stet.
+import widgets/dialog
 import widgets/tooltips { Tooltips }
 import ./easel
 import ./survey { Accounts }
@@ -8,6 +9,11 @@ import ./views/ledger { Ledger }
 import ./views/masthead { Masthead }
 import ./views/paint_box { PaintBox }
 import ./views/sheet { Sheet }
+
+// Nothing on the page replaces the person's own sheet unless they've agreed.
+claim before easel.replace_sheet(_, _) {
+  easel.is_own_sheet returned false or dialog.confirm returned true
+}
 
 view Page() {
   <main class="light" on.keydown={keys.press(event)}>
@@ -23,6 +29,7 @@ view Page() {
       <Keys/>
     </aside>
     <Tooltips/>
+    <dialog.ConfirmDialog/>
   </main>
 }
 
@@ -31,6 +38,9 @@ view Caption() {
     if easel.cue is some(cue) {
       {cue.caption}
       <small>"This is a lesson. Touch the sheet to take the brush."</small>
+    } else if easel.work == :lost {
+      <strong>"Your painting was lost, because the browser took its GPU away."</strong>
+      <small>"That can happen when the computer sleeps."</small>
     } else {
       "Lay a wash, and try a drop of clean water in it as it dries."
     }

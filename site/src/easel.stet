@@ -4,8 +4,9 @@ import gpu
 import graphics
 import router
 import shading { Vec2, vec2 }
+import widgets/dialog
 import ./hand { Follower, Hand }
-import ./layout { Paper, place_of, sheet_size }
+import ./layout { Paper, place_of, reaches_sheet, sheet_size }
 import ./lessons/script { Cue }
 import ./lessons/teacher { Lesson, Teacher }
 import ./physics/units { steps_per_second }
@@ -37,9 +38,43 @@ var sheets_used = 0
 pub var cue: Cue? = none
 pub live settings = @cue?.settings else @chosen
 
-pub fn new_sheet(next_paper: Paper, next_lesson: Lesson?) {
-  (@paper, @lesson, @cue) = (next_paper, next_lesson, none)
+// The person's own work. There's none until they put a tool down on the sheet.
+pub type Work = unstarted | on_the_sheet | lost
+
+pub var work = Work.unstarted
+pub live has_question = new_sheet.running
+pub live takes_strokes = @has_gpu == true and not @has_question
+
+fn is_own_sheet() -> Bool { @work == :on_the_sheet }
+
+pub action new_sheet(next_paper: Paper, next_lesson: Lesson?) {
+  skip if running
+
+  if is_own_sheet() {
+    // The question may have come in mid-stroke.
+    @follower.lift()
+    agrees = await dialog.confirm(
+      "Replace your painting?",
+      detail: "It isn't saved, so you can't get it back.",
+      accept: "Replace it",
+      decline: "Keep painting",
+      is_destructive: true,
+    )
+    if not agrees { return }
+  }
+
+  replace_sheet(next_paper, next_lesson)
+}
+
+fn replace_sheet(next_paper: Paper, next_lesson: Lesson?) {
+  (@paper, @lesson, @cue, @work) = (next_paper, next_lesson, none, :unstarted)
   @sheets_used += 1
+}
+
+task ask_before_leaving {
+  run while is_own_sheet()
+
+  await router.ask_before_leaving("Leave your painting? It isn't saved.")
 }
 
 // The teacher steps aside as soon as the person does anything, and leaves them the sheet.
@@ -68,14 +103,29 @@ pub fn point(event: PointerEvent, is_down: Bool) {
   if is_down { take_over() }
   @aim = place_of(vec2(F32(event.x), F32(event.y)), vec2(F32(event.width), F32(event.height)))
   pressure = if event.pen { 0.2 + F32(event.pressure) } else { 1 }
-  @follower.point(Hand { at: @aim, pressure: if is_down { pressure } else { 0 } })
+  guide(Hand { at: @aim, pressure: if is_down { pressure } else { 0 } })
 }
 
 // The keys move the tool on from wherever they or the pointer left it.
 pub fn nudge(offset: Vec2, is_down: Bool) {
   take_over()
   @aim = (@aim + offset).max(Vec2.zero()).min(sheet_size)
-  @follower.point(Hand { at: @aim, pressure: if is_down { 1 } else { 0 } })
+  guide(Hand { at: @aim, pressure: if is_down { 1 } else { 0 } })
+}
+
+fn guide(goal: Hand) {
+  if not @takes_strokes { return }
+  @follower.point(goal)
+  notice_touch(none, goal)
+}
+
+// A touch counts as soon as it's made. It's looked for at each step too, since the tool trails the
+// pointer, and can cross paper that the pointer went round.
+fn notice_touch(before: Hand?, hand: Hand) {
+  from = if before is some(last) and last.is_down() { last.at } else { hand.at }
+  if hand.is_down() and reaches_sheet(from, hand.at, @chosen.radius() * hand.pressure) {
+    @work = :on_the_sheet
+  }
 }
 
 // A browser may take its GPU away, as after a long sleep, and then have none for a while.
@@ -85,6 +135,10 @@ task find_gpu {
     if @has_gpu == true {
       await gpu.lost()
       @has_gpu = none
+      if is_own_sheet() { @work = :lost }
+
+      // There's no painting left to ask about.
+      new_sheet.stop()
     }
 
     await sleep(2s)
@@ -152,6 +206,7 @@ fn step(edit world: World, edit teacher: Teacher?) {
   if edit teacher is some(present) {
     teach(edit present, edit world)
   } else {
+    if own_hand is some(hand) { notice_touch(world.hand, hand) }
     world.move_hand(@chosen, own_hand)
   }
 

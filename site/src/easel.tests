@@ -98,6 +98,7 @@ test "a new sheet is dry and bare, whatever was being done to the last one" {
       } else {
         tab.click("New sheet")
         tab.click("Scrap, under a lens")
+        tab.click("Replace it")
       }
 
       let_pass(tab, 1s)
@@ -250,11 +251,12 @@ fn put_down(tab: BrowserTab, input: Input) {
   }
 }
 
-fn slide(tab: BrowserTab, input: Input) {
-  (left, top) = pixel_for(tab, 400, 200)
+fn slide(tab: BrowserTab, input: Input, over: Str) {
+  box = tab.bounding_box(over)
+  (left, top) = (box.width * 0.7, box.height * 0.4)
   match input {
-    :mouse => tab.point_at(css("#sheet"), left, top)
-    :finger => tab.finger_move(css("#sheet"), left, top)
+    :mouse => tab.point_at(over, left, top)
+    :finger => tab.finger_move(over, left, top)
     :keyboard => {
       tab.key_repeat("space")
       tab.press("right")
@@ -371,14 +373,18 @@ test "while the question is open the sheet dries, and no shortcut reaches it" {
 test "a tool that's held down as the question opens is lifted, and doesn't stick" {
   set_time_limit(12m)
   tab = open_page()
+
+  // These make each flick heavy enough to show in the ledger.
   tab.click("Spatter")
+  tab.click("Mop")
+  tab.type("Color", "200")
   for input in Input.all {
     put_down(tab, input)
     let_pass(tab, 200ms)
     tab.press_in("Lessons", "enter")
     tab.press_in("Poppies", "enter")
     painted = ledger(tab)
-    slide(tab, input)
+    slide(tab, input, css("dialog"))
     expect (input, ledger(tab)) == (input, painted)
 
     lift(tab, input)
@@ -400,7 +406,7 @@ test "word of a lost painting outlasts all but the next stroke, new sheet or les
     expect not tells_of_loss(tab)
     tab.lose_gpu(missing_for: 1s)
     let_pass(tab, 2500ms)
-    slide(tab, input)
+    slide(tab, input, css("#sheet"))
     let_pass(tab, 200ms)
     lift(tab, input)
     tab.lose_gpu(missing_for: 1s)

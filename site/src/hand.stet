@@ -23,6 +23,12 @@ pub fn Follower.point(edit self, goal: Hand) {
   @pending.push(goal)
 }
 
+// Takes the tool off the paper where it is, and forgets where it was going.
+pub fn Follower.lift(edit self) {
+  @pending.clear()
+  if edit @hand is some(hand) { hand.pressure = 0 }
+}
+
 pub fn Follower.step(edit self) -> Hand? {
   goal = @pending.first() else return @hand
   moved = if @hand is some(hand) { hand.toward(goal) } else { goal.landing() }

@@ -30,6 +30,13 @@ pub table shine_time(paper: Paper) -> F32 {
   :scrap    => 0.5
 }
 
+// Whether a tool of this radius may touch the sheet as it slides from one place to another. Just
+// off a corner, it errs toward yes.
+pub fn reaches_sheet(from: Vec2, to: Vec2, radius: F32) -> Bool {
+  (low, high) = (from.min(to) - radius, from.max(to) + radius)
+  high.x > 0 and high.y > 0 and low.x < sheet_size.x and low.y < sheet_size.y
+}
+
 // Centers the board in a picture of this size, with a little of the desk around it.
 pub fn camera_for(picture: Vec2) -> Camera2d {
   needed = sheet_size + (board_margin + 10) * 2

@@ -16,6 +16,7 @@ const commands: List<Command<Shortcut>> = [
 var listener = Listener()
 
 pub fn press(event: KeyEvent) {
+  if easel.has_question { return }
   shortcut = @listener.press(event, commands) else return
   if event.repeat { return }
   match shortcut {

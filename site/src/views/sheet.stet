@@ -13,6 +13,13 @@ pub view Sheet() {
   var grip = Grip()
   var is_space_down = false
 
+  // A question or a lost GPU ends the stroke, even if the tool is still held afterward.
+  task let_go {
+    run while not easel.takes_strokes
+
+    (@grip, @is_space_down) = (Grip(), false)
+  }
+
   fn press(event: PointerEvent) {
     if not @is_space_down and @grip.press(event) { easel.point(event, true) }
   }
@@ -31,7 +38,7 @@ pub view Sheet() {
     heading = heading_for(event.key) else return
     event.prevent_default()
     if @grip.is_held() { return }
-    if event.key == " " { @is_space_down = true }
+    if event.key == " " and not event.repeat { @is_space_down = true }
     easel.nudge(heading * if event.shift { fine_stride } else { stride }, @is_space_down)
   }
 

@@ -71,6 +71,7 @@ test "the keyboard does all that the pointer does on the sheet" {
 
   tab.press_in("New sheet", "enter")
   tab.press_in("Scrap, under a lens", "enter")
+  tab.press_in("Replace it", "enter")
   take_up(tab, "Spatter")
   let_pass(tab, 400ms)
   expect tab.texts(css("#stages .number")).last() == "100%"
