@@ -1,5 +1,5 @@
-import shading { vec2 }
-import ./physics/brush { Paint }
+import shading { sin, vec2 }
+import ./physics/brush { Paint, dripping }
 import ./physics/painting { center_of }
 import ./rules/cell { Cell }
 import ./rules/pigment { Pigment }
@@ -14,7 +14,9 @@ fn draw(edit world: World, settings: Settings, from: Vec2, to: Vec2, pressure: F
   world.move_hand(settings, none)
 }
 
-fn has_rose(cell: Cell) -> Bool { cell.pigment(Pigment.rose.slot()) > 0 }
+fn rose_in(cell: Cell) -> Int { cell.pigment(Pigment.rose.slot()) }
+
+fn has_rose(cell: Cell) -> Bool { rose_in(cell) > 0 }
 
 // The middles of the cells that have any rose, in points.
 fn rosy_places(world: World) -> List<Vec2> {
@@ -73,4 +75,45 @@ test "the rigger's lightest line of masking fluid holds back a flood, at any sla
   past_the_line = rosy_places(world).map(at => (at - top).cross((bottom - top).normalize_or_zero()))
   expect past_the_line.all(distance => distance < 0)
   expect past_the_line.count(distance => distance > -10) > 60
+}
+
+// Flicks for some seconds along a path, and expects water wherever a flick leaves color.
+fn spatter(edit world: World, settings: Settings, seconds: Int, path: fn(F32) -> Vec2) {
+  for step in 0..seconds * steps_per_second {
+    before = copy world.painting.studio.cells.items()
+    world.move_hand(settings, Hand { at: path(F32(step) / steps_per_second), pressure: 1 })
+    for k, cell in world.painting.studio.cells.items() {
+      if rose_in(cell) > rose_in(before[k]) { expect cell.water() > before[k].water() }
+    }
+  }
+}
+
+fn rose_spatter(wetness: F32) -> Settings {
+  Settings { tool: :spatter, paint: Paint { parts: [:rose], strength: 0.6, wetness } }
+}
+
+test "a brush with no water flicks nothing, and keeps its pigment" {
+  set_time_limit(3m)
+  var world = World.new(:scrap)
+  spatter(edit world, rose_spatter(0), 5, _ => vec2(300, 200))
+  expect world.painting.studio.cells.items().all(cell => cell.is_dry() and not has_rose(cell))
+  accounts = world.survey().read_back().accounts()
+  expect accounts.brush == accounts.dipped > 0
+}
+
+test "a brush with the usual water spatters, and every cell that it colors is wet" {
+  set_time_limit(3m)
+  var world = World.new(:scrap)
+  spatter(edit world, rose_spatter(Settings {}.paint.wetness), 5, _ => vec2(300, 200))
+  expect rosy_places(world).size > 30
+  expect world.painting.studio.cells.items().all(cell => has_rose(cell) == not cell.is_dry())
+}
+
+test "a rigger with hardly any water spatters all over the postcard, and never leaves color alone" {
+  set_time_limit(3m)
+  var world = World.new(:postcard)
+  settings = Settings { ..rose_spatter(dripping / 100), size: :rigger, dips_each_stroke: false }
+  world.dip(settings)
+  spatter(edit world, settings, 10, time => vec2(300 + 250 * sin(time * 3), 50 + time * 30))
+  expect rosy_places(world).size > 300
 }
