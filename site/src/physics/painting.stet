@@ -6,7 +6,7 @@ import shading { Vec2, Vec4, vec2, vec4 }
 import ../rules/flow { Plan }
 import ../rules/sheet { Side }
 import ../rules/studio { Studio }
-import ../rules/cell { Cell }
+import ../rules/cell { Cell, wets_if_colored }
 import ./air { Humidity, evaporation, next_humidity }
 import ./brush { Coverage, Paint }
 import ./mark { Band, Mark }
@@ -66,6 +66,10 @@ pub fn Painting.stroke(edit self, mark: Mark) {
 }
 
 pub fn Painting.spatter(edit self, mark: Mark, flick: u32) {
+  claim every k in 0..@studio.cells.size {
+    wets_if_colored((old @studio).cells.items()[k], @studio.cells.items()[k])
+  }
+
   band = mark.band(@studio.height) else return
   trades = @for_each_in(band, (at, _, _) => {
     if not tools.is_spattered(mark, at, flick) { return none }

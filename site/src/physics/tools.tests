@@ -1,4 +1,5 @@
-import ../rules/pigment { Pigment }
+import ../rules/load { Tank }
+import ../rules/pigment { Pigment, pigment_count }
 import ./brush { Paint }
 import ./helpers { color_in_ring, leave, leave_until, mean, middle, pour, scrap, water_in_ring }
 import ./painting { Conditions, Painting }
@@ -54,4 +55,30 @@ test "spatter lands in scattered drops, which differ from flick to flick" {
 
   expect covered[1] * 2 < covered[11] < 0.2
   expect color_in_ring(sheet, :rose, 0, 20) > 0 and color_in_ring(sheet, :rose, 22, 99) == 0
+}
+
+type Dregs = Int where 0 <= it <= 200
+
+// A load this small runs out within a flick, and its water needn't last as long as its color.
+test "whatever is left on the brush, spatter colors a cell only if it wets it too" (
+  water: Dregs,
+  color: Dregs,
+  coverage: Dregs,
+  flick: u32,
+  is_on_a_wash: Bool,
+) {
+  var sheet = scrap()
+  if is_on_a_wash { pour(edit sheet, 99, 1, :sienna, 1) }
+  sheet.dip(Paint { wetness: 0 }, coverage / 20 + 1)
+  sheet.studio.dip(Load {
+    water: Tank { held: water },
+    pigments: [Tank { held: color * 1000 }; pigment_count],
+  })
+
+  before = copy sheet.studio.cells.items()
+  sheet.spatter(Mark { ..spot, radius: 24 }, flick)
+  for k, cell in sheet.studio.cells.items() {
+    is_wetter = cell.water() > before[k].water()
+    expect (cell.deposits != before[k].deposits) == (is_wetter and color > 0)
+  }
 }

@@ -54,3 +54,9 @@ pub spec fn keeps_stains(before: Cell, after: Cell) -> Bool {
 pub spec fn keeps_cover(before: Cell, after: Cell) -> Bool {
   after.cover == before.cover and if before.cover != :bare { after.water() <= before.water() }
 }
+
+// Whether the cell has gained water, if it has gained any color.
+pub spec fn wets_if_colored(before: Cell, after: Cell) -> Bool {
+  after.water() > before.water()
+    or every slot in 0..pigment_count { after.pigment(slot) <= before.pigment(slot) }
+}
