@@ -11,12 +11,12 @@ A teacher paints four short lessons in turn, until you touch the sheet. Then you
 
 ## Open questions
 - **May a drip carry color over paper that was dry?** The spec has water run with the tilt, and color never cross dry paper. Here a heavy bead wets the paper below it, and its color follows, even into another wash. That can take 10 to 20 degrees for a dripping wash and 40 for an ordinary one, and heaped spatter can creep a little on a level board. Otherwise dry paper would be a wall, and there would be no drips.
-- **Should a brush with no water spatter?** It flicks specks of dry color, though it leaves no stroke on dry paper. It could flick nothing.
 
 ## Its rules
 These are proved of the whole-number code that the GPU runs, whatever the physics asks of it:
 - **Every unit of pigment that has left a pan is on the brush, the sheet or the tissue.** That's true of a new sheet, and each step, touch, dip, mask and peel keeps it true, for each pigment, and a dip puts none back. The ledger's survey counts each unit on the sheet once, and what it calls lost is whatever the three counts leave over.
 - **Color never crosses dry or masked paper.** Any region that such paper fences in has just as much of each pigment after a step as before it. A heavy bead can still run onto dry paper, but the water gets there first, and the color follows once it's wet. A step takes no mask off, and lets no water under one. The brush and the tissue change only the cells that they're aimed at, and never masked ones.
+- **Spatter never lays color without water.** A cell that gains any pigment in a flick gains water in it too, however little is left on the brush.
 - **A stain never lifts.** Once a staining pigment has settled, no water, brush or tissue takes any of it away. A step leaves nothing unsettled on dry paper.
 - **A step makes no water,** and the sheet loses no more than the physics asked to evaporate.
 - **Masking and peeling move no water or pigment.** The fluid takes on just the bare, dry cells that it's aimed at. Peeling takes it all off, and leaves the tape.
@@ -30,7 +30,7 @@ The proofs trust the generated shaders, the browser and the GPU. The rules about
 - Water runs downhill and drips, soaks in, and dries from the edge at about the right speed. A wash gets a dark edge, heavy pigments gather in the hollows, and a late drop makes a ragged bloom.
 - On a level board, one dry cell keeps two dripping washes apart.
 - A drop blooms for as long as the map says that it will.
-- The brush gives to drier paper and takes from wetter, and it skips as it runs dry.
+- The brush gives to drier paper and takes from wetter, and it skips as it runs dry. With water to give it spatters, and with none it keeps its pigment.
 - A tool is aimed where the pointer or the keys put it, and a dip asks for the chosen paint and the right size of load. After a lesson the brush holds what the paint box shows, and a new sheet gets no strokes from the last. Each of the three papers takes paint right up to its tape.
 - Any tool makes a sheet yours, and no control does. Keeping it changes nothing, nothing is painted while the page asks, the browser asks before a reload, and a lost painting is reported.
 - The rigger's thinnest line of masking fluid has no gaps, and the picture shows no color beyond it. The picture does blend each cell with its neighbors, so a wash's edge can tint the line itself.
@@ -43,6 +43,7 @@ The page has only been run on a software GPU, so its frame rate on a real one ha
 ## What was decided
 - The pans are where pigment comes from, and there's no rinsing jar. When you change color, what's left on the brush is wiped on the tissue.
 - The brush is dipped for each stroke, unless you switch that off. It can pick up each pigment to twice the strength of the strongest paint.
+- A brush with no water flicks nothing. One that runs out while it spatters keeps whatever pigment it still has.
 - A wash dries in about 50 seconds on the full sheet and 35 on the scrap, which is much quicker than a real one. It loses its shine sooner on the smaller papers, so the teacher waits less there.
 - A painting isn't stored, so the page asks before it's wiped. A sheet becomes yours when you put any tool down on it, or close enough to reach it from the board. New sheet and Lessons then offer "Keep painting" and "Replace it", and the browser asks before you reload or leave. Any other sheet is replaced unasked.
 - While that question is open the sheet goes on drying, and takes no stroke or shortcut. A stroke that was under way ends.

@@ -76,7 +76,7 @@ pub fn Painting.spatter(edit self, mark: Mark, flick: u32) {
     some(tools.drop_from(@studio.kit().brush, @coverage))
   })
 
-  @studio.touch(:brush, band.top, band.rows, trades)
+  @studio.touch(:brush, band.top, band.rows, trades, is_flick: true)
 }
 
 pub fn Painting.blot(edit self, mark: Mark) {

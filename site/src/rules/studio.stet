@@ -10,7 +10,7 @@ import ./kit { Holder, Kit, deal, gather, is_loaded }
 import ./load { Load, plenty, same_capacity }
 import ./pigment { Slot, pigment_count }
 import ./sheet { Side, is_fenced, only_evaporates, pigment_on, pigment_within, water_on }
-import ./trade { Trade, is_fair, spares_the_rest, trade_with_rows }
+import ./trade { Trade, is_fair, spares_the_rest, trade_with_rows, wets_all_it_colors }
 
 // `kits` has just one Kit, which is in a Buffer so that it can stay on the GPU.
 pub type Studio {
@@ -103,11 +103,20 @@ pub fn Studio.dip(edit self, wanted: Load) {
 }
 
 // Touches a band of rows with the brush or the tissue. `trades` has an item for each of its cells.
-pub fn Studio.touch(edit self, holder: Holder, top: Size, rows: Side, trades: gpu.Buffer<Trade?>) {
+// A flick throws drops from a distance, so its color lands only where its water does.
+pub fn Studio.touch(
+  edit self,
+  holder: Holder,
+  top: Size,
+  rows: Side,
+  trades: gpu.Buffer<Trade?>,
+  is_flick: Bool = false,
+) {
   require top + rows <= @height and trades.size == rows * @width
   claim every slot in 0..pigment_count { @unaccounted(slot) == (old self).unaccounted(slot) }
   claim every k in 0..@cells.size { is_fair((old @cells).items()[k], @cells.items()[k]) }
   claim spares_the_rest((old @cells).items(), @cells.items(), top * @width, trades.items())
+  claim if is_flick { wets_all_it_colors((old @cells).items(), @cells.items()) }
   claim identical(@kit(), match holder {
     :brush => Kit { ..(old self).kit(), brush: @kit().brush }
     :tissue => Kit { ..(old self).kit(), tissue: @kit().tissue }
@@ -121,7 +130,7 @@ pub fn Studio.touch(edit self, holder: Holder, top: Size, rows: Side, trades: gp
 
   spec before = @kit().load(holder)
   var portions = deal(@kits, holder, rows)
-  trade_with_rows(edit @cells, @width, top, edit portions, trades)
+  trade_with_rows(edit @cells, @width, top, edit portions, trades, is_flick)
   prove load.were_dealt_from(before, portions.items(), rows)
   gather(edit @kits, holder, portions, rows)
 }

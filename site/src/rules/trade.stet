@@ -1,7 +1,7 @@
 // What passes between the sheet and something that touches it, which is the brush or the tissue.
 import gpu
 import ./amounts { Amount, Share, brim, part }
-import ./cell { Cell, Deposit, keeps_stains }
+import ./cell { Cell, Deposit, keeps_stains, wets_if_colored }
 import ./load { Load, Tank, pigment_in_all, same_capacity, water_in_all }
 import ./pigment { Slot, pigment_count, pigment_in }
 import ./sheet { Side, pigment_on, water_on }
@@ -34,6 +34,11 @@ pub spec fn spares_the_rest(before: [Cell], after: [Cell], first: Int, trades: [
   }
 }
 
+// Whether every cell that gained color gained water too.
+pub spec fn wets_all_it_colors(before: [Cell], after: [Cell]) -> Bool {
+  before.size == after.size and every k in 0..after.size { wets_if_colored(before[k], after[k]) }
+}
+
 fn trade_water(edit cell: Cell, edit tank: Tank, trade: Trade) {
   claim cell.water() + tank.held == old cell.water() + old tank.held
 
@@ -58,7 +63,8 @@ fn trade_pigment(edit deposit: Deposit, edit tank: Tank, slot: Slot, trade: Trad
   tank = tank.plus(picked_up - painted)
 }
 
-fn trade_with_cell(edit cell: Cell, edit load: Load, trade: Trade) {
+// Hairs can stir color into the water that's there, but a flick has only its own to carry it.
+fn trade_with_cell(edit cell: Cell, edit load: Load, trade: Trade, is_flick: Bool = false) {
   claim never panics
   claim same_capacity(load, old load) and is_fair(old cell, cell)
   claim cell.water() + load.water.held == old cell.water() + old load.water.held
@@ -67,18 +73,23 @@ fn trade_with_cell(edit cell: Cell, edit load: Load, trade: Trade) {
       == (old cell).pigment(slot) + (old load).pigments[slot].held
   }
 
+  claim if is_flick { wets_if_colored(old cell, cell) }
+
   if cell.is_masked() { return }
+  water_before = cell.water()
   trade_water(edit cell, edit load.water, trade)
+  if is_flick and cell.water() <= water_before { return }
   for slot in 0..pigment_count {
     trade_pigment(edit cell.deposits[slot], edit load.pigments[slot], slot, trade)
   }
 }
 
-fn trade_with_row(edit row: [Cell], edit load: Load, trades: [Trade?]) {
+fn trade_with_row(edit row: [Cell], edit load: Load, trades: [Trade?], is_flick: Bool) {
   require trades.size == row.size
   claim same_capacity(load, old load)
   claim every x in 0..row.size { is_fair((old row)[x], row[x]) }
   claim spares_the_rest(old row, row, 0, trades)
+  claim if is_flick { wets_all_it_colors(old row, row) }
   claim water_on(row) + load.water.held == water_on(old row) + old load.water.held
   claim every slot in 0..pigment_count {
     pigment_on(row, slot) + load.pigments[slot].held
@@ -86,7 +97,7 @@ fn trade_with_row(edit row: [Cell], edit load: Load, trades: [Trade?]) {
   }
 
   for x in 0..row.size {
-    if trades[x] is some(trade) { trade_with_cell(edit row[x], edit load, trade) }
+    if trades[x] is some(trade) { trade_with_cell(edit row[x], edit load, trade, is_flick) }
   }
 }
 
@@ -98,21 +109,36 @@ pub fn trade_with_rows(
   top: Size,
   edit portions: gpu.Buffer<Load>,
   trades: gpu.Buffer<Trade?>,
+  is_flick: Bool,
 ) {
   require trades.size == portions.size * width and top * width + trades.size <= cells.size
   claim is_exchange((old cells).items(), (old portions).items(), cells.items(), portions.items())
   claim spares_the_rest((old cells).items(), cells.items(), top * width, trades.items())
+  claim if is_flick { wets_all_it_colors((old cells).items(), cells.items()) }
 
   first = top * width
   cells.edit_items((edit all) => portions.edit_items((edit loads) => {
-    trade_with_band(edit all[first..first + trades.size], width, edit loads, trades.items())
+    trade_with_band(
+      edit all[first..first + trades.size],
+      width,
+      edit loads,
+      trades.items(),
+      is_flick,
+    )
   }))
 }
 
-fn trade_with_band(edit band: [Cell], width: Side, edit portions: [Load], trades: [Trade?]) {
+fn trade_with_band(
+  edit band: [Cell],
+  width: Side,
+  edit portions: [Load],
+  trades: [Trade?],
+  is_flick: Bool,
+) {
   require band.size == trades.size == portions.size * width
   claim is_exchange(old band, old portions, band, portions)
   claim spares_the_rest(old band, band, 0, trades)
+  claim if is_flick { wets_all_it_colors(old band, band) }
 
   gpu.each_index(portions.size, y => {
     // The rows are proved as if they traded one after another, which gives the same result.
@@ -120,7 +146,7 @@ fn trade_with_band(edit band: [Cell], width: Side, edit portions: [Load], trades
 
     spec (band_before, portions_before) = (band, portions)
     edit row = band.chunk(y, width)
-    trade_with_row(edit row, edit portions[y], trades[y * width..(y + 1) * width])
+    trade_with_row(edit row, edit portions[y], trades[y * width..(y + 1) * width], is_flick)
     proof one_row_balances(
       band_before,
       portions_before,
