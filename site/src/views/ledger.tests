@@ -1,3 +1,7 @@
+import test_tabs { BrowserTab, css }
+import ../helpers { drag, let_pass, open_page }
+import ../layout { Paper }
+
 // No page test can see a leak, since the rules never allow one.
 test "the ledger owns up to a leak, however small, and to pigment from nowhere" {
   even = Accounts { dipped: 524_288_000, brush: 500_000_000, sheet: 24_000_000, tissue: 288_000 }
@@ -6,4 +10,49 @@ test "the ledger owns up to a leak, however small, and to pigment from nowhere" 
     == "Of 2.0 mg from the pans, 2 units are lost."
   expect balance(Accounts { ..even, tissue: 288_005 })
     == "Of 2.0 mg from the pans, -5 units are lost."
+}
+
+// What a figure says, in millionths of a milligram. One that's too small to show counts as nothing.
+fn value_of(figure: Str) -> Int {
+  if figure.starts_with("<") { return 0 }
+  number = figure.replace(" mg", "").to_float() else panic("not a figure: {figure}")
+  (number * 1_000_000).round().to_int_clamped()
+}
+
+// The brush, the sheet and the tissue, and then the total.
+fn read_ledger(tab: BrowserTab) -> List<Text> {
+  let_pass(tab, 400ms)
+  total =
+    tab.texts(css("#balance"))[0].replace("Of ", "").replace(" from the pans, none is lost.", "")
+  tab.texts(css("#ledger .number")) + [total]
+}
+
+fn adds_up(figures: [Text]) -> Bool { figures[..3].sum(value_of) == value_of(figures[3]) }
+
+fn reads_zero(figure: Str) -> Bool { value_of(figure) == 0 and not figure.starts_with("<") }
+
+test "the figures add up to the total after each stroke" with test_tabs {
+  set_time_limit(12m)
+  tab = open_page()
+  expect read_ledger(tab)[1..3].all(reads_zero)
+
+  var seen = List<List<Text>>()
+  for (from, to, y) in [(200.0, 260.0, 200.0), (100.0, 400.0, 100.0), (100.0, 400.0, 300.0)] {
+    drag(tab, (from, y), (to, y))
+    seen.push(read_ledger(tab))
+  }
+
+  tab.click("Viridian")
+  drag(tab, (100, 250), (300, 250))
+  seen.push(read_ledger(tab))
+  expect seen.filter(figures => not adds_up(figures)) == []
+  expect value_of(seen[0][1]) > 0
+}
+
+test "a short stroke reads above zero on each paper" with test_tabs {
+  set_time_limit(12m)
+  tab = open_page(address: "/?paper={each(Paper.all).name}&lesson=none")
+  drag(tab, (200, 200), (260, 200))
+  figures = read_ledger(tab)
+  expect value_of(figures[1]) > 0 and adds_up(figures)
 }
