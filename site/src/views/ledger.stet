@@ -1,17 +1,31 @@
 // Where all the pigment has gone, and how much water is left in the brush.
-import ../physics/units { units_per_strength }
+import ../figures { Figure, Figures, decimals, units_per_milligram, units_per_tick }
 import ../survey { Accounts }
 
-// A milligram colors a thousand cells at full strength.
-const units_per_milligram = units_per_strength * 1000
-
 pub view Ledger(accounts: Accounts) {
+  live shown = Figures.of(accounts)
+
   <section>
     <h2>"Where the pigment is"</h2>
     <dl id="ledger">
-      <Entry name="On the brush" amount={accounts.brush} total={accounts.dipped}/>
-      <Entry name="On the sheet" amount={accounts.sheet} total={accounts.dipped}/>
-      <Entry name="On the tissue" amount={accounts.tissue} total={accounts.dipped}/>
+      <Entry
+        name="On the brush"
+        figure={@shown.brush}
+        amount={accounts.brush}
+        total={accounts.dipped}
+      />
+      <Entry
+        name="On the sheet"
+        figure={@shown.sheet}
+        amount={accounts.sheet}
+        total={accounts.dipped}
+      />
+      <Entry
+        name="On the tissue"
+        figure={@shown.tissue}
+        amount={accounts.tissue}
+        total={accounts.dipped}
+      />
     </dl>
     <p id="balance" class="muted">{balance(accounts)}</p>
     <dl id="brush-water">
@@ -30,17 +44,26 @@ pub view Ledger(accounts: Accounts) {
   </section>
 }
 
-view Entry(name: Str, amount: Int, total: Int) {
+view Entry(name: Str, figure: Figure, amount: Int, total: Int) {
   <div>
     <dt>{name}</dt>
     <dd><progress aria-label={name} max={max(total, 1)} value={amount}></progress></dd>
-    <dd class="number">{milligrams(amount)}</dd>
+    <dd class="number">{milligrams(figure)}</dd>
   </div>
 }
 
 fn balance(accounts: Accounts) -> Text {
   loss = if accounts.missing() == 0 { "none is" } else { "{accounts.missing()} units are" }
-  "Of {milligrams(accounts.dipped)} from the pans, {loss} lost."
+  "Of {milligrams(Figures.of(accounts).total)} from the pans, {loss} lost."
 }
 
-fn milligrams(amount: Int) -> Text { "{(F64(amount) / units_per_milligram).to_fixed(1)} mg" }
+fn milligrams(figure: Figure) -> Text {
+  match figure {
+    :trace => "<{ticks_in_milligrams(1)}"
+    :ticks(ticks) => ticks_in_milligrams(ticks)
+  }
+}
+
+fn ticks_in_milligrams(ticks: Int) -> Text {
+  "{(F64(ticks * units_per_tick) / units_per_milligram).to_fixed(decimals)} mg"
+}

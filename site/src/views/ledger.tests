@@ -56,3 +56,21 @@ test "a short stroke reads above zero on each paper" with test_tabs {
   figures = read_ledger(tab)
   expect value_of(figures[1]) > 0 and adds_up(figures)
 }
+
+// Scaling down by a drawn power of two gives amounts of every size, from a unit to a gram.
+type Halvings = Int where 0 <= it <= 38
+
+test "any three amounts are written as figures that are true, and add up" (
+  drawn: [(u16, Halvings); 3],
+) {
+  amounts = drawn.map(((size, halvings)) => (Int(size) * 4_000_037) >> halvings)
+  dipped = amounts.sum()
+  shown = Figures.of(Accounts { dipped, brush: amounts[0], sheet: amounts[1], tissue: amounts[2] })
+  written = [shown.brush, shown.sheet, shown.tissue, shown.total].map(milligrams)
+  expect adds_up(written)
+  for k, amount in amounts + [dipped] {
+    // A thousandth of a milligram is 262,144 units.
+    expect (value_of(written[k]) / 1000 * 262_144 - amount).abs() < 262_144
+    expect reads_zero(written[k]) == (amount == 0)
+  }
+}
