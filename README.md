@@ -13,8 +13,9 @@ A teacher paints four short lessons in turn, until you touch the sheet. Then you
 - **May a drip carry color over paper that was dry?** The spec has water run with the tilt, and color never cross dry paper. Here a heavy bead wets the paper below it, and its color follows, even into another wash. That can take 10 to 20 degrees for a dripping wash and 40 for an ordinary one, and heaped spatter can creep a little on a level board. Otherwise dry paper would be a wall, and there would be no drips.
 
 ## Its rules
-These are proved of the whole-number code that the GPU runs, whatever the physics asks of it:
+These are proved of the whole-number code, most of which the GPU runs, whatever the physics asks of it:
 - **Every unit of pigment that has left a pan is on the brush, the sheet or the tissue.** That's true of a new sheet, and each step, touch, dip, mask and peel keeps it true, for each pigment, and a dip puts none back. The ledger's survey counts each unit on the sheet once, and what it calls lost is whatever the three counts leave over.
+- **The ledger's three figures add up to its total,** whenever nothing is lost. Each of the four is less than 0.001 mg from its count, and is zero only when there's none. A loss of 0.001 mg or more would leave the three short of the total. Writing them out, and the sentence that names a loss of any size, are only tested.
 - **Color never crosses dry or masked paper.** Any region that such paper fences in has just as much of each pigment after a step as before it. A heavy bead can still run onto dry paper, but the water gets there first, and the color follows once it's wet. A step takes no mask off, and lets no water under one. The brush and the tissue change only the cells that they're aimed at, and never masked ones.
 - **Spatter never lays color without water.** A cell that gains any pigment in a flick gains water in it too, however little is left on the brush.
 - **A stain never lifts.** Once a staining pigment has settled, no water, brush or tissue takes any of it away. A step leaves nothing unsettled on dry paper.
@@ -42,6 +43,7 @@ The page has only been run on a software GPU, so its frame rate on a real one ha
 
 ## What was decided
 - The pans are where pigment comes from, and there's no rinsing jar. When you change color, what's left on the brush is wiped on the tissue.
+- The ledger shows thousandths of a milligram. Its total is rounded down, and the three figures are rounded up or down to match it. Less than a thousandth reads "<0.001 mg", and counts as nothing. If two such traces are too much for the other figure to make up, the larger reads "0.001 mg", so that the total stays true.
 - The brush is dipped for each stroke, unless you switch that off. It can pick up each pigment to twice the strength of the strongest paint.
 - A brush with no water flicks nothing. One that runs out while it spatters keeps whatever pigment it still has.
 - A wash dries in about 50 seconds on the full sheet and 35 on the scrap, which is much quicker than a real one. It loses its shine sooner on the smaller papers, so the teacher waits less there.

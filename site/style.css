@@ -83,7 +83,7 @@ aside b { font-weight: 600; }
 .key .number { margin-left: auto; }
 
 aside dl { display: grid; gap: 3px; margin: 0; font-size: 12px; }
-#ledger div, #brush-water div { display: grid; grid-template-columns: 78px minmax(0, 1fr) 58px; gap: 6px; align-items: center; }
+#ledger div, #brush-water div { display: grid; grid-template-columns: 78px minmax(0, 1fr) 76px; gap: 6px; align-items: center; }
 aside dt, aside dd { margin: 0; font-size: inherit; color: inherit; white-space: nowrap; }
 aside progress { display: block; width: 100%; }
 aside .number { text-align: right; }

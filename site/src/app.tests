@@ -32,7 +32,8 @@ test "a stroke leaves blue where it was made, and nowhere else" {
 
 test "the page opens on the full sheet, which takes paint from corner to corner, as the postcard does" {
   set_time_limit(12m)
-  (address, load) = each(("/?lesson=none", "57.6 mg"), ("/?paper=postcard&lesson=none", "14.4 mg"))
+  (address, load) =
+    each(("/?lesson=none", "57.599 mg"), ("/?paper=postcard&lesson=none", "14.399 mg"))
   tab = open_page(address: address)
   tab.click("Mop")
   drag(tab, (0, 0), (600, 400))
@@ -185,6 +186,10 @@ test "the map follows a puddle from flooded to dry" {
   expect gray.r == gray.g == gray.b and gray.r < 240
 }
 
+fn to_a_tenth(figure: Str) -> Text {
+  (figure.replace(" mg", "").to_float() else panic("no number")).to_fixed(1)
+}
+
 // The round brush covers 22 by 800 points, which is 704 cells of a scrap.
 test "the ledger follows one load from the pan to the brush, the sheet and the tissue" {
   set_time_limit(12m)
@@ -193,14 +198,15 @@ test "the ledger follows one load from the pan to the brush, the sheet and the t
   tab.type("Water", "100")
   tab.click("Dip for each stroke")
   let_pass(tab, 400ms)
-  expect tab.texts(css("#ledger .number")) == ["1.4 mg", "0.0 mg", "0.0 mg"]
+  expect tab.texts(css("#ledger .number")) == ["1.408 mg", "0.000 mg", "0.000 mg"]
   expect tab.texts(css("#brush-water .number")) == ["100%"]
 
   // Each cell gets a 704th of what's left, so the 500 or so under these strokes get half the load.
   drag(tab, (100, 100), (500, 100))
   drag(tab, (100, 300), (500, 300))
   let_pass(tab, 400ms)
-  expect tab.texts(css("#ledger .number")) == ["0.7 mg", "0.7 mg", "0.0 mg"]
+  [brush, sheet, "0.000 mg"] = tab.texts(css("#ledger .number")) else panic("the tissue has some")
+  expect [brush, sheet].map(to_a_tenth) == ["0.7", "0.7"]
   water =
     tab.texts(css("#brush-water .number"))[0].replace("%", "").to_int() else panic("no number")
 
@@ -209,8 +215,8 @@ test "the ledger follows one load from the pan to the brush, the sheet and the t
 
   tab.click("Clean water")
   let_pass(tab, 400ms)
-  expect tab.texts(css("#ledger .number")) == ["0.0 mg", "0.7 mg", "0.7 mg"]
-  expect tab.texts(css("#balance")) == ["Of 1.4 mg from the pans, none is lost."]
+  expect tab.texts(css("#ledger .number")) == ["0.000 mg", sheet, brush]
+  expect tab.texts(css("#balance")) == ["Of 1.408 mg from the pans, none is lost."]
 }
 
 test "each tool is drawn at the pointer, and the brush shows its color" {
@@ -275,7 +281,7 @@ test "a new sheet is white, and a lesson starts on another" {
   let_pass(tab, 400ms)
   look(tab)
   expect is_white(color_at(tab, 160, 170)) and is_white(color_at(tab, 300, 325))
-  expect tab.texts(css("#ledger .number")) == ["0.4 mg", "0.0 mg", "0.0 mg"]
+  expect tab.texts(css("#ledger .number")) == ["0.422 mg", "0.000 mg", "0.000 mg"]
 
   tab.click("Lessons")
   tab.click("Evening lake")

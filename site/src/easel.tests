@@ -373,11 +373,7 @@ test "while the question is open the sheet dries, and no shortcut reaches it" {
 test "a tool that's held down as the question opens is lifted, and doesn't stick" {
   set_time_limit(12m)
   tab = open_page()
-
-  // These make each flick heavy enough to show in the ledger.
   tab.click("Spatter")
-  tab.click("Mop")
-  tab.type("Color", "200")
   for input in Input.all {
     put_down(tab, input)
     let_pass(tab, 200ms)

@@ -1,5 +1,5 @@
 // Where all the pigment has gone, and how much water is left in the brush.
-import ../figures { Figure, Figures, decimals, units_per_milligram, units_per_tick }
+import ../figures { Figure, Figures }
 import ../survey { Accounts }
 
 pub view Ledger(accounts: Accounts) {
@@ -59,11 +59,7 @@ fn balance(accounts: Accounts) -> Text {
 
 fn milligrams(figure: Figure) -> Text {
   match figure {
-    :trace => "<{ticks_in_milligrams(1)}"
-    :ticks(ticks) => ticks_in_milligrams(ticks)
+    :trace => "<0.001 mg"
+    :micrograms(count) => "{count / 1000}.{(count % 1000).zero_pad(3)} mg"
   }
-}
-
-fn ticks_in_milligrams(ticks: Int) -> Text {
-  "{(F64(ticks * units_per_tick) / units_per_milligram).to_fixed(decimals)} mg"
 }

@@ -1,15 +1,15 @@
 import test_tabs { BrowserTab, css }
-import ../helpers { drag, let_pass, open_page }
+import ../helpers { drag, let_pass, move_to, open_page }
 import ../layout { Paper }
 
 // No page test can see a leak, since the rules never allow one.
 test "the ledger owns up to a leak, however small, and to pigment from nowhere" {
   even = Accounts { dipped: 524_288_000, brush: 500_000_000, sheet: 24_000_000, tissue: 288_000 }
-  expect balance(even) == "Of 2.0 mg from the pans, none is lost."
+  expect balance(even) == "Of 2.000 mg from the pans, none is lost."
   expect balance(Accounts { ..even, sheet: 23_999_998 })
-    == "Of 2.0 mg from the pans, 2 units are lost."
+    == "Of 2.000 mg from the pans, 2 units are lost."
   expect balance(Accounts { ..even, tissue: 288_005 })
-    == "Of 2.0 mg from the pans, -5 units are lost."
+    == "Of 2.000 mg from the pans, -5 units are lost."
 }
 
 // What a figure says, in millionths of a milligram. One that's too small to show counts as nothing.
@@ -57,6 +57,12 @@ test "a short stroke reads above zero on each paper" with test_tabs {
   expect value_of(figures[1]) > 0 and adds_up(figures)
 }
 
+fn ledger_for(amounts: [Int]) -> List<Text> {
+  (brush, sheet, tissue) = (amounts[0], amounts[1], amounts[2])
+  shown = Figures.of(Accounts { dipped: amounts.sum(), brush, sheet, tissue })
+  [shown.brush, shown.sheet, shown.tissue, shown.total].map(milligrams)
+}
+
 // Scaling down by a drawn power of two gives amounts of every size, from a unit to a gram.
 type Halvings = Int where 0 <= it <= 38
 
@@ -64,13 +70,48 @@ test "any three amounts are written as figures that are true, and add up" (
   drawn: [(u16, Halvings); 3],
 ) {
   amounts = drawn.map(((size, halvings)) => (Int(size) * 4_000_037) >> halvings)
-  dipped = amounts.sum()
-  shown = Figures.of(Accounts { dipped, brush: amounts[0], sheet: amounts[1], tissue: amounts[2] })
-  written = [shown.brush, shown.sheet, shown.tissue, shown.total].map(milligrams)
+  written = ledger_for(amounts)
   expect adds_up(written)
-  for k, amount in amounts + [dipped] {
+  for k, amount in amounts + [amounts.sum()] {
     // A thousandth of a milligram is 262,144 units.
     expect (value_of(written[k]) / 1000 * 262_144 - amount).abs() < 262_144
     expect reads_zero(written[k]) == (amount == 0)
   }
+
+  if amounts.count(amount => 0 < amount < 262_144) == 1 { expect written[..3].has("<0.001 mg") }
+}
+
+fn ledger_for_micrograms(amounts: [F64]) -> List<Text> {
+  ledger_for(amounts.map(amount => (amount * 262_144).to_int_clamped()))
+}
+
+test "a trace counts as nothing, unless two of them are needed to make up the total" {
+  expect ledger_for([0, 0, 0]) == ["0.000 mg", "0.000 mg", "0.000 mg", "0.000 mg"]
+  expect ledger_for([1, 0, 0]) == ["<0.001 mg", "0.000 mg", "0.000 mg", "<0.001 mg"]
+  expect ledger_for_micrograms([0.9, 1421.2, 0])
+    == ["<0.001 mg", "1.422 mg", "0.000 mg", "1.422 mg"]
+  expect ledger_for_micrograms([0.9, 5.1, 0.8])
+    == ["<0.001 mg", "0.006 mg", "<0.001 mg", "0.006 mg"]
+  expect ledger_for_micrograms([0.9, 5.7, 0.8]) == ["0.001 mg", "0.006 mg", "<0.001 mg", "0.007 mg"]
+}
+
+test "the figures that are nearest to the next microgram are the ones rounded up" {
+  expect ledger_for_micrograms([10.4, 20.7, 30.5])
+    == ["0.010 mg", "0.021 mg", "0.030 mg", "0.061 mg"]
+  expect ledger_for_micrograms([7.75, 7.75, 7.75])
+    == ["0.008 mg", "0.008 mg", "0.007 mg", "0.023 mg"]
+}
+
+// The round brush takes 704 cells' worth at a strength of 0.6. Its ultramarine went on the tissue.
+test "spatter with no water leaves all the rose on the brush" with test_tabs {
+  set_time_limit(12m)
+  tab = open_page()
+  tab.type("Water", "0")
+  tab.click("Spatter")
+  tab.click("Permanent rose")
+  move_to(tab, 300, 200)
+  tab.pointer_down()
+  let_pass(tab, 5s)
+  expect read_ledger(tab) == ["0.422 mg", "0.000 mg", "0.422 mg", "0.844 mg"]
+  expect tab.texts(css("#stages .number")).last() == "100%"
 }
