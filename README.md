@@ -9,14 +9,11 @@ A teacher paints four short lessons in turn, until you touch the sheet. Then you
     stet test --scripts    # takes about a quarter of an hour, since its GPU is drawn in software
     slow/lessons.sh        # takes about ten minutes. Run it after changing a lesson or the physics
 
-## Open questions
-- **May a drip carry color over paper that was dry?** The spec has water run with the tilt, and color never cross dry paper. Here a heavy bead wets the paper below it, and its color follows, even into another wash. That can take 10 to 20 degrees for a dripping wash and 40 for an ordinary one, and heaped spatter can creep a little on a level board. Otherwise dry paper would be a wall, and there would be no drips.
-
 ## Its rules
 These are proved of the whole-number code, most of which the GPU runs, whatever the physics asks of it:
 - **Every unit of pigment that has left a pan is on the brush, the sheet or the tissue.** That's true of a new sheet, and each step, touch, dip, mask and peel keeps it true, for each pigment, and a dip puts none back. The ledger's survey counts each unit on the sheet once, and what it calls lost is whatever the three counts leave over.
 - **The ledger's three figures add up to its total,** whenever nothing is lost. Each of the four is less than 0.001 mg from its count, and is zero only when there's none. A loss of 0.001 mg or more would leave the three short of the total. Writing them out, and the sentence that names a loss of any size, are only tested.
-- **Color never crosses dry or masked paper.** Any region that such paper fences in has just as much of each pigment after a step as before it. A heavy bead can still run onto dry paper, but the water gets there first, and the color follows once it's wet. A step takes no mask off, and lets no water under one. The brush and the tissue change only the cells that they're aimed at, and never masked ones.
+- **Color never crosses masked paper, or paper that's still dry.** Any region that such paper fences in has just as much of each pigment after a step as before it. That's the rule's limit: a drip or a heaped puddle can wet dry paper, and its color then follows. A step takes no mask off, and lets no water under one. The brush and the tissue change only the cells that they're aimed at, and never masked ones.
 - **Spatter never lays color without water.** A cell that gains any pigment in a flick gains water in it too, however little is left on the brush.
 - **A stain never lifts.** Once a staining pigment has settled, no water, brush or tissue takes any of it away. A step leaves nothing unsettled on dry paper.
 - **A step makes no water,** and the sheet loses no more than the physics asked to evaporate.
@@ -25,10 +22,11 @@ These are proved of the whole-number code, most of which the GPU runs, whatever 
 - **Paper is called dry only when it has no water at all,** and damp or nearly dry just when all of its water is in the fibers.
 
 One more is proved of the page itself:
-- **New sheet and Lessons replace your own sheet only if you answer yes.** Knowing that a sheet is yours is only tested.
+- **New sheet and Lessons replace your own sheet only if you answer yes.** That's claimed of every call to the one function that replaces a sheet. Knowing that a sheet is yours, and which button means yes, are only tested.
 
 The proofs trust the generated shaders, the browser and the GPU. The rules about the sheet are claimed of each method of Studio, so a new method needs its own claims. They would also hold of a sheet on which nothing moved, and they stop at the cells, so these are only tested:
 - Water runs downhill and drips, soaks in, and dries from the edge at about the right speed. A wash gets a dark edge, heavy pigments gather in the hollows, and a late drop makes a ragged bloom.
+- An ordinary wash stays inside its edge at a gentle tilt. The test lays one on the scrap with the default water, and tilts it 20 degrees for ten seconds.
 - On a level board, one dry cell keeps two dripping washes apart.
 - A drop blooms for as long as the map says that it will.
 - The brush gives to drier paper and takes from wetter, and it skips as it runs dry. With water to give it spatters, and with none it keeps its pigment.
@@ -42,6 +40,7 @@ The proofs trust the generated shaders, the browser and the GPU. The rules about
 The page has only been run on a software GPU, so its frame rate on a real one hasn't been measured.
 
 ## What was decided
+- A drip may run onto dry paper, as real ones do. Color may go wherever running water has first wetted the paper, even into another wash, and a heaped puddle may spread in the same way. Masks and tape always stop it. Crossing a thin dry line can take 10 to 20 degrees for a dripping wash, and 40 for an ordinary one.
 - The pans are where pigment comes from, and there's no rinsing jar. When you change color, what's left on the brush is wiped on the tissue.
 - The ledger shows thousandths of a milligram. Its total is rounded down, and the three figures are rounded up or down to match it. Less than a thousandth reads "<0.001 mg", and counts as nothing. If two such traces are too much for the other figure to make up, the larger reads "0.001 mg", so that the total stays true.
 - The brush is dipped for each stroke, unless you switch that off. It can pick up each pigment to twice the strength of the strongest paint.
@@ -62,6 +61,7 @@ It's in site/src. The physics proposes, in floats, and the rules decide, in whol
 | physics/ | The paper, air, currents and tools. Start with painting.stet |
 | picture/ | The shaders |
 | lessons/ | The teacher, who uses the same tools that you do. A caption that names a stage needs a line in slow/rehearse.stet, at the project's top |
+| survey.stet, figures.stet | What the gauges count, and how the ledger rounds it |
 | easel.stet, views/ | The page's state and its controls |
 
 The page uses Stet's look, icons, dialog, menus, tooltips and shortcuts. It leaves out extra/zoomable, because that pans on a drag, and here a drag paints.

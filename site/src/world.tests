@@ -117,3 +117,44 @@ test "a rigger with hardly any water spatters all over the postcard, and never l
   spatter(edit world, settings, 10, time => vec2(300 + 250 * sin(time * 3), 50 + time * 30))
   expect rosy_places(world).size > 300
 }
+
+// Lays three bands with the mop, half a second to each, and then tilts the board toward the bottom
+// for ten seconds. Returns the places that were dry as it tilted, and now have color.
+fn drips_from_a_wash(wetness: F32, degrees: F32) -> List<Vec2> {
+  var world = World.new(:scrap), mop = Settings { size: :mop }
+  mop.paint.wetness = wetness
+  for y in [100, 140, 180] {
+    for step in 0..30 {
+      world.move_hand(mop, Hand { at: vec2(180 + 240 * F32(step) / 29, F32(y)), pressure: 1 })
+      world.pass_time(Conditions {})
+    }
+
+    world.move_hand(mop, none)
+  }
+
+  before = copy world.painting.studio.cells.items()
+  expect before.count(cell => not cell.is_dry()) > 1000
+
+  // The board's steepest tilt is 40 degrees.
+  for _ in 0..10 * steps_per_second { world.pass_time(Conditions { tilt: vec2(0, degrees / 40) }) }
+
+  var drips = List<Vec2>()
+  for k, cell in world.painting.studio.cells.items() {
+    if before[k].is_dry() and cell.deposits != before[k].deposits {
+      expect cell.cover == :bare
+      drips.push(center_of(k % 120, k / 120) * 5)
+    }
+  }
+
+  drips
+}
+
+test "an ordinary wash stays inside its edge at a gentle tilt" {
+  set_time_limit(3m)
+  expect drips_from_a_wash(Settings {}.paint.wetness, 20) == []
+}
+
+test "a dripping wash runs down a steep board onto dry paper, and its color follows" {
+  set_time_limit(3m)
+  expect drips_from_a_wash(dripping, 40).any(at => at.y > 260)
+}
