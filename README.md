@@ -4,6 +4,8 @@ A sheet of watercolor paper in the browser, for practicing your timing. Water ru
 
 A teacher paints four short lessons in turn, until you touch the sheet. Then you can paint, mix colors, spatter, blot, mask, tilt the board and use a hair dryer. To make a bloom, lay a wash, wait for the map to turn amber, press W for clean water, and touch the wash. Without a pointer, tab to the sheet, move with the arrow keys and hold Space to paint.
 
+To learn the timing, lay a wash and keep the moment (K). Make your drop, go back (G), make it again at another time on the clock, and compare the tries (C). P pauses.
+
     stet run               # serves it at http://127.0.0.1:8080, for a browser that has WebGPU
     stet prove
     stet test --scripts    # takes about a quarter of an hour, since its GPU is drawn in software
@@ -38,6 +40,15 @@ The proofs trust the generated shaders, the browser and the GPU. The rules about
 - The paper is at the stage that a lesson's caption names, and each painting ends as it should. The lessons are played on the CPU for this: on the scrap by test/lessons.sh, and on the larger papers only by slow/lessons.sh.
 
 The page has only been run on a software GPU, so its frame rate on a real one hasn't been measured.
+
+## The moment and its tries
+- A moment keeps the sheet with its moving water and masks, the brush, tissue and ledger, and all that the paint box shows, down to the Mix switch. There's one at a time. Keeping it ends a lesson, makes the sheet yours and begins Try 1.
+- Going back sets the present try aside, restores the moment and begins the next try. It turns time back, so later stains go, and pigment that was taken since is in its pan again. A try that's set aside doesn't dry, and carrying on with one sets the present try aside in its place.
+- Four tries can be set aside. Go back then asks before it discards the lowest-numbered, and a new moment asks before it discards any. Both questions behave as New sheet's does.
+- Pause stops the sheet, the clock and the teacher, and the controls still work. Only Pause itself, a tool put down on the sheet, a new sheet or a lesson resumes. Time also stands still while you compare, and then no stroke or shortcut reaches the sheet.
+- Keeping, going back, pausing or comparing ends your stroke, and a tool that's still held makes no mark until it's put down again.
+- The map, gauges and ledger describe the present try. "Show it on the sheet" is no part of a try, and doesn't tint the comparison.
+- A new sheet, a lesson or a lost GPU takes the moment and tries too, and the question or message says so.
 
 ## What was decided
 - A drip may run onto dry paper, as real ones do. Color may go wherever running water has first wetted the paper, even into another wash, and a heaped puddle may spread in the same way. Masks and tape always stop it. Crossing a thin dry line can take 10 to 20 degrees for a dripping wash, and 40 for an ordinary one.
