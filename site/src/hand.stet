@@ -13,6 +13,11 @@ pub type Follower { hand: Hand? = none, pending: List<Hand> = [] }
 pub fn Follower.new() -> Follower { Follower {} }
 
 pub fn Follower.point(edit self, goal: Hand) {
+  // A press lands at the next step, however the tool was waved about beforehand.
+  if goal.is_down() and @hand?.is_down() != true and not @pending.any(pose => pose.is_down()) {
+    @pending.clear()
+  }
+
   // Only the first and the latest of a run of moves matter.
   if @pending is [.., before, last]
       and before.is_down() == goal.is_down()
