@@ -34,6 +34,10 @@ pub var paper = Paper.from_name(router.query("paper") else "") else Paper.full
 pub var lesson = Lesson.from_name(router.query("lesson") else Lesson.all[0].name)
 var sheets_used = 0
 
+// There's no world while there's no GPU.
+var world: World? = none
+var teacher: Teacher? = none
+
 // What the teacher is doing, while there's a lesson.
 pub var cue: Cue? = none
 pub live settings = @cue?.settings else @chosen
@@ -134,7 +138,7 @@ task find_gpu {
     @has_gpu = await gpu.start()
     if @has_gpu == true {
       await gpu.lost()
-      @has_gpu = none
+      (@has_gpu, @world) = (none, none)
       if is_own_sheet() { @work = :lost }
 
       // There's no painting left to ask about.
@@ -149,13 +153,8 @@ task play {
   run while @has_gpu == true and @screen is some(canvas) and @map_screen is some(map)
   restart on @sheets_used
 
-  var world = World.new(@paper)
-  var teacher = @lesson.map(it => Teacher.begin(it, edit world))
+  tape_down_sheet()
   surface = Surface.new(@paper.width, @paper.height)
-
-  // Whatever is still waiting for a step was meant for the last sheet.
-  (@follower, @wants_peel, @wants_dip) = (Follower(), false, teacher is none)
-
   var last_frame = await Window.next_frame(), steps_due = 0.25, next_survey = 0.0
   loop {
     now = await Window.next_frame()
@@ -164,17 +163,27 @@ task play {
     steps_due = min(steps_due + (now - last_frame) / 1000 * steps_per_second, 4.25)
     last_frame = now
     while steps_due >= 1 {
-      step(edit world, edit teacher)
+      step()
       steps_due -= 1
     }
 
+    shown = @world else continue
     if now >= next_survey {
       next_survey = now + survey_gap_ms
-      update_gauges(world.survey())
+      update_gauges(shown.survey())
     }
 
-    draw(world, surface, canvas, map)
+    draw(shown, surface, canvas, map)
   }
+}
+
+fn tape_down_sheet() {
+  var fresh = World.new(@paper)
+  @teacher = @lesson.map(it => Teacher.begin(it, edit fresh))
+  @world = fresh
+
+  // Whatever is still waiting for a step was meant for the last sheet.
+  (@follower, @wants_peel, @wants_dip) = (Follower(), false, @teacher is none)
 }
 
 action update_gauges(survey: Survey) {
@@ -191,30 +200,39 @@ fn draw(world: World, surface: Surface, canvas: HTMLCanvasElement, map: HTMLCanv
   scene.draw_map(map, surface)
 }
 
-fn step(edit world: World, edit teacher: Teacher?) {
+// Does what the controls have asked for since the last step.
+fn catch_up() {
+  edit present = @world else return
+
   // The teacher may have been stopped in mid-stroke. The person mustn't go on from there, or with
   // that paint.
-  if @lesson is none and teacher.take() is not none {
-    world.move_hand(@chosen, none)
+  if @lesson is none and @teacher.take() is not none {
+    present.move_hand(@chosen, none)
     @wants_dip = true
   }
 
-  if replace(edit @wants_dip, false) { world.dip(@chosen) }
-  if replace(edit @wants_peel, false) { world.peel_masks() }
-
-  own_hand = @follower.step()
-  if edit teacher is some(present) {
-    teach(edit present, edit world)
-  } else {
-    if own_hand is some(hand) { notice_touch(world.hand, hand) }
-    world.move_hand(@chosen, own_hand)
-  }
-
-  world.pass_time(@settings.conditions)
+  if replace(edit @wants_dip, false) { present.dip(@chosen) }
+  if replace(edit @wants_peel, false) { present.peel_masks() }
 }
 
-fn teach(edit teacher: Teacher, edit world: World) {
-  next = teacher.cue() else return new_sheet(@paper, teacher.lesson.following())
+fn step() {
+  catch_up()
+  follow_lesson()
+
+  edit present = @world else return
+  own_hand = @follower.step()
+  if edit @teacher is some(teacher) {
+    teacher.act(edit present)
+  } else {
+    if own_hand is some(hand) { notice_touch(present.hand, hand) }
+    present.move_hand(@chosen, own_hand)
+  }
+
+  present.pass_time(@settings.conditions)
+}
+
+fn follow_lesson() {
+  teaching = @teacher else return
+  next = teaching.cue() else return new_sheet(@paper, teaching.lesson.following())
   if @cue != next { @cue = next }
-  teacher.act(edit world)
 }
