@@ -6,7 +6,7 @@
 
 main {
   display: grid;
-  grid-template: "desk masthead" auto "desk gauges" minmax(0, 1fr) "box gauges" auto / minmax(0, 1fr) 272px;
+  grid-template: "desk masthead" auto "desk gauges" minmax(0, 1fr) "timing gauges" auto "box gauges" auto / minmax(0, 1fr) 272px;
   height: 100dvh;
   background: #f4efe4;
 }
@@ -34,6 +34,23 @@ h1 { margin: 0 0 12px; font: italic 19px/1.2 var(--font-heading); }
 
 .caption strong { color: #ffc46b; }
 .caption small { font: 12px/1.6 var(--font-sans); color: #b4c2c2; }
+
+/* The controls for timing */
+
+.timing {
+  grid-area: timing;
+  display: flex;
+  flex-wrap: wrap;
+  gap: 6px 12px;
+  align-items: center;
+  justify-content: space-between;
+  padding: 6px 12px;
+  border-bottom: 1px solid #d9d1bf;
+}
+
+.timing .buttons { display: flex; gap: 6px; }
+.timing button[aria-pressed="true"] { color: white; background: #b4482a; }
+.damp-switch, .damp-switch label { display: flex; gap: 8px; align-items: center; font-size: 13px; font-weight: 400; }
 
 /* The paint box */
 
@@ -103,7 +120,7 @@ aside .shortcuts div { padding: 0; border: 0; }
 /* A narrow window has everything in one column, and scrolls. */
 
 @media (max-width: 860px), (max-height: 500px) {
-  main { grid-template: "masthead" "desk" "box" "gauges" 1fr / minmax(0, 1fr); height: auto; min-height: 100dvh; }
+  main { grid-template: "masthead" "desk" "timing" "box" "gauges" 1fr / minmax(0, 1fr); height: auto; min-height: 100dvh; }
   main > header { padding-bottom: 12px; }
   #sheet { flex: none; height: min(70vw, 80dvh); }
   aside .keys { display: none; }

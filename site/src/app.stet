@@ -9,6 +9,7 @@ import ./views/ledger { Ledger }
 import ./views/masthead { Masthead }
 import ./views/paint_box { PaintBox }
 import ./views/sheet { Sheet }
+import ./views/timing { Timing }
 
 // Nothing on the page replaces the person's own sheet unless they've agreed.
 claim before easel.replace_sheet(_, _) {
@@ -22,6 +23,7 @@ view Page() {
       <Sheet/>
       <Caption/>
     </div>
+    <Timing/>
     <PaintBox/>
     <aside>
       <Dampness/>

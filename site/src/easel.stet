@@ -47,6 +47,8 @@ pub type Work = unstarted | on_the_sheet | lost
 
 pub var work = Work.unstarted
 pub live has_question = new_sheet.running
+pub var is_paused = false
+pub var strokes_ended = 0
 pub live takes_strokes = @has_gpu == true and not @has_question
 
 fn is_own_sheet() -> Bool { @work == :on_the_sheet }
@@ -56,7 +58,7 @@ pub action new_sheet(next_paper: Paper, next_lesson: Lesson?) {
 
   if is_own_sheet() {
     // The question may have come in mid-stroke.
-    @follower.lift()
+    end_stroke()
     agrees = await dialog.confirm(
       "Replace your painting?",
       detail: "It isn't saved, so you can't get it back.",
@@ -72,6 +74,7 @@ pub action new_sheet(next_paper: Paper, next_lesson: Lesson?) {
 
 fn replace_sheet(next_paper: Paper, next_lesson: Lesson?) {
   (@paper, @lesson, @cue, @work) = (next_paper, next_lesson, none, :unstarted)
+  @is_paused = false
   @sheets_used += 1
 }
 
@@ -95,6 +98,18 @@ pub fn choose(choice: Choice) {
 pub fn peel_masks() {
   @wants_peel = true
   take_over()
+}
+
+pub fn toggle_pause() {
+  @is_paused = not @is_paused
+  if @is_paused { end_stroke() }
+}
+
+// This ends the person's stroke. The teacher's is left to go on.
+fn end_stroke() {
+  @follower.lift()
+  @strokes_ended += 1
+  if @teacher is none and edit @world is some(present) { present.lift_hand() }
 }
 
 pub fn draw_on(canvas: HTMLCanvasElement) { @screen = canvas }
@@ -128,7 +143,7 @@ fn guide(goal: Hand) {
 fn notice_touch(before: Hand?, hand: Hand) {
   from = if before is some(last) and last.is_down() { last.at } else { hand.at }
   if hand.is_down() and reaches_sheet(from, hand.at, @chosen.radius() * hand.pressure) {
-    @work = :on_the_sheet
+    (@work, @is_paused) = (:on_the_sheet, false)
   }
 }
 
@@ -184,6 +199,7 @@ fn tape_down_sheet() {
 
   // Whatever is still waiting for a step was meant for the last sheet.
   (@follower, @wants_peel, @wants_dip) = (Follower(), false, @teacher is none)
+  follow_lesson()
 }
 
 action update_gauges(survey: Survey) {
@@ -207,7 +223,7 @@ fn catch_up() {
   // The teacher may have been stopped in mid-stroke. The person mustn't go on from there, or with
   // that paint.
   if @lesson is none and @teacher.take() is not none {
-    present.move_hand(@chosen, none)
+    present.place_hand(@chosen, none)
     @wants_dip = true
   }
 
@@ -217,14 +233,21 @@ fn catch_up() {
 
 fn step() {
   catch_up()
-  follow_lesson()
+  if not @is_paused { follow_lesson() }
 
   edit present = @world else return
   own_hand = @follower.step()
+  if @teacher is none and own_hand is some(hand) { notice_touch(present.hand, hand) }
+
+  // The person's tool still follows the pointer. Had it reached the sheet, time would have resumed.
+  if @is_paused {
+    if @teacher is none { present.place_hand(@chosen, own_hand) }
+    return
+  }
+
   if edit @teacher is some(teacher) {
     teacher.act(edit present)
   } else {
-    if own_hand is some(hand) { notice_touch(present.hand, hand) }
     present.move_hand(@chosen, own_hand)
   }
 

@@ -1,6 +1,7 @@
 import test_tabs { BrowserTab, becomes_true, css }
 import ./helpers {
-  color_at, drag, is_blue, is_pink, is_white, let_pass, look, move_to, open_page, pixel_for,
+  Input, chosen_in, color_at, drag, is_blue, is_pink, is_teaching, is_white, ledger, let_pass, lift,
+  look, move_to, open_page, pick, put_down, slide,
 }
 import ./settings { Tool }
 
@@ -112,28 +113,9 @@ test "a new sheet is dry and bare, whatever was being done to the last one" {
 
 // ## Keeping a painting
 
-fn pick(tab: BrowserTab, menu: Str, item: Str) {
-  tab.click(menu)
-  tab.click(item)
-}
-
 fn is_asking(tab: BrowserTab) -> Bool {
   tab.is_visible("Keep painting") and tab.is_visible("Replace it")
 }
-
-fn chosen_in(tab: BrowserTab, menu: Str) -> List<Text> {
-  tab.click(menu)
-  marked = tab.texts(css("[role=menuitemradio][aria-checked=true]"))
-  tab.press("escape")
-  marked
-}
-
-fn ledger(tab: BrowserTab) -> List<Text> {
-  let_pass(tab, 400ms)
-  tab.texts(css("#ledger .number"))
-}
-
-fn is_teaching(tab: BrowserTab) -> Bool { tab.has_text(css(".caption"), "This is a lesson") }
 
 fn tells_of_loss(tab: BrowserTab) -> Bool {
   tab.has_text(css("body"), "Your painting was lost, because the browser took its GPU away.")
@@ -230,46 +212,6 @@ fn start_again(tab: BrowserTab) -> Bool {
   asked = is_asking(tab)
   if asked { tab.click("Replace it") }
   asked
-}
-
-type Input = mouse | finger | keyboard
-
-fn put_down(tab: BrowserTab, input: Input) {
-  match input {
-    :mouse => {
-      move_to(tab, 300, 200)
-      tab.pointer_down()
-    }
-    :finger => {
-      (left, top) = pixel_for(tab, 300, 200)
-      tab.finger_down(css("#sheet"), left, top)
-    }
-    :keyboard => {
-      tab.focus(css("#sheet"))
-      tab.key_down("space")
-    }
-  }
-}
-
-fn slide(tab: BrowserTab, input: Input, over: Str) {
-  box = tab.bounding_box(over)
-  (left, top) = (box.width * 0.7, box.height * 0.4)
-  match input {
-    :mouse => tab.point_at(over, left, top)
-    :finger => tab.finger_move(over, left, top)
-    :keyboard => {
-      tab.key_repeat("space")
-      tab.press("right")
-    }
-  }
-}
-
-fn lift(tab: BrowserTab, input: Input) {
-  match input {
-    :mouse => tab.pointer_up()
-    :finger => tab.finger_up()
-    :keyboard => tab.key_up("space")
-  }
 }
 
 test "the briefest touch of any tool makes a sheet the person's own, even the teacher's" {

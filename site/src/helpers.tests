@@ -65,3 +65,84 @@ pub fn is_white(color: TestColor) -> Bool { min(color.r, min(color.g, color.b)) 
 pub fn is_blue(color: TestColor) -> Bool { color.b > color.r + 50 and color.b > color.g + 20 }
 
 pub fn is_pink(color: TestColor) -> Bool { color.r > color.g + 50 and color.b > color.g }
+
+pub fn pick(tab: BrowserTab, menu: Str, item: Str) {
+  tab.click(menu)
+  tab.click(item)
+}
+
+pub fn chosen_in(tab: BrowserTab, menu: Str) -> List<Text> {
+  tab.click(menu)
+  marked = tab.texts(css("[role=menuitemradio][aria-checked=true]"))
+  tab.press("escape")
+  marked
+}
+
+pub fn ledger(tab: BrowserTab) -> List<Text> {
+  let_pass(tab, 400ms)
+  tab.texts(css("#ledger .number"))
+}
+
+pub fn is_teaching(tab: BrowserTab) -> Bool { tab.has_text(css(".caption"), "This is a lesson") }
+
+pub type Input = mouse | finger | keyboard
+
+pub fn put_down(tab: BrowserTab, input: Input) {
+  match input {
+    :mouse => {
+      move_to(tab, 300, 200)
+      tab.pointer_down()
+    }
+    :finger => {
+      (left, top) = pixel_for(tab, 300, 200)
+      tab.finger_down(css("#sheet"), left, top)
+    }
+    :keyboard => {
+      tab.focus(css("#sheet"))
+      tab.key_down("space")
+    }
+  }
+}
+
+pub fn slide(tab: BrowserTab, input: Input, over: Str) {
+  box = tab.bounding_box(over)
+  (left, top) = (box.width * 0.7, box.height * 0.4)
+  match input {
+    :mouse => tab.point_at(over, left, top)
+    :finger => tab.finger_move(over, left, top)
+    :keyboard => {
+      tab.key_repeat("space")
+      tab.press("right")
+    }
+  }
+}
+
+pub fn lift(tab: BrowserTab, input: Input) {
+  match input {
+    :mouse => tab.pointer_up()
+    :finger => tab.finger_up()
+    :keyboard => tab.key_up("space")
+  }
+}
+
+pub fn is_paused(tab: BrowserTab) -> Bool { tab.attribute("Pause", "aria-pressed") == "true" }
+
+// The share at each of the six stages, and then the ledger and the brush's water.
+pub fn gauges(tab: BrowserTab) -> List<Text> {
+  let_pass(tab, 400ms)
+  tab.texts(css("aside .number, #balance"))
+}
+
+// The colors at places all over the sheet.
+pub fn picture(tab: BrowserTab) -> List<TestColor> {
+  look(tab)
+  box = tab.bounding_box(css("#sheet"))
+  scale = min(box.width / 664, box.height / 464)
+  colors = List.filled_by(96, k => {
+    (x, y) = (F64(k % 12) * 35 - 200, F64(k / 12) * 35 - 130)
+    tab.color_at(css("#sheet"), box.width / 2 + x * scale, box.height / 2 + y * scale)
+  })
+
+  tab.set_gpu_drawing(false)
+  colors
+}

@@ -31,9 +31,19 @@ pub fn World.dip(edit self, settings: Settings) {
 pub fn World.pass_time(edit self, conditions: Conditions) { @painting.step(conditions) }
 
 pub fn World.move_hand(edit self, settings: Settings, hand: Hand?) {
+  @place_hand(settings, hand)
+  @steps = @steps +% 1
+}
+
+// These two take no time. Where spatter falls goes by the count of steps, so a pause mustn't add
+// any.
+pub fn World.place_hand(edit self, settings: Settings, hand: Hand?) {
   if hand is some(now) and now.is_down() { @use_tool(settings, now) }
   @hand = hand
-  @steps = @steps +% 1
+}
+
+pub fn World.lift_hand(edit self) {
+  if edit @hand is some(hand) { hand.pressure = 0 }
 }
 
 fn World.use_tool(edit self, settings: Settings, hand: Hand) {

@@ -27,15 +27,6 @@ pub view Dampness() {
     <p id="spot">
       "Under the brush: " <b>{easel.reading.map(seen => describe(seen.spot)) else ""}</b>
     </p>
-    <label>
-      <input
-        type="checkbox"
-        role="switch"
-        checked={easel.shows_dampness}
-        on.change={easel.show_dampness(checked)}
-      />
-      "Show it on the sheet"
-    </label>
   </section>
 }
 

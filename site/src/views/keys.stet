@@ -3,7 +3,7 @@ import widgets/shortcuts { Command, Listener, Sheet }
 import ../easel
 import ../physics/brush { dripping }
 
-type Shortcut = brush | tissue | drop | dryer | dampness
+type Shortcut = brush | tissue | drop | dryer | dampness | pause
 
 const commands: List<Command<Shortcut>> = [
   Command { id: :brush, label: "Take the brush", keys: "b" },
@@ -11,6 +11,7 @@ const commands: List<Command<Shortcut>> = [
   Command { id: :drop, label: "Fill with clean water", keys: "w" },
   Command { id: :dryer, label: "Hair dryer on or off", keys: "h" },
   Command { id: :dampness, label: "Show or hide the damp", keys: "d" },
+  Command { id: :pause, label: "Pause or resume", keys: "p" },
 ]
 
 var listener = Listener()
@@ -28,6 +29,7 @@ pub fn press(event: KeyEvent) {
     }
     :dryer => easel.choose(:dryer(not easel.settings.conditions.has_dryer))
     :dampness => easel.show_dampness(not easel.shows_dampness)
+    :pause => easel.toggle_pause()
   }
 }
 

@@ -13,9 +13,9 @@ pub view Sheet() {
   var grip = Grip()
   var is_space_down = false
 
-  // A question or a lost GPU ends the stroke, even if the tool is still held afterward.
+  // A stroke that the page has ended is over, even if the tool is still held afterward.
   task let_go {
-    run while not easel.takes_strokes
+    restart on easel.takes_strokes, easel.strokes_ended
 
     (@grip, @is_space_down) = (Grip(), false)
   }
