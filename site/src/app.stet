@@ -43,6 +43,9 @@ view Caption() {
     } else if easel.work == :lost {
       <strong>"Your painting was lost, because the browser took its GPU away."</strong>
       <small>"That can happen when the computer sleeps."</small>
+    } else if easel.work == :lost_with_tries {
+      <strong>"Your painting and its tries were lost, because the browser took its GPU away."</strong>
+      <small>"The moment went too. That can happen when the computer sleeps."</small>
     } else {
       "Lay a wash, and try a drop of clean water in it as it dries."
     }

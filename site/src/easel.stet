@@ -9,6 +9,7 @@ import ./hand { Follower, Hand }
 import ./layout { Paper, place_of, reaches_sheet, sheet_size }
 import ./lessons/script { Cue }
 import ./lessons/teacher { Lesson, Teacher }
+import ./moment
 import ./physics/units { steps_per_second }
 import ./picture/scene
 import ./picture/surface { Surface }
@@ -25,7 +26,9 @@ pub var shows_dampness = false
 pub var reading: Reading? = none
 var follower = Follower()
 var aim = sheet_size / 2
+var next_survey = 0.0
 var chosen = Settings {}
+pub var is_mixing = false
 var wants_dip = false
 var wants_peel = false
 
@@ -35,18 +38,18 @@ pub var lesson = Lesson.from_name(router.query("lesson") else Lesson.all[0].name
 var sheets_used = 0
 
 // There's no world while there's no GPU.
-var world: World? = none
+pub var world: World? = none
 var teacher: Teacher? = none
 
 // What the teacher is doing, while there's a lesson.
 pub var cue: Cue? = none
 pub live settings = @cue?.settings else @chosen
 
-// The person's own work. There's none until they put a tool down on the sheet.
-pub type Work = unstarted | on_the_sheet | lost
+// The person's own work. There's none until they put a tool down on the sheet, or keep a moment.
+pub type Work = unstarted | on_the_sheet | lost | lost_with_tries
 
 pub var work = Work.unstarted
-pub live has_question = new_sheet.running
+pub live has_question = new_sheet.running or moment.has_question
 pub var is_paused = false
 pub var strokes_ended = 0
 pub live takes_strokes = @has_gpu == true and not @has_question
@@ -61,7 +64,8 @@ pub action new_sheet(next_paper: Paper, next_lesson: Lesson?) {
     end_stroke()
     agrees = await dialog.confirm(
       "Replace your painting?",
-      detail: "It isn't saved, so you can't get it back.",
+      detail: "It isn't saved, so you can't get it back."
+        + if moment.kept is none { "" } else { " The moment and its tries will go too." },
       accept: "Replace it",
       decline: "Keep painting",
       is_destructive: true,
@@ -76,6 +80,7 @@ fn replace_sheet(next_paper: Paper, next_lesson: Lesson?) {
   (@paper, @lesson, @cue, @work) = (next_paper, next_lesson, none, :unstarted)
   @is_paused = false
   @sheets_used += 1
+  moment.forget()
 }
 
 task ask_before_leaving {
@@ -95,6 +100,8 @@ pub fn choose(choice: Choice) {
   take_over()
 }
 
+pub fn set_mixing(is_mixing: Bool) { @is_mixing = is_mixing }
+
 pub fn peel_masks() {
   @wants_peel = true
   take_over()
@@ -106,10 +113,36 @@ pub fn toggle_pause() {
 }
 
 // This ends the person's stroke. The teacher's is left to go on.
-fn end_stroke() {
+pub fn end_stroke() {
   @follower.lift()
   @strokes_ended += 1
   if @teacher is none and edit @world is some(present) { present.lift_hand() }
+}
+
+// All that a moment or a try keeps.
+pub type Snapshot { pub readonly world: World, chosen: Settings, is_mixing: Bool }
+
+// A stroke that's under way ends first, and whatever has been chosen takes effect.
+pub fn snapshot() -> Snapshot {
+  end_stroke()
+  catch_up()
+  Snapshot { world: @world else panic("There's no sheet."), chosen: @chosen, is_mixing: @is_mixing }
+}
+
+pub fn restore(take snapshot: Snapshot) {
+  Snapshot { world: restored, chosen: choices, is_mixing: mixes } = take snapshot
+  (@world, @chosen, @is_mixing) = (restored, choices, mixes)
+
+  // A reading that's on its way is of the try that was just left.
+  update_gauges.stop()
+  @next_survey = 0
+}
+
+// In a lesson the controls show the teacher's choices, so those are what the person is left with.
+pub fn begin_first_try() {
+  (@chosen, @work) = (@settings, :on_the_sheet)
+  take_over()
+  if edit @world is some(present) { present.start_clock() }
 }
 
 pub fn draw_on(canvas: HTMLCanvasElement) { @screen = canvas }
@@ -154,7 +187,8 @@ task find_gpu {
     if @has_gpu == true {
       await gpu.lost()
       (@has_gpu, @world) = (none, none)
-      if is_own_sheet() { @work = :lost }
+      if is_own_sheet() { @work = if moment.kept is none { :lost } else { :lost_with_tries } }
+      moment.forget()
 
       // There's no painting left to ask about.
       new_sheet.stop()
@@ -170,7 +204,7 @@ task play {
 
   tape_down_sheet()
   surface = Surface.new(@paper.width, @paper.height)
-  var last_frame = await Window.next_frame(), steps_due = 0.25, next_survey = 0.0
+  var last_frame = await Window.next_frame(), steps_due = 0.25
   loop {
     now = await Window.next_frame()
 
@@ -183,8 +217,8 @@ task play {
     }
 
     shown = @world else continue
-    if now >= next_survey {
-      next_survey = now + survey_gap_ms
+    if now >= @next_survey {
+      @next_survey = now + survey_gap_ms
       update_gauges(shown.survey())
     }
 
@@ -199,6 +233,7 @@ fn tape_down_sheet() {
 
   // Whatever is still waiting for a step was meant for the last sheet.
   (@follower, @wants_peel, @wants_dip) = (Follower(), false, @teacher is none)
+  @next_survey = 0
   follow_lesson()
 }
 

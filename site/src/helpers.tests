@@ -1,5 +1,5 @@
 // The page tests give places in points on the sheet, which is 600 by 400.
-import test_tabs { BrowserTab, TestColor, css, open_blank_tab, wait }
+import test_tabs { BrowserTab, TestColor, becomes_true, css, open_blank_tab, wait }
 
 // A GPU that's drawn in software takes a fifth of a second to step a full sheet, so this has a
 // scrap.
@@ -145,4 +145,12 @@ pub fn picture(tab: BrowserTab) -> List<TestColor> {
 
   tab.set_gpu_drawing(false)
   colors
+}
+
+// The present try and its time, as in "Try 2 4.0 s", or nothing if there's no moment.
+pub fn clock(tab: BrowserTab) -> Text { tab.texts(css("#try, #clock")).join(" ") }
+
+pub fn run_until(tab: BrowserTab, time: Str) {
+  tab.set_gpu_drawing(false)
+  expect becomes_true(1m, () => tab.texts(css("#clock")) == [time])
 }

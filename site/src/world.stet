@@ -15,6 +15,7 @@ pub type World {
   pub readonly painting: Painting,
   pub readonly hand: Hand? = none,
   steps: u32 = 0,
+  clock_start: u32 = 0,
 }
 
 pub fn World.new(paper: Paper) -> World {
@@ -22,6 +23,11 @@ pub fn World.new(paper: Paper) -> World {
 }
 
 pub fn World.seconds(self) -> F32 { F32(@steps) / steps_per_second }
+
+pub fn World.start_clock(edit self) { @clock_start = @steps }
+
+// The sheet's time since the clock was started, in whole tenths of a second.
+pub fn World.clock(self) -> Int { Int(@steps -% @clock_start) * 10 / steps_per_second }
 
 pub fn World.dip(edit self, settings: Settings) {
   area = settings.size.radius * 2 * settings.size.reach * @paper.cells_per_point().powi(2)

@@ -1,9 +1,10 @@
 // Keyboard shortcuts, since a wash won't wait while the painter hunts for a button.
 import widgets/shortcuts { Command, Listener, Sheet }
 import ../easel
+import ../moment
 import ../physics/brush { dripping }
 
-type Shortcut = brush | tissue | drop | dryer | dampness | pause
+type Shortcut = brush | tissue | drop | dryer | dampness | keep | go_back | pause
 
 const commands: List<Command<Shortcut>> = [
   Command { id: :brush, label: "Take the brush", keys: "b" },
@@ -11,6 +12,8 @@ const commands: List<Command<Shortcut>> = [
   Command { id: :drop, label: "Fill with clean water", keys: "w" },
   Command { id: :dryer, label: "Hair dryer on or off", keys: "h" },
   Command { id: :dampness, label: "Show or hide the damp", keys: "d" },
+  Command { id: :keep, label: "Keep this moment", keys: "k" },
+  Command { id: :go_back, label: "Go back to it", keys: "g" },
   Command { id: :pause, label: "Pause or resume", keys: "p" },
 ]
 
@@ -29,6 +32,8 @@ pub fn press(event: KeyEvent) {
     }
     :dryer => easel.choose(:dryer(not easel.settings.conditions.has_dryer))
     :dampness => easel.show_dampness(not easel.shows_dampness)
+    :keep => moment.keep()
+    :go_back => moment.go_back()
     :pause => easel.toggle_pause()
   }
 }

@@ -50,7 +50,6 @@ fn icon_for(tool: Tool) -> icons.Drawing {
 }
 
 view Pans() {
-  var is_mixing = false
   live parts = easel.settings.paint.parts
 
   <div class="group">
@@ -61,7 +60,7 @@ view Pans() {
           aria-label={pigment.label}
           aria-pressed={@parts.has(pigment)}
           data-tip="{pigment.label}: {character_of(pigment)}"
-          on.click={easel.choose(if @is_mixing { :mix_in(pigment) } else { :pan(pigment) })}
+          on.click={easel.choose(if easel.is_mixing { :mix_in(pigment) } else { :pan(pigment) })}
         >
           <Swatch color={full_color(pigment)}/>
         </button>
@@ -78,7 +77,15 @@ view Pans() {
     </div>
     <div class="under-pans">
       <span id="recipe">{describe(@parts)}</span>
-      <label><input type="checkbox" role="switch" checked={edit @is_mixing}/>"Mix"</label>
+      <label>
+        <input
+          type="checkbox"
+          role="switch"
+          checked={easel.is_mixing}
+          on.change={easel.set_mixing(checked)}
+        />
+        "Mix"
+      </label>
     </div>
   </div>
 }

@@ -1,14 +1,22 @@
 // The controls for practicing timing, which stay beside the sheet in any window.
 import icons { Icon }
 import ../easel
+import ../moment
 
 pub view Timing() {
   <section class="timing" aria-label="Timing">
     <div class="buttons">
+      <button disabled={easel.has_gpu != true} on.click={moment.keep()}>
+        <Icon name={icons.bookmark}/>"Keep this moment"
+      </button>
+      <button disabled={moment.kept is none} on.click={moment.go_back()}>
+        <Icon name={icons.undo_2}/>"Go back"
+      </button>
       <button aria-pressed={easel.is_paused} on.click={easel.toggle_pause()}>
         <Icon name={icons.pause}/>"Pause"
       </button>
     </div>
+    <Clock/>
     <div class="damp-switch">
       <span class="muted">"The damp:"</span>
       <label>
@@ -23,3 +31,17 @@ pub view Timing() {
     </div>
   </section>
 }
+
+view Clock() {
+  live number = moment.kept?.present
+  live tenths = easel.world?.clock()
+
+  <p class="clock">
+    if @number is some(number) and @tenths is some(tenths) {
+      <span id="try">"Try {number}"</span>
+      <b id="clock" role="timer" aria-label="Time since the moment">{seconds(tenths)}</b>
+    }
+  </p>
+}
+
+pub fn seconds(tenths: Int) -> Text { "{tenths / 10}.{tenths % 10} s" }

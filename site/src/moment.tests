@@ -1,0 +1,177 @@
+import test_tabs { BrowserTab, css }
+import ./helpers {
+  Input, chosen_in, clock, color_at, drag, gauges, is_blue, is_paused, is_pink, is_teaching,
+  is_white, ledger, let_pass, lift, look, move_to, open_page, pick, picture, put_down, run_until,
+  slide,
+}
+
+with test_tabs
+
+// Every choice, slider and switch, with the recipe and the tilt.
+fn paint_box(tab: BrowserTab) -> List<Text> {
+  tab.texts(css(".paint-box :is([aria-pressed=true], label:has(:checked)), #recipe, #tilt"))
+    + [tab.value("Water"), tab.value("Color"), "{tab.attribute("Brush", "aria-pressed") else ""}"]
+}
+
+test "going back undoes stains, blots, peeling and drying, as often as it's done" {
+  set_time_limit(12m)
+  tab = open_page()
+  tab.click("Mask")
+  drag(tab, (300, 100), (300, 300))
+  tab.click("Permanent rose")
+  tab.click("Mop")
+  drag(tab, (200, 200), (400, 200))
+  for _ in 0..2 { tab.press_in(css(".tilt svg"), "down") }
+  tab.click("Pause")
+  tab.click("Keep this moment")
+  as_kept = (gauges(tab), picture(tab), paint_box(tab))
+  expect as_kept.2.has("Permanent rose: smooth, stains") and as_kept.2.has("Tilt 20°")
+
+  tab.click("Phthalo blue")
+  drag(tab, (150, 150), (450, 250))
+  tab.click("Spatter")
+  drag(tab, (150, 250), (450, 150))
+  tab.click("Tissue")
+  drag(tab, (220, 200), (260, 200))
+  for label in ["Peel mask", "Hair dryer", "Mix", "Dip for each stroke", "Rigger"] {
+    tab.click(label)
+  }
+
+  tab.type("Water", "90")
+  tab.type("Color", "150")
+  for _ in 0..2 { tab.press_in(css(".tilt svg"), "up") }
+  expect test_tabs.becomes_true(20s, () => tab.texts(css("#stages .number")).last() == "100%")
+  expect picture(tab) != as_kept.1
+  tab.click("Pause")
+  tab.click("Go back")
+  expect (gauges(tab), picture(tab), paint_box(tab)) == as_kept and clock(tab) == "Try 2 0.0 s"
+
+  tab.click("Pause")
+  tab.click("Tissue")
+  drag(tab, (220, 200), (260, 200))
+  expect gauges(tab) != as_kept.0
+  tab.click("Pause")
+  tab.click("Go back")
+  expect (gauges(tab), picture(tab), paint_box(tab)) == as_kept and clock(tab) == "Try 3 0.0 s"
+}
+
+test "going back puts pigment back in its pan, and leaves the damp showing" {
+  set_time_limit(12m)
+  tab = open_page()
+  drag(tab, (200, 200), (260, 200))
+  tab.press("k")
+  as_kept = ledger(tab)
+  expect as_kept[2] == "0.000 mg" and total(tab) == "Of 0.422 mg from the pans, none is lost."
+
+  tab.click("Viridian")
+  tab.press("d")
+  expect ledger(tab)[2] != "0.000 mg" and total(tab) == "Of 0.844 mg from the pans, none is lost."
+
+  tab.press("g")
+  let_pass(tab, 70ms)
+  expect tab.texts(css("#ledger .number")) == as_kept
+  expect total(tab) == "Of 0.422 mg from the pans, none is lost."
+  expect tab.texts(css("#recipe")) == ["Ultramarine: grainy, lifts"]
+  expect tab.is_checked("Show it on the sheet")
+}
+
+fn total(tab: BrowserTab) -> Text { tab.texts(css("#balance"))[0] }
+
+test "a choice that's made just before keeping is in the moment, and one just before going back isn't" {
+  set_time_limit(12m)
+  tab = open_page()
+  tab.click("Mask")
+  drag(tab, (100, 100), (200, 100))
+  for key in ["w", "k"] { tab.press(key) }
+  for label in ["Viridian", "Peel mask", "Go back"] { tab.click(label) }
+  move_to(tab, 150, 100)
+  expect ledger(tab) == ["0.000 mg", "0.000 mg", "0.422 mg"]
+  expect tab.texts(css("#brush-water .number, #spot b")) == ["masking fluid", "100%"]
+}
+
+test "keeping or going back ends a stroke, and the held tool makes no mark" {
+  set_time_limit(12m)
+  tab = open_page()
+  for input in Input.all {
+    pick(tab, "New sheet", "Scrap, under a lens")
+    if tab.is_visible("Replace it") { tab.click("Replace it") }
+    put_down(tab, input)
+    let_pass(tab, 200ms)
+    tab.press("k")
+    as_kept = ledger(tab)
+    slide(tab, input, css("#sheet"))
+    expect (input, ledger(tab)) == (input, as_kept)
+
+    lift(tab, input)
+    put_down(tab, input)
+    expect ledger(tab) != as_kept
+    tab.press("g")
+    slide(tab, input, css("#sheet"))
+    expect (input, ledger(tab)) == (input, as_kept)
+    lift(tab, input)
+  }
+}
+
+test "keeping a moment ends a lesson, and the moment goes with its sheet" {
+  set_time_limit(12m)
+  tab = open_page(address: "/?paper=scrap&lesson=timing")
+  let_pass(tab, 600ms)
+  tab.press("g")
+  expect is_teaching(tab) and clock(tab) == "" and tab.is_disabled("Go back")
+
+  teachers = paint_box(tab)
+  tab.press("k")
+  expect not is_teaching(tab) and chosen_in(tab, "Lessons").is_empty()
+  expect clock(tab) == "Try 1 0.0 s" and paint_box(tab) == teachers
+  as_kept = ledger(tab)
+  tab.press("g")
+  expect ledger(tab) == as_kept
+
+  // Choosing the same size again loads the brush as the box says.
+  tab.click("Mop")
+  expect ledger(tab) == as_kept
+
+  pick(tab, "New sheet", "Scrap, under a lens")
+  expect tab.has_text(css("dialog"), "The moment and its tries will go too.")
+  tab.click("Replace it")
+  expect clock(tab) == "" and tab.is_disabled("Go back")
+
+  drag(tab, (100, 100), (200, 100))
+  pick(tab, "Lessons", "Poppies")
+  expect not tab.has_text(css("dialog"), "moment")
+}
+
+fn set_four_aside(tab: BrowserTab) {
+  tab.press("k")
+  for _ in 0..4 { tab.press("g") }
+}
+
+test "both questions behave as New sheet's does" {
+  set_time_limit(12m)
+  (key, title) = each(("g", "Discard Try 1?"), ("k", "Discard the tries that are set aside?"))
+  tab = open_page()
+  set_four_aside(tab)
+  put_down(tab, :mouse)
+  let_pass(tab, 200ms)
+  tab.press(key)
+  expect tab.is_visible(title) and tab.is_focused("Cancel")
+
+  // The sheet goes on drying, and takes no stroke or shortcut.
+  (painted, chosen) = (ledger(tab), paint_box(tab))
+  slide(tab, :mouse, css("dialog"))
+  for shortcut in ["t", "w", "h", "p", "k", "g"] { tab.press(shortcut) }
+  expect ledger(tab) == painted and paint_box(tab) == chosen and not is_paused(tab)
+  lift(tab, :mouse)
+  tab.click("Cancel")
+
+  // The waits so far have held 14 frames, of four steps each.
+  expect clock(tab) == "Try 5 0.9 s" and ledger(tab) == painted
+
+  tab.press(key)
+  tab.lose_gpu(missing_for: 1s)
+  let_pass(tab, 2500ms)
+  expect not tab.is_visible(title) and clock(tab) == ""
+  expect tab.has_text(css(".caption"), "Your painting and its tries were lost")
+  tab.press("k")
+  expect clock(tab) == "Try 1 0.0 s" and not tab.has_text(css(".caption"), "lost")
+}
