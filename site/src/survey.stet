@@ -50,8 +50,13 @@ pub fn Survey.of(studio: Studio, spot: Vec2) -> Survey {
 
   proof rows_add_up(rows.items(), studio.cells.items(), studio.width, studio.height)
 
+  Survey { rows, spots: sample(studio, spot), kits: studio.kits }
+}
+
+// A copy of the one cell at this place, which can be read back at any time.
+pub fn sample(studio: Studio, spot: Vec2) -> gpu.Buffer<Cell> {
   (column, row) = (spot.x.to_int_clamped(0, studio.width), spot.y.to_int_clamped(0, studio.height))
-  Survey { rows, spots: gpu.Buffer.filled_by(1, _ => studio.cell(column, row)), kits: studio.kits }
+  gpu.Buffer.filled_by(1, _ => studio.cell(column, row))
 }
 
 proof fn rows_add_up(rows: [Tally], cells: [Cell], width: Side, count: Size) {
@@ -72,6 +77,10 @@ pub fn Survey.read_back(self) -> Reading {
 }
 
 fn Reading.cells_at(self, stage: Stage) -> Int { @rows.sum(row => Int(row.stages[Int(stage)])) }
+
+pub fn Reading.has_water(self) -> Bool {
+  Stage.all.any(stage => stage != :dry and @cells_at(stage) > 0)
+}
 
 pub fn Reading.share_at(self, stage: Stage) -> Text {
   percentage(@cells_at(stage), Stage.all.sum(other => @cells_at(other)))

@@ -32,5 +32,14 @@ test "a survey counts the paper inside the tape, and finds the cell under the ha
 
   reading = Survey.of(studio, vec2(5.9, 2.1)).read_back()
   expect Stage.all.map(stage => reading.share_at(stage)) == ["10%", "20%", "0%", "0%", "0%", "70%"]
+  expect reading.has_water()
+    and not Survey.of(Studio.new(7, 4, 1), vec2(0, 0)).read_back().has_water()
   expect reading.spot.film == 50_000 and reading.accounts().sheet == 21
+}
+
+test "one unit of water is enough for a sheet to have some" {
+  var studio = Studio.new(3, 3, 1)
+  studio.dip(Load { water: Tank { held: 100 } })
+  studio.touch(:brush, 1, 1, gpu.Buffer.of([none, some(Trade { poured: 1 }), none]))
+  expect Survey.of(studio, vec2(0, 0)).read_back().has_water()
 }

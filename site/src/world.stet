@@ -1,19 +1,28 @@
 // Applies the painter's hand to the painting, one step at a time.
+import gpu
 import shading { Vec2 }
 import ./hand { Hand }
-import ./layout { Paper }
+import ./layout { Paper, reaches_sheet }
 import ./physics/mark { Mark }
 import ./physics/painting { Conditions, Painting }
 import ./physics/units { steps_per_second }
+import ./rules/cell { Cell }
 import ./settings { Settings }
 import ./survey { Survey }
 
 const steps_per_flick = 5
 
+// When a tool was put down, by the clock, and the one cell that was under its middle just before.
+pub type Touch { pub readonly tenths: Int, spots: gpu.Buffer<Cell> }
+
+pub fn Touch.read_spot(self) -> Cell { (await @spots.read())[0] }
+
+// `first_touch` is the first since the clock was started.
 pub type World {
   pub readonly paper: Paper,
   pub readonly painting: Painting,
   pub readonly hand: Hand? = none,
+  pub readonly first_touch: Touch? = none,
   steps: u32 = 0,
   clock_start: u32 = 0,
 }
@@ -24,7 +33,7 @@ pub fn World.new(paper: Paper) -> World {
 
 pub fn World.seconds(self) -> F32 { F32(@steps) / steps_per_second }
 
-pub fn World.start_clock(edit self) { @clock_start = @steps }
+pub fn World.start_clock(edit self) { (@clock_start, @first_touch) = (@steps, none) }
 
 // The sheet's time since the clock was started, in whole tenths of a second.
 pub fn World.clock(self) -> Int { Int(@steps -% @clock_start) * 10 / steps_per_second }
@@ -57,6 +66,14 @@ fn World.use_tool(edit self, settings: Settings, hand: Hand) {
   if before is none and settings.tool.uses_paint() and settings.dips_each_stroke { @dip(settings) }
 
   scale = @paper.cells_per_point()
+  if @first_touch is none
+      and reaches_sheet((before else hand).at, hand.at, settings.radius() * hand.pressure) {
+    @first_touch = Touch {
+      tenths: @clock(),
+      spots: survey.sample(@painting.studio, hand.at * scale),
+    }
+  }
+
   radius = max(settings.radius() * hand.pressure * scale, 0.9)
   mark = Mark { from: (before else hand).at * scale, to: hand.at * scale, radius }
   match settings.tool {

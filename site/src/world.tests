@@ -1,8 +1,11 @@
 import shading { sin, vec2 }
 import ./physics/brush { Paint, dripping }
 import ./physics/painting { center_of }
+import ./physics/stage { Stage, stage_of }
 import ./rules/cell { Cell }
 import ./rules/pigment { Pigment }
+import ./settings { Tool }
+import ./tries { Tries }
 
 const rose_mop = Settings { size: :mop, paint: Paint { parts: [:rose], strength: 1, wetness: 3 } }
 
@@ -157,4 +160,142 @@ test "an ordinary wash stays inside its edge at a gentle tilt" {
 test "a dripping wash runs down a steep board onto dry paper, and its color follows" {
   set_time_limit(3m)
   expect drips_from_a_wash(dripping, 40).any(at => at.y > 260)
+}
+
+// ## Going back
+
+fn hold(edit world: World, settings: Settings, from: Vec2, to: Vec2, steps: Int) {
+  for step in 0..steps {
+    world.move_hand(settings, Hand { at: from.mix(to, F32(step) / F32(steps - 1)), pressure: 1 })
+    world.pass_time(settings.conditions)
+  }
+
+  world.lift_hand()
+}
+
+fn leave(edit world: World, settings: Settings, steps: Int) {
+  for _ in 0..steps {
+    world.move_hand(settings, none)
+    world.pass_time(settings.conditions)
+  }
+}
+
+fn is_balanced(world: World) -> Bool { world.survey().read_back().accounts().missing() == 0 }
+
+fn has_same_paint(a: World, b: World) -> Bool {
+  a.painting.studio.cells.items() == b.painting.studio.cells.items()
+    and a.painting.studio.kit() == b.painting.studio.kit()
+}
+
+fn phthalo_round_the_middle(world: World) -> F64 {
+  var units = 0
+  for k, cell in world.painting.studio.cells.items() {
+    if (center_of(k % 120, k / 120) * 5 - vec2(300, 200)).length() <= 12 {
+      units += cell.pigment(Pigment.phthalo.slot())
+    }
+  }
+
+  F64(units)
+}
+
+test "the same drop, from one moment, takes most color from the wash when it's damp" {
+  set_time_limit(10m)
+  var world = World.new(:scrap), chosen = Settings { size: :mop }
+  chosen.apply(:pan(:phthalo))
+  for y in 120..=280 by 40 {
+    hold(edit world, chosen, vec2(180, F32(y)), vec2(420, F32(y)), 30)
+  }
+
+  chosen = Settings { paint: Paint { wetness: dripping } }
+  world.dip(chosen)
+  world.start_clock()
+
+  var tries = Tries.new(world), seen = List<(Int, Stage, Text, Bool)>()
+  for seconds in [4, 20, 35] {
+    expect world.first_touch is none and world.clock() == 0
+    leave(edit world, chosen, seconds * steps_per_second)
+    before = phthalo_round_the_middle(world)
+    hold(edit world, chosen, vec2(300, 200), vec2(300, 200), 20)
+    leave(edit world, chosen, 6 * steps_per_second)
+
+    touch = world.first_touch else panic("It wasn't touched.")
+    share_left = (phthalo_round_the_middle(world) / before).to_fixed(1)
+    seen.push((touch.tenths, stage_of(touch.read_spot()), share_left, is_balanced(world)))
+    world = tries.go_back(world)
+  }
+
+  expect seen
+    == [(40, :wet, "0.8", true), (200, :damp, "0.3", true), (350, :nearly_dry, "0.9", true)]
+}
+
+test "going back restores every cell, whatever has been done since" {
+  set_time_limit(10m)
+  var world = World.new(:scrap), tilted = rose_mop
+  tilted.apply(:tilt(vec2(0, 0.5)))
+  hold(edit world, Settings { tool: :mask }, vec2(300, 100), vec2(300, 300), 20)
+  hold(edit world, tilted, vec2(200, 200), vec2(400, 200), 30)
+  (cells, kit) = (copy world.painting.studio.cells.items(), world.painting.studio.kit())
+
+  var tries = Tries.new(world), phthalo = Settings {}
+  phthalo.apply(:pan(:phthalo))
+  for tool in [Tool.brush, :spatter, :tissue] {
+    hold(edit world, Settings { ..phthalo, tool }, vec2(150, 150), vec2(450, 250), 30)
+  }
+
+  world.peel_masks()
+  phthalo.apply(:dryer(true))
+  while world.survey().read_back().has_water() { leave(edit world, phthalo, steps_per_second) }
+
+  for _ in 0..2 {
+    expect world.painting.studio.cells.items() != cells and is_balanced(world)
+    world = tries.go_back(world)
+    expect world.painting.studio.cells.items() == cells and world.painting.studio.kit() == kit
+    hold(edit world, Settings { tool: :tissue }, vec2(220, 200), vec2(260, 200), 20)
+  }
+}
+
+fn running_wash() -> (World, Settings) {
+  var world = World.new(:scrap), chosen = Settings { size: :mop }
+  chosen.apply(:wetness(dripping))
+  hold(edit world, chosen, vec2(180, 100), vec2(420, 100), 30)
+  chosen.apply(:tilt(vec2(0, 1)))
+  chosen.apply(:tool(:spatter))
+  leave(edit world, chosen, 31)
+  (world, chosen)
+}
+
+fn spatter_in_the_third_second(edit world: World, chosen: Settings) {
+  leave(edit world, chosen, 2 * steps_per_second)
+  hold(edit world, chosen, vec2(300, 160), vec2(300, 160), steps_per_second)
+  leave(edit world, chosen, 5 * steps_per_second)
+}
+
+test "the same spatter on a running wash gives the same cells in each try, and with no moment" {
+  set_time_limit(10m)
+  var (world, chosen) = running_wash()
+  world.start_clock()
+  var tries = Tries.new(world)
+  spatter_in_the_third_second(edit world, chosen)
+  expect world.clock() == 80 and not has_same_paint(world, tries.moment)
+  world = tries.go_back(world)
+  spatter_in_the_third_second(edit world, chosen)
+  expect has_same_paint(world, tries.aside[1])
+
+  var (unkept, _) = running_wash()
+  spatter_in_the_third_second(edit unkept, chosen)
+  expect has_same_paint(unkept, world)
+}
+
+test "the first touch is the first that reaches the sheet, by any tool, and no later one" {
+  set_time_limit(3m)
+  chosen = Settings { tool: each(Tool.all) }
+  var world = World.new(:scrap)
+  draw(edit world, Settings { tool: :mask }, vec2(300, 200), vec2(300, 200))
+  world.start_clock()
+  hold(edit world, chosen, vec2(100, 460), vec2(500, 460), 11)
+  expect world.first_touch is none
+
+  hold(edit world, chosen, vec2(300, 200), vec2(100, 200), 10)
+  hold(edit world, chosen, vec2(100, 100), vec2(200, 100), 10)
+  expect world.first_touch?.tenths == 1 and world.first_touch?.read_spot().cover == :masking_fluid
 }
