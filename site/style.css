@@ -109,6 +109,36 @@ aside .number { text-align: right; }
 aside .shortcuts div { padding: 0; border: 0; }
 #balance { font-size: 12px; }
 
+/* The comparison, whose pictures are as large as will fit two rows in the window */
+
+dialog.comparison {
+  --picture: max(300px, min(400px, 100vw - 56px, (100dvh - 290px) * 0.75));
+  width: fit-content;
+  max-width: 100vw;
+  max-height: calc(100dvh - 16px);
+  padding: 12px min(16px, 2.5vw);
+  background: #f4efe4;
+}
+
+.comparison ul {
+  display: grid;
+  grid-template-columns: repeat(auto-fit, var(--picture));
+  gap: 12px 16px;
+  max-width: max(300px, min(var(--picture) * 3 + 33px, 100vw - 56px));
+  margin: 0;
+  padding: 0;
+  list-style: none;
+  outline: none;
+}
+
+.comparison header { display: flex; gap: 16px; align-items: center; justify-content: space-between; margin: 0 0 10px; }
+.comparison h2 { margin: 0; font: italic 19px/1.2 var(--font-heading); }
+.comparison li { display: grid; gap: 4px; align-content: start; margin: 0; }
+.comparison canvas { width: var(--picture); height: calc(var(--picture) * 2 / 3); box-shadow: 0 1px 3px #0004; }
+.comparison p { margin: 0; font-size: 13px; }
+.comparison .badge { color: #1d4f73; background: #d3e8f5; }
+.comparison .row { min-height: 32px; }
+
 /* A small laptop keeps the paint box to one row. */
 
 @media (861px <= width <= 1220px) {

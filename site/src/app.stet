@@ -2,7 +2,9 @@
 import widgets/dialog
 import widgets/tooltips { Tooltips }
 import ./easel
+import ./moment
 import ./survey { Accounts }
+import ./views/comparison { Comparison }
 import ./views/dampness { Dampness }
 import ./views/keys { Keys }
 import ./views/ledger { Ledger }
@@ -30,6 +32,7 @@ view Page() {
       <Ledger accounts={easel.reading?.accounts() else Accounts {}}/>
       <Keys/>
     </aside>
+    if moment.is_comparing { <Comparison/> }
     <Tooltips/>
     <dialog.ConfirmDialog/>
   </main>
@@ -44,7 +47,9 @@ view Caption() {
       <strong>"Your painting was lost, because the browser took its GPU away."</strong>
       <small>"That can happen when the computer sleeps."</small>
     } else if easel.work == :lost_with_tries {
-      <strong>"Your painting and its tries were lost, because the browser took its GPU away."</strong>
+      <strong>
+        "Your painting and its tries were lost, because the browser took its GPU away."
+      </strong>
       <small>"The moment went too. That can happen when the computer sleeps."</small>
     } else {
       "Lay a wash, and try a drop of clean water in it as it dries."

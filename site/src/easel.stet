@@ -49,10 +49,11 @@ pub live settings = @cue?.settings else @chosen
 pub type Work = unstarted | on_the_sheet | lost | lost_with_tries
 
 pub var work = Work.unstarted
-pub live has_question = new_sheet.running or moment.has_question
+live has_question = new_sheet.running or moment.has_question
 pub var is_paused = false
 pub var strokes_ended = 0
-pub live takes_strokes = @has_gpu == true and not @has_question
+pub live is_covered = @has_question or moment.is_comparing
+pub live takes_strokes = @has_gpu == true and not @is_covered
 
 fn is_own_sheet() -> Bool { @work == :on_the_sheet }
 
@@ -187,7 +188,10 @@ task find_gpu {
     if @has_gpu == true {
       await gpu.lost()
       (@has_gpu, @world) = (none, none)
-      if is_own_sheet() { @work = if moment.kept is none { :lost } else { :lost_with_tries } }
+      if is_own_sheet() {
+        @work = if moment.kept is none { :lost } else { :lost_with_tries }
+      }
+
       moment.forget()
 
       // There's no painting left to ask about.
@@ -244,6 +248,7 @@ action update_gauges(survey: Survey) {
 }
 
 fn draw(world: World, surface: Surface, canvas: HTMLCanvasElement, map: HTMLCanvasElement) {
+  moment.draw_tries(surface)
   graphics.resize_to_display(canvas)
   graphics.resize_to_display(map)
   surface.refresh(world.painting.studio)
@@ -275,7 +280,7 @@ fn step() {
   if @teacher is none and own_hand is some(hand) { notice_touch(present.hand, hand) }
 
   // The person's tool still follows the pointer. Had it reached the sheet, time would have resumed.
-  if @is_paused {
+  if @is_paused or moment.is_comparing {
     if @teacher is none { present.place_hand(@chosen, own_hand) }
     return
   }

@@ -154,3 +154,16 @@ pub fn run_until(tab: BrowserTab, time: Str) {
   tab.set_gpu_drawing(false)
   expect becomes_true(1m, () => tab.texts(css("#clock")) == [time])
 }
+
+// Every choice, slider and switch, with the recipe and the tilt.
+pub fn paint_box(tab: BrowserTab) -> List<Text> {
+  tab.texts(css(".paint-box :is([aria-pressed=true], label:has(:checked)), #recipe, #tilt"))
+    + [tab.value("Water"), tab.value("Color"), "{tab.attribute("Brush", "aria-pressed") else ""}"]
+}
+
+pub fn total(tab: BrowserTab) -> Text { tab.texts(css("#balance"))[0] }
+
+pub fn set_four_aside(tab: BrowserTab) {
+  tab.press("k")
+  for _ in 0..4 { tab.press("g") }
+}

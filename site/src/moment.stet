@@ -1,9 +1,17 @@
 // The page's moment, and what its buttons do.
+import browser
+import graphics
 import widgets/dialog
 import ./easel { Snapshot }
+import ./picture/scene
+import ./picture/surface { Surface }
+import ./rules/cell { Cell }
 import ./tries { Tries, most_set_aside }
+import ./world { World }
 
 pub var kept: Tries<Snapshot>? = none
+pub var is_comparing = false
+var screens = Map<Int, HTMLCanvasElement>()
 pub live has_question = keep.running or go_back.running
 
 fn has_tries_aside() -> Bool { @kept is some(all) and all.aside.size > 0 }
@@ -58,6 +66,7 @@ fn discard(number: Int) {
 // The moment and its tries go with their sheet, and leave nothing to ask about.
 pub fn forget() {
   @kept = none
+  stop_comparing()
   keep.stop()
   go_back.stop()
 }
@@ -71,4 +80,54 @@ fn ask(title: Str, detail: Str, accept: Str) -> Bool {
     decline: "Cancel",
     is_destructive: true,
   )
+}
+
+// ## Comparing
+
+pub fn compare() {
+  if @kept is none { return }
+  easel.end_stroke()
+  @is_comparing = true
+}
+
+pub fn stop_comparing() {
+  @is_comparing = false
+  @screens.clear()
+}
+
+pub fn carry_on(number: Int) {
+  stop_comparing()
+  if edit @kept is some(all) { easel.restore(all.carry_on(number, easel.snapshot())) }
+}
+
+// The person has pressed this try's own Discard button, so there's nothing to ask.
+pub fn discard_as_told(number: Int) { discard(number) }
+
+// This is none for a try that has gone.
+fn look_at<T: Owned>(number: Int, see: fn(World) -> T) -> T? {
+  all = try @kept
+  if number == all.present { see(try easel.world) } else { see((try all.aside.get(number)).world) }
+}
+
+// `touch` has the clock at the first touch, and the cell that was under the tool.
+pub data Outcome { touch: (Int, Cell)?, is_wet: Bool }
+
+pub fn outcome_of(number: Int) -> Outcome? {
+  (survey, first_touch) = try look_at(number, world => (world.survey(), world.first_touch))
+  is_wet = (await survey.read_back()).has_water()
+  touch = first_touch else return Outcome { touch: none, is_wet }
+  Outcome { touch: (touch.tenths, await touch.read_spot()), is_wet }
+}
+
+pub fn draw_try_on(number: Int, canvas: HTMLCanvasElement) { @screens[number] = canvas }
+
+// The tries take turns with the one surface.
+pub fn draw_tries(surface: Surface) {
+  for number, canvas in @screens {
+    _ = look_at(number, world => {
+      graphics.resize_to_display(canvas)
+      surface.refresh(world.painting.studio)
+      scene.draw_sheet_alone(canvas, surface)
+    })
+  }
 }

@@ -1,17 +1,11 @@
 import test_tabs { BrowserTab, css }
 import ./helpers {
   Input, chosen_in, clock, color_at, drag, gauges, is_blue, is_paused, is_pink, is_teaching,
-  is_white, ledger, let_pass, lift, look, move_to, open_page, pick, picture, put_down, run_until,
-  slide,
+  is_white, ledger, let_pass, lift, look, move_to, open_page, paint_box, set_four_aside, total,
+  pick, picture, put_down, run_until, slide,
 }
 
 with test_tabs
-
-// Every choice, slider and switch, with the recipe and the tilt.
-fn paint_box(tab: BrowserTab) -> List<Text> {
-  tab.texts(css(".paint-box :is([aria-pressed=true], label:has(:checked)), #recipe, #tilt"))
-    + [tab.value("Water"), tab.value("Color"), "{tab.attribute("Brush", "aria-pressed") else ""}"]
-}
 
 test "going back undoes stains, blots, peeling and drying, as often as it's done" {
   set_time_limit(12m)
@@ -75,8 +69,6 @@ test "going back puts pigment back in its pan, and leaves the damp showing" {
   expect tab.is_checked("Show it on the sheet")
 }
 
-fn total(tab: BrowserTab) -> Text { tab.texts(css("#balance"))[0] }
-
 test "a choice that's made just before keeping is in the moment, and one just before going back isn't" {
   set_time_limit(12m)
   tab = open_page()
@@ -116,8 +108,9 @@ test "keeping a moment ends a lesson, and the moment goes with its sheet" {
   set_time_limit(12m)
   tab = open_page(address: "/?paper=scrap&lesson=timing")
   let_pass(tab, 600ms)
-  tab.press("g")
-  expect is_teaching(tab) and clock(tab) == "" and tab.is_disabled("Go back")
+  for key in ["g", "c"] { tab.press(key) }
+  expect is_teaching(tab) and clock(tab) == "" and tab.count(css("dialog")) == 0
+  expect tab.is_disabled("Go back") and tab.is_disabled("Compare")
 
   teachers = paint_box(tab)
   tab.press("k")
@@ -141,11 +134,6 @@ test "keeping a moment ends a lesson, and the moment goes with its sheet" {
   expect not tab.has_text(css("dialog"), "moment")
 }
 
-fn set_four_aside(tab: BrowserTab) {
-  tab.press("k")
-  for _ in 0..4 { tab.press("g") }
-}
-
 test "both questions behave as New sheet's does" {
   set_time_limit(12m)
   (key, title) = each(("g", "Discard Try 1?"), ("k", "Discard the tries that are set aside?"))
@@ -159,8 +147,9 @@ test "both questions behave as New sheet's does" {
   // The sheet goes on drying, and takes no stroke or shortcut.
   (painted, chosen) = (ledger(tab), paint_box(tab))
   slide(tab, :mouse, css("dialog"))
-  for shortcut in ["t", "w", "h", "p", "k", "g"] { tab.press(shortcut) }
+  for shortcut in ["t", "w", "h", "p", "k", "g", "c"] { tab.press(shortcut) }
   expect ledger(tab) == painted and paint_box(tab) == chosen and not is_paused(tab)
+  expect tab.count(css("dialog")) == 1
   lift(tab, :mouse)
   tab.click("Cancel")
 

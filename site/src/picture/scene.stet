@@ -1,4 +1,4 @@
-// Draws the main picture, and the small map beside it.
+// Draws the main picture, the small map beside it, and the tries that are compared.
 import browser
 import gpu
 import graphics { Frame, RenderPass }
@@ -81,5 +81,15 @@ pub fn draw_map(canvas: HTMLCanvasElement, surface: Surface) {
   pixel_size = vec2(1, 1) / size_of(frame)
   frame.render_to_screen(desk, (edit pass) => {
     pass.fill(pixel => surface.map_at(pixel.uv, pixel_size))
+  })
+}
+
+// The sheet and its tape, with no board, tool or map.
+pub fn draw_sheet_alone(canvas: HTMLCanvasElement, surface: Surface) {
+  Frame.new(canvas).render_to_screen(desk, (edit pass) => {
+    pass.fill(pixel => {
+      tape = tape_at(pixel.uv * sheet_size)
+      surface.color_at(pixel.uv).mix(tape.rgb(), tape.a)
+    })
   })
 }

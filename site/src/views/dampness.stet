@@ -30,7 +30,7 @@ pub view Dampness() {
   </section>
 }
 
-fn describe(spot: Cell) -> Text {
+pub fn describe(spot: Cell) -> Text {
   match spot.cover {
     :bare => "{stage_of(spot).label.lower_ascii()} paper"
     :masking_fluid => "masking fluid"

@@ -4,7 +4,7 @@ import ../easel
 import ../moment
 import ../physics/brush { dripping }
 
-type Shortcut = brush | tissue | drop | dryer | dampness | keep | go_back | pause
+type Shortcut = brush | tissue | drop | dryer | dampness | keep | go_back | compare | pause
 
 const commands: List<Command<Shortcut>> = [
   Command { id: :brush, label: "Take the brush", keys: "b" },
@@ -14,13 +14,14 @@ const commands: List<Command<Shortcut>> = [
   Command { id: :dampness, label: "Show or hide the damp", keys: "d" },
   Command { id: :keep, label: "Keep this moment", keys: "k" },
   Command { id: :go_back, label: "Go back to it", keys: "g" },
+  Command { id: :compare, label: "Compare the tries", keys: "c" },
   Command { id: :pause, label: "Pause or resume", keys: "p" },
 ]
 
 var listener = Listener()
 
 pub fn press(event: KeyEvent) {
-  if easel.has_question { return }
+  if easel.is_covered { return }
   shortcut = @listener.press(event, commands) else return
   if event.repeat { return }
   match shortcut {
@@ -34,6 +35,7 @@ pub fn press(event: KeyEvent) {
     :dampness => easel.show_dampness(not easel.shows_dampness)
     :keep => moment.keep()
     :go_back => moment.go_back()
+    :compare => moment.compare()
     :pause => easel.toggle_pause()
   }
 }

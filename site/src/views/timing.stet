@@ -12,6 +12,9 @@ pub view Timing() {
       <button disabled={moment.kept is none} on.click={moment.go_back()}>
         <Icon name={icons.undo_2}/>"Go back"
       </button>
+      <button disabled={moment.kept is none} on.click={moment.compare()}>
+        <Icon name={icons.columns_2}/>"Compare"
+      </button>
       <button aria-pressed={easel.is_paused} on.click={easel.toggle_pause()}>
         <Icon name={icons.pause}/>"Pause"
       </button>
