@@ -41,18 +41,18 @@ h1 { margin: 0 0 12px; font: italic 19px/1.2 var(--font-heading); }
   grid-area: timing;
   display: flex;
   flex-wrap: wrap;
-  gap: 6px 12px;
+  gap: 6px 8px;
   align-items: center;
   justify-content: space-between;
   padding: 6px 12px;
   border-bottom: 1px solid #d9d1bf;
 }
 
-.timing .buttons { display: flex; gap: 6px; }
+.timing .buttons { display: flex; flex-wrap: wrap; gap: 6px; }
 .timing button[aria-pressed="true"] { color: white; background: #b4482a; }
-.clock { display: flex; gap: 8px; align-items: baseline; width: 118px; margin: 0; white-space: nowrap; }
+.clock { display: flex; gap: 8px; align-items: baseline; min-width: 104px; min-height: 28px; margin: 0; white-space: nowrap; }
 .clock b { margin-left: auto; font-size: 18px; font-variant-numeric: tabular-nums; }
-.damp-switch, .damp-switch label { display: flex; gap: 8px; align-items: center; font-size: 13px; font-weight: 400; }
+.damp-switch, .damp-switch label { display: flex; gap: 6px; align-items: center; font-size: 13px; font-weight: 400; }
 
 /* The paint box */
 
@@ -69,6 +69,7 @@ h1 { margin: 0 0 12px; font: italic 19px/1.2 var(--font-heading); }
 .group { display: grid; gap: 6px; }
 .group .segmented { display: flex; width: auto; }
 .group .segmented button { flex: 1; }
+.tools button { flex-direction: column; gap: 1px; height: auto; padding: 3px 5px; font-size: 12px; line-height: 1.1; }
 .paint-box label { display: flex; gap: 8px; align-items: center; font-size: 13px; font-weight: 400; }
 .loading input[type="range"] { width: 120px; height: 22px; min-height: 0; margin-left: auto; }
 
@@ -77,8 +78,9 @@ h1 { margin: 0 0 12px; font: italic 19px/1.2 var(--font-heading); }
 .pan .swatch { width: 30px; height: 40px; }
 .pan.water { color: #4a7f9c; background: #e3f0f6; }
 .pan[aria-pressed="true"] { box-shadow: 0 0 0 2px white, 0 0 0 4px #283335; }
-.under-pans { display: flex; gap: 6px; justify-content: space-between; }
-#recipe { width: 190px; overflow: hidden; font-size: 12px; white-space: nowrap; text-overflow: ellipsis; }
+.under-pans { display: flex; gap: 6px; align-items: start; justify-content: space-between; }
+#recipe { width: 190px; min-height: 26px; font-size: 12px; line-height: 13px; }
+#recipe span { display: inline-block; }
 
 .board { display: flex; gap: 16px; align-items: center; }
 .board button[aria-pressed="true"] { color: white; background: #b4482a; }
@@ -139,6 +141,11 @@ dialog.comparison {
 .comparison .badge { color: #1d4f73; background: #d3e8f5; }
 .comparison .row { min-height: 32px; }
 
+@media (width <= 1220px) {
+  .timing button { padding-inline: 9px; }
+  .timing button svg { display: none; }
+}
+
 /* A small laptop keeps the paint box to one row. */
 
 @media (861px <= width <= 1220px) {
@@ -157,4 +164,12 @@ dialog.comparison {
   #sheet { flex: none; height: min(70vw, 80dvh); }
   aside .keys { display: none; }
   .caption { height: 78px; font-size: 15px; }
+}
+
+/* A phone on its side has the controls for timing beside the sheet. */
+
+@media (max-height: 500px) and (min-width: 560px) {
+  main { grid-template: "desk masthead" auto "desk timing" 1fr "box box" "gauges gauges" / minmax(0, 1fr) 272px; }
+  #sheet { height: calc(100dvh - 78px); }
+  .timing { align-content: start; padding-inline: 16px; }
 }

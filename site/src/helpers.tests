@@ -1,5 +1,5 @@
 // The page tests give places in points on the sheet, which is 600 by 400.
-import test_tabs { BrowserTab, TestColor, becomes_true, css, open_blank_tab, wait }
+import test_tabs { BoundingBox, BrowserTab, TestColor, becomes_true, css, open_blank_tab, wait }
 
 // A GPU that's drawn in software takes a fifth of a second to step a full sheet, so this has a
 // scrap.
@@ -166,4 +166,15 @@ pub fn total(tab: BrowserTab) -> Text { tab.texts(css("#balance"))[0] }
 pub fn set_four_aside(tab: BrowserTab) {
   tab.press("k")
   for _ in 0..4 { tab.press("g") }
+}
+
+pub fn holds(outer: BoundingBox, inner: BoundingBox) -> Bool {
+  outer.x <= inner.x
+    and inner.x + inner.width <= outer.x + outer.width + 0.5
+    and outer.y <= inner.y
+    and inner.y + inner.height <= outer.y + outer.height + 0.5
+}
+
+pub fn window_of(width: Int, height: Int) -> BoundingBox {
+  BoundingBox { x: 0, y: 0, width: F64(width), height: F64(height) }
 }

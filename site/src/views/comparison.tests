@@ -1,7 +1,8 @@
 import test_tabs { BrowserTab, TestColor, css }
 import ../helpers {
-  Input, clock, drag, gauges, is_blue, is_paused, is_pink, is_white, ledger, let_pass, lift, look,
-  move_to, open_page, paint_box, picture, put_down, run_until, set_four_aside, slide, total,
+  holds, window_of, Input, clock, drag, gauges, is_blue, is_paused, is_pink, is_white, ledger,
+  let_pass, lift, look, move_to, open_page, paint_box, picture, put_down, run_until, set_four_aside,
+  slide, total,
 }
 
 with test_tabs
@@ -243,4 +244,33 @@ test "a lost GPU closes the comparison, and takes the tries" {
   for key in ["k", "g", "c"] { tab.press(key) }
   look(tab)
   expect is_white(color_in(tab, 2, 300, 200))
+}
+
+test "five full sheets are each 300 pixels wide, and fit a laptop's window and a phone's width" {
+  set_time_limit(12m)
+  tab = open_page(width: 1360, height: 800, address: "/?lesson=none")
+  tab.press("k")
+  for _ in 0..5 {
+    put_down(tab, :mouse)
+    let_pass(tab, 70ms)
+    lift(tab, :mouse)
+    if clock(tab) < "Try 5" { tab.press("g") }
+  }
+
+  tab.press("c")
+  look(tab)
+  expect labels(tab).size == 5 and labels(tab).all(label => label.ends_with("dry paper still wet"))
+  for place in 1..=5 { expect is_blue(color_in(tab, place, 301, 202)) }
+
+  pictures = tab.bounding_boxes(css(".comparison canvas"))
+  expect pictures.all(box => box.width >= 300)
+    and pictures.sorted_by(box => (box.y, box.x)) == pictures
+  frame = tab.bounding_box(css("dialog"))
+  expect holds(window_of(1360, 800), frame)
+  expect tab.bounding_boxes(css(".comparison :is(header, li)")).all(box => holds(frame, box))
+
+  tab.resize(390, 800)
+  expect tab.bounding_boxes(css(".comparison canvas"))
+    .all(box => box.width >= 300 and box.x >= 0 and box.x + box.width <= 390)
+  expect not tab.overflows_horizontally(css("html, dialog"))
 }

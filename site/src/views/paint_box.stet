@@ -18,7 +18,7 @@ pub view PaintBox() {
 
 view Tools() {
   <div class="group">
-    <div class="segmented" role="group" aria-label="Tool">
+    <div class="segmented tools" role="group" aria-label="Tool">
       for tool in Tool.all {
         <button
           aria-label={tool.label}
@@ -26,7 +26,7 @@ view Tools() {
           data-tip="{tool.label}: {tool.hint}"
           on.click={easel.choose(:tool(tool))}
         >
-          <Icon name={icon_for(tool)}/>
+          <Icon name={icon_for(tool)}/>{tool.label}
         </button>
       }
     </div>
@@ -76,7 +76,12 @@ view Pans() {
       </button>
     </div>
     <div class="under-pans">
-      <span id="recipe">{describe(@parts)}</span>
+      <span id="recipe">
+        for i, term in describe(@parts).split_text(" + ") key i {
+          if i > 0 { " + " }
+          <span>{term}</span>
+        }
+      </span>
       <label>
         <input
           type="checkbox"

@@ -1,4 +1,5 @@
 import test_tabs { css, open_tab, role, wait }
+import ../helpers { holds, window_of }
 
 with test_tabs
 
@@ -45,4 +46,20 @@ test "every tip is on something that can have the focus, or on a label round suc
   expect tab.count(css("button[data-tip]")) > 0
   expect tab.count(css("[data-tip]:not(button, input, [tabindex], label:has(input[data-tip]))"))
     == 0
+}
+
+test "the tools' names and the whole of the longest recipe can be read" {
+  width = each(1360, 1100, 390)
+  tab = open_tab("/")
+  tab.resize(width, 800)
+  tab.click("Mix")
+  for pigment in Pigment.all { tab.click(pigment.label) }
+  expect tab.texts(css("[aria-label=Tool] button")) == ["Brush", "Spatter", "Tissue", "Mask"]
+  expect tab.texts(css("#recipe"))
+    == ["2 ultramarine + 1 sienna + 1 viridian + 1 aureolin + 1 rose + 1 phthalo"]
+
+  recipe = tab.bounding_box(css("#recipe"))
+  expect tab.bounding_boxes(css("#recipe span")).all(term => holds(recipe, term))
+  expect holds(window_of(width, 800), recipe)
+  expect not tab.overflows_horizontally(css("html, #recipe, [aria-label=Tool] button"))
 }
