@@ -132,7 +132,11 @@ pub fn snapshot() -> Snapshot {
 
 pub fn restore(take snapshot: Snapshot) {
   Snapshot { world: restored, chosen: choices, is_mixing: mixes } = take snapshot
+  hand = @world?.hand
   (@world, @chosen, @is_mixing) = (restored, choices, mixes)
+
+  // The tool stays where the person is holding it.
+  if edit @world is some(present) { present.place_hand(@chosen, hand) }
 
   // A reading that's on its way is of the try that was just left.
   update_gauges.stop()

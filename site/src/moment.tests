@@ -1,4 +1,4 @@
-import test_tabs { BrowserTab, css }
+import test_tabs { BrowserTab, TestColor, css }
 import ./helpers {
   Input, chosen_in, clock, color_at, drag, gauges, is_blue, is_paused, is_pink, is_teaching,
   is_white, ledger, let_pass, lift, look, move_to, open_page, paint_box, set_four_aside, total,
@@ -134,10 +134,17 @@ test "keeping a moment ends a lesson, and the moment goes with its sheet" {
   expect not tab.has_text(css("dialog"), "moment")
 }
 
+// At the tests' usual rate of frames, the limit on catching up drops a step now and then.
+fn keep_true_time(tab: BrowserTab) {
+  tab.set_frame_rate(20)
+  let_pass(tab, 200ms)
+}
+
 test "both questions behave as New sheet's does" {
   set_time_limit(12m)
   (key, title) = each(("g", "Discard Try 1?"), ("k", "Discard the tries that are set aside?"))
   tab = open_page()
+  keep_true_time(tab)
   set_four_aside(tab)
   put_down(tab, :mouse)
   let_pass(tab, 200ms)
@@ -152,9 +159,7 @@ test "both questions behave as New sheet's does" {
   expect tab.count(css("dialog")) == 1
   lift(tab, :mouse)
   tab.click("Cancel")
-
-  // The waits so far have held 14 frames, of four steps each.
-  expect clock(tab) == "Try 5 0.9 s" and ledger(tab) == painted
+  expect clock(tab) == "Try 5 1.0 s" and ledger(tab) == painted
 
   tab.press(key)
   tab.lose_gpu(missing_for: 1s)
@@ -163,4 +168,87 @@ test "both questions behave as New sheet's does" {
   expect tab.has_text(css(".caption"), "Your painting and its tries were lost")
   tab.press("k")
   expect clock(tab) == "Try 1 0.0 s" and not tab.has_text(css(".caption"), "lost")
+}
+
+test "going back leaves the tool where the pointer is, even before the next step" {
+  set_time_limit(12m)
+  tab = open_page()
+  tab.press("k")
+  move_to(tab, 300, 200)
+  let_pass(tab, 400ms)
+
+  // On a fast screen, many frames have no step.
+  tab.set_frame_rate(240)
+  for _ in 0..4 {
+    tab.press("g")
+    let_pass(tab, 21ms)
+    expect tab.texts(css("#spot b")) == ["dry paper"]
+  }
+}
+
+fn lay_a_running_wash(tab: BrowserTab) {
+  for label in ["Brush", "Mop"] { tab.click(label) }
+  tab.type("Water", "100")
+  while tab.texts(css("#tilt")) != ["Level"] { tab.press_in(css(".tilt svg"), "up") }
+
+  // The paper's grain is drawn just once, as the sheet is taped down.
+  tab.set_gpu_drawing(true)
+  pick(tab, "New sheet", "Scrap, under a lens")
+  if tab.is_visible("Replace it") { tab.click("Replace it") }
+  look(tab)
+  drag(tab, (180, 100), (420, 100))
+  for _ in 0..4 { tab.press_in(css(".tilt svg"), "down") }
+  tab.click("Spatter")
+  let_pass(tab, 400ms)
+}
+
+// Ends paused, at 8.0 s.
+fn spatter_in_the_third_second(tab: BrowserTab) -> (List<Text>, List<TestColor>) {
+  let_pass(tab, 2s)
+  move_to(tab, 300, 160)
+  tab.pointer_down()
+  let_pass(tab, 1s)
+  tab.pointer_up()
+  let_pass(tab, 5s)
+  tab.press("p")
+  (gauges(tab), picture(tab))
+}
+
+test "the same spatter gives the same painting in each try, after a pause, and with no moment" {
+  set_time_limit(20m)
+  tab = open_page()
+  keep_true_time(tab)
+  lay_a_running_wash(tab)
+  tab.press("k")
+  first = spatter_in_the_third_second(tab)
+  expect clock(tab) == "Try 1 8.0 s"
+
+  tab.press("g")
+  move_to(tab, 100, 300)
+  let_pass(tab, 350ms)
+  tab.press("p")
+  expect spatter_in_the_third_second(tab) == first and clock(tab) == "Try 2 8.0 s"
+
+  lay_a_running_wash(tab)
+  expect spatter_in_the_third_second(tab) == first and clock(tab) == ""
+}
+
+test "tries that have gone leave no memory behind" {
+  set_time_limit(12m)
+  tab = open_page()
+  tab.press("p")
+  var sizes = List<Int>()
+  for _ in 0..3 {
+    set_four_aside(tab)
+    tab.press("c")
+    let_pass(tab, 140ms)
+    tab.click("Carry on with Try 2")
+    tab.press("k")
+    tab.click("Discard them")
+    let_pass(tab, 400ms)
+    sizes.push(tab.memory())
+  }
+
+  // One scrap takes about two megabytes.
+  expect sizes[2] - sizes[1] < 100_000
 }
