@@ -4,6 +4,7 @@ import widgets/tooltips { Tooltips }
 import ./easel
 import ./moment
 import ./survey { Accounts }
+import ./tries { Tries }
 import ./views/comparison { Comparison }
 import ./views/dampness { Dampness }
 import ./views/keys { Keys }
@@ -17,6 +18,17 @@ import ./views/timing { Timing }
 claim before easel.replace_sheet(_, _) {
   easel.is_own_sheet returned false or dialog.confirm returned true
 }
+
+// Nor is a try lost unless they've agreed, or its sheet has gone.
+claim before moment.make_room(_) { dialog.confirm returned true }
+
+claim before moment.replace_moment() {
+  moment.has_tries_aside returned false or dialog.confirm returned true
+}
+
+claim never uses Tries.discard except [moment.make_room, moment.discard_as_told]
+claim never uses Tries.new except [moment.replace_moment]
+claim never uses moment.forget except [easel.replace_sheet, easel.lose_sheet]
 
 view Page() {
   <main class="light" on.keydown={keys.press(event)}>

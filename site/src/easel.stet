@@ -191,19 +191,24 @@ task find_gpu {
     @has_gpu = await gpu.start()
     if @has_gpu == true {
       await gpu.lost()
-      (@has_gpu, @world) = (none, none)
-      if is_own_sheet() {
-        @work = if moment.kept is none { :lost } else { :lost_with_tries }
-      }
-
-      moment.forget()
-
-      // There's no painting left to ask about.
-      new_sheet.stop()
+      @has_gpu = none
+      lose_sheet()
     }
 
     await sleep(2s)
   }
+}
+
+fn lose_sheet() {
+  if is_own_sheet() {
+    @work = if moment.kept is none { :lost } else { :lost_with_tries }
+  }
+
+  @world = none
+  moment.forget()
+
+  // There's no painting left to ask about.
+  new_sheet.stop()
 }
 
 task play {

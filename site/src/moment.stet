@@ -47,7 +47,7 @@ pub action go_back() {
       accept: "Discard it",
     )
     if not agrees { return }
-    discard(oldest)
+    make_room(oldest)
   }
 
   edit all = @kept else return
@@ -58,6 +58,8 @@ fn try_in_the_way() -> Int? {
   all = try @kept
   if all.is_full() { all.aside.keys().min() } else { none }
 }
+
+fn make_room(oldest: Int) { discard(oldest) }
 
 fn discard(number: Int) {
   if edit @kept is some(all) { all.discard(number) }

@@ -8,15 +8,19 @@ pub type Tries<State> {
   pub readonly aside: Map<Int, State>,
   pub readonly present: Int,
   latest: Int,
+} where aside.size <= most_set_aside
+
+// No two tries share a number, and the one after `latest` has never been used. A type that may hold
+// a Buffer can't have claims, so `new` claims this, and each method claims to keep it so.
+spec fn Tries.is_well_numbered<State>(self) -> Bool {
+  1 <= @present <= @latest
+    and not @aside.has(@present)
+    and every number, _ in @aside { 1 <= number <= @latest }
 }
-  claim @aside.size <= most_set_aside
-  // No two tries share a number, and the one after `latest` has never been used.
-  claim 1 <= @present <= @latest and not @aside.has(@present)
-  claim every number, _ in @aside { 1 <= number <= @latest }
 
 pub fn Tries.new<State>(take moment: State) -> Tries<State> {
   claim identical(result.moment, moment)
-  claim result.present == 1 and result.aside.size == 0
+  claim result.present == 1 and result.aside.size == 0 and result.is_well_numbered()
 
   Tries { moment, aside: Map(), present: 1, latest: 1 }
 }
@@ -39,8 +43,11 @@ pub fn Tries.go_back<State: Copy>(edit self, take left: State) -> State {
   claim @present == @latest == old @latest + 1
 
   // No try is lost or changed, and none comes from nowhere.
-  claim every number, state in old @aside { identical(@aside.get(number), some(state)) }
-  claim @aside.size == old @aside.size + 1
+  claim if (old self).is_well_numbered() {
+    @is_well_numbered()
+      and @aside.size == old @aside.size + 1
+      and every number, state in old @aside { identical(@aside.get(number), some(state)) }
+  }
 
   @aside[@present] = left
   @latest += 1
@@ -54,11 +61,11 @@ pub fn Tries.carry_on<State>(edit self, chosen: Int, take left: State) -> State 
   claim identical(some(result), (old @aside).get(chosen)) and identical(@moment, old @moment)
   claim identical(@aside.get(old @present), some(left))
   claim @present == chosen and @latest == old @latest
-  claim every number, state in old @aside {
-    number == chosen or identical(@aside.get(number), some(state))
+  claim if (old self).is_well_numbered() {
+    @is_well_numbered() and @aside.size == old @aside.size and every number, state in old @aside {
+      number == chosen or identical(@aside.get(number), some(state))
+    }
   }
-
-  claim @aside.size == old @aside.size
 
   state = @aside.swap_remove(chosen) else panic("Try {chosen} isn't set aside.")
   @aside[@present] = left
@@ -68,6 +75,7 @@ pub fn Tries.carry_on<State>(edit self, chosen: Int, take left: State) -> State 
 
 pub fn Tries.discard<State>(edit self, unwanted: Int) {
   claim not @aside.has(unwanted)
+  claim if (old self).is_well_numbered() { @is_well_numbered() }
   claim every number, state in old @aside {
     number == unwanted or identical(@aside.get(number), some(state))
   }
