@@ -229,13 +229,13 @@ task play {
       steps_due -= 1
     }
 
-    shown = @world else continue
-    if now >= @next_survey {
+    // A local that held the world here would make the next step copy all of its Buffers.
+    if now >= @next_survey and @world?.survey() is some(survey) {
       @next_survey = now + survey_gap_ms
-      update_gauges(shown.survey())
+      update_gauges(survey)
     }
 
-    draw(shown, surface, canvas, map)
+    if @world is some(present) { draw(present, surface, canvas, map) }
   }
 }
 
@@ -304,7 +304,9 @@ fn step() {
 }
 
 fn follow_lesson() {
-  teaching = @teacher else return
-  next = teaching.cue() else return new_sheet(@paper, teaching.lesson.following())
-  if @cue != next { @cue = next }
+  if @teacher is some(teacher) and teacher.cue() is some(next) {
+    if @cue != next { @cue = next }
+  } else if @teacher?.lesson is some(finished) {
+    new_sheet(@paper, finished.following())
+  }
 }
