@@ -8,7 +8,7 @@ To learn the timing, lay a wash and keep the moment (K). Make your drop, go back
 
     stet run               # serves it at http://127.0.0.1:8080, for a browser that has WebGPU
     stet prove
-    stet test --scripts    # takes about a quarter of an hour, since its GPU is drawn in software
+    stet test --scripts    # takes about twenty minutes, since its GPU is drawn in software
     slow/lessons.sh        # takes about ten minutes. Run it after changing a lesson or the physics
 
 ## Its rules
@@ -23,8 +23,10 @@ These are proved of the whole-number code, most of which the GPU runs, whatever 
 - **The brush holds a limited load.** A load's room, for water and for each pigment, goes by the brush's size alone. A dip leaves just that load on the brush, or less of a pigment whose pan has run out, and nothing else changes its room. It can't give more than it has, or take more than it has room for, and the sheet gains just the water that the brush loses.
 - **Paper is called dry only when it has no water at all,** and damp or nearly dry just when all of its water is in the fibers.
 
-One more is proved of the page itself:
+These are proved of the page itself:
 - **New sheet and Lessons replace your own sheet only if you answer yes.** That's claimed of every call to the one function that replaces a sheet. Knowing that a sheet is yours, and which button means yes, are only tested.
+- **Going back or carrying on hands back exactly what was put aside.** That's claimed of the record that holds the moment and tries. Neither changes the moment or another try, or loses one, a discard removes just the try that it names, and no number is used twice. Packing the sheet and paint box into that record, and unpacking them, are only tested.
+- **A try is discarded only after a yes, or by the call that its Discard button makes.** A new moment needs a yes if any try is set aside, and the moment is only forgotten by the two functions that replace a sheet or lose one with the GPU. Knowing that a try is set aside, and that a question or button names the right one, are only tested.
 
 The proofs trust the generated shaders, the browser and the GPU. The rules about the sheet are claimed of each method of Studio, so a new method needs its own claims. They would also hold of a sheet on which nothing moved, and they stop at the cells, so these are only tested:
 - Water runs downhill and drips, soaks in, and dries from the edge at about the right speed. A wash gets a dark edge, heavy pigments gather in the hollows, and a late drop makes a ragged bloom.
@@ -33,7 +35,9 @@ The proofs trust the generated shaders, the browser and the GPU. The rules about
 - A drop blooms for as long as the map says that it will.
 - The brush gives to drier paper and takes from wetter, and it skips as it runs dry. With water to give it spatters, and with none it keeps its pigment.
 - A tool is aimed where the pointer or the keys put it, and a dip asks for the chosen paint and the right size of load. After a lesson the brush holds what the paint box shows, and a new sheet gets no strokes from the last. Each of the three papers takes paint right up to its tape.
-- Any tool makes a sheet yours, and no control does. Keeping it changes nothing, nothing is painted while the page asks, the browser asks before a reload, and a lost painting is reported.
+- Any tool makes a sheet yours, and no control does but "Keep this moment". "Keep painting" changes nothing, nothing is painted while the page asks, the browser asks before a reload, and a lost painting is reported.
+- Going back restores every cell, the ledger and the paint box, and no pigment is missing in any try. The same handling then gives the same painting, with or without a pause, and so does a sheet on which no moment was kept. Cells are compared on the CPU, and on the page it's the gauges and some pixels.
+- The clock, the pause, the ending of a stroke, and each try's label and picture are as described below, and the controls and the comparison fit a laptop and a phone.
 - The rigger's thinnest line of masking fluid has no gaps, and the picture shows no color beyond it. The picture does blend each cell with its neighbors, so a wash's edge can tint the line itself.
 - Rose and phthalo blue are the pigments that stain. Rewetting does lift the other four, and a dry brush or tissue doesn't.
 - The picture, the map, the ledger and the controls show what's happening. That includes reading the survey back from the GPU, and showing a speck of water where the map has fewer pixels than the sheet has cells.
@@ -50,6 +54,14 @@ The page has only been run on a software GPU, so its frame rate on a real one ha
 - The map, gauges and ledger describe the present try. "Show it on the sheet" is no part of a try, and doesn't tint the comparison.
 - A new sheet, a lesson or a lost GPU takes the moment and tries too, and the question or message says so.
 
+Where the ticket was silent:
+- A moment that's kept in a lesson has the teacher's choices, tilt and hair dryer, and the brush is dipped to match. Pausing doesn't end the teacher's stroke.
+- If a question comes first, the moment is kept, or the try set aside, when you answer it.
+- The tool's place is no part of a try. It stays where you're holding it, so Space makes the next drop on the same spot.
+- A tool touches a try, and resumes from a pause, just when it's close enough to make a sheet yours. The label says "on masking fluid" or "off the paper" if that's where its middle was.
+- The clock rounds down. Keeping, going back, carrying on and losing the GPU all leave a pause as it is.
+- The moment and each try are whole copies of the world. On the full sheet that's 47 MB of the GPU's memory each, so the page grows from about 100 MB to 340 MB with four set aside.
+
 ## What was decided
 - A drip may run onto dry paper, as real ones do. Color may go wherever running water has first wetted the paper, even into another wash, and a heaped puddle may spread in the same way. Masks and tape always stop it. Crossing a thin dry line can take 10 to 20 degrees for a dripping wash, and 40 for an ordinary one.
 - The pans are where pigment comes from, and there's no rinsing jar. When you change color, what's left on the brush is wiped on the tissue.
@@ -57,9 +69,9 @@ The page has only been run on a software GPU, so its frame rate on a real one ha
 - The brush is dipped for each stroke, unless you switch that off. It can pick up each pigment to twice the strength of the strongest paint.
 - A brush with no water flicks nothing. One that runs out while it spatters keeps whatever pigment it still has.
 - A wash dries in about 50 seconds on the full sheet and 35 on the scrap, which is much quicker than a real one. It loses its shine sooner on the smaller papers, so the teacher waits less there.
-- A painting isn't stored, so the page asks before it's wiped. A sheet becomes yours when you put any tool down on it, or close enough to reach it from the board. New sheet and Lessons then offer "Keep painting" and "Replace it", and the browser asks before you reload or leave. Any other sheet is replaced unasked.
+- A painting isn't stored, so the page asks before it's wiped. A sheet becomes yours when you keep a moment, or put any tool down on it or close enough to reach it from the board. New sheet and Lessons then offer "Keep painting" and "Replace it", and the browser asks before you reload or leave. Any other sheet is replaced unasked.
 - While that question is open the sheet goes on drying, and takes no stroke or shortcut. A stroke that was under way ends.
-- If a lost GPU takes your sheet, the caption says so until your next stroke, new sheet or lesson, and an open question is withdrawn. A stroke that's made while there's no GPU lands nowhere, and doesn't count.
+- If a lost GPU takes your sheet, the caption says so until your next stroke, moment, new sheet or lesson, and an open question is withdrawn. A stroke that's made while there's no GPU lands nowhere, and doesn't count.
 - A new sheet or a lesson comes with a clean brush, tissue and ledger.
 - The smaller papers under New sheet show the grain from closer up, and suit a slow GPU. The address can choose one, as in `/?paper=postcard&lesson=none`.
 
@@ -73,6 +85,7 @@ It's in site/src. The physics proposes, in floats, and the rules decide, in whol
 | picture/ | The shaders |
 | lessons/ | The teacher, who uses the same tools that you do. A caption that names a stage needs a line in slow/rehearse.stet, at the project's top |
 | survey.stet, figures.stet | What the gauges count, and how the ledger rounds it |
-| easel.stet, views/ | The page's state and its controls |
+| tries.stet | The record of a moment and its tries |
+| easel.stet, moment.stet, views/ | The page's state and its controls |
 
-The page uses Stet's look, icons, dialog, menus, tooltips and shortcuts. It leaves out extra/zoomable, because that pans on a drag, and here a drag paints.
+The page uses Stet's look, icons, dialog, menus, tooltips and shortcuts. It leaves out extra/zoomable, because that pans on a drag, and here a drag paints. It leaves out extra/undo, because that has one line of steps and forgets the oldest unasked, and tries branch from one moment.

@@ -32,3 +32,10 @@ test "every key does the same however long it's held" with test_tabs {
     expect tab.screen() == pressed
   }
 }
+
+test "the list has the keys for the moment, its tries and the pause" with test_tabs {
+  tab = open_tab("/")
+  expect tab.texts(css(".keys dt"))[5..]
+    == ["Keep this moment", "Go back to it", "Compare the tries", "Pause or resume"]
+  expect tab.texts(css(".keys dd"))[5..] == ["K", "G", "C", "P"]
+}
