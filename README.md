@@ -54,7 +54,7 @@ The page has only been run on a software GPU, so its frame rate on a real one ha
 - The map, gauges and ledger describe the present try. "Show it on the sheet" is no part of a try, and doesn't tint the comparison.
 - A new sheet, a lesson or a lost GPU takes the moment and tries too, and the question or message says so.
 
-Where the ticket was silent:
+Some finer points:
 - A moment that's kept in a lesson has the teacher's choices, tilt and hair dryer, and the brush is dipped to match. Pausing doesn't end the teacher's stroke.
 - If a question comes first, the moment is kept, or the try set aside, when you answer it.
 - The tool's place is no part of a try. It stays where you're holding it, so Space makes the next drop on the same spot.
