@@ -4,7 +4,7 @@ A sheet of watercolor paper in the browser, for practicing your timing. Water ru
 
 A teacher paints four short lessons in turn, until you touch the sheet. Then you can paint, mix colors, spatter, blot, mask, tilt the board and use a hair dryer. To make a bloom, lay a wash, wait for the map to turn amber, press W for clean water, and touch the wash. Without a pointer, tab to the sheet, move with the arrow keys and hold Space to paint.
 
-To learn the timing, lay a wash and keep the moment (K). Make your drop, go back (G), make it again at another time on the clock, and compare the tries (C). P pauses.
+To learn the timing, lay a wash and keep the moment (K). Make your drop, go back (G), make it again at another time on the clock, and compare the tries (C). P pauses. Switch on "Keep my brush" to take your brush back with you.
 
     stet run               # serves it at http://127.0.0.1:8080, for a browser that has WebGPU
     stet prove
@@ -48,6 +48,8 @@ The page has only been run on a software GPU, so its frame rate on a real one ha
 ## The moment and its tries
 - A moment keeps the sheet with its moving water and masks, the brush, tissue and ledger, and all that the paint box shows, down to the Mix switch. There's one at a time. Keeping it ends a lesson, makes the sheet yours and begins Try 1.
 - Going back sets the present try aside, restores the moment and begins the next try. It turns time back, so later stains go, and pigment that was taken since is in its pan again. A try that's set aside doesn't dry, and carrying on with one sets the present try aside in its place.
+- With "Keep my brush" on, going back leaves you the tool, size, recipe, Water, Color, Mix and "Dip for each stroke", and the brush with just the water and color that are left on it. The sheet, clock, tilt and hair dryer still go back. The moment doesn't change, the try that's set aside has its own brush and paint box, and "Carry on" ignores the switch.
+- That switch is off when the page opens, and is no part of a moment or a try. It stays as you set it through a new sheet, a lesson or a lost GPU. Setting it needs no moment, and doesn't end a lesson, resume from a pause or make the sheet yours.
 - Four tries can be set aside. Go back then asks before it discards the lowest-numbered, and a new moment asks before it discards any. Both questions behave as New sheet's does.
 - Pause stops the sheet, the clock and the teacher, and the controls still work. Only Pause itself, a tool put down on the sheet, a new sheet or a lesson resumes. Time also stands still while you compare, and then no stroke or shortcut reaches the sheet.
 - Keeping, going back, pausing or comparing ends your stroke, and a tool that's still held makes no mark until it's put down again.
@@ -57,6 +59,8 @@ The page has only been run on a software GPU, so its frame rate on a real one ha
 Some finer points:
 - A moment that's kept in a lesson has the teacher's choices, tilt and hair dryer, and the brush is dipped to match. Pausing doesn't end the teacher's stroke.
 - If a question comes first, the moment is kept, or the try set aside, when you answer it.
+- A brush that you keep is counted as if the moment's brush had been dipped to match it. Pigment that yours has more of comes from the pans, and any that it has less of is wiped on the moment's tissue. So the ledger still adds up, but its tissue and total may be higher than the moment's.
+- If you keep "Dip for each stroke" on, the next stroke dips a kept brush as it would any other.
 - The tool's place is no part of a try. It stays where you're holding it, so Space makes the next drop on the same spot.
 - A tool touches a try, and resumes from a pause, just when it's close enough to make a sheet yours. The label says "on masking fluid" or "off the paper" if that's where its middle was.
 - The clock rounds down. Keeping, going back, carrying on and losing the GPU all leave a pause as it is.
