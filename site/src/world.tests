@@ -4,7 +4,7 @@ import ./physics/painting { center_of }
 import ./physics/stage { Stage, stage_of }
 import ./rules/cell { Cell }
 import ./rules/pigment { Pigment }
-import ./settings { Tool }
+import ./settings { BrushSize, Tool }
 import ./tries { Tries }
 
 const rose_mop = Settings { size: :mop, paint: Paint { parts: [:rose], strength: 1, wetness: 3 } }
@@ -252,6 +252,35 @@ test "going back restores every cell, whatever has been done since" {
     expect world.painting.studio.cells.items() == cells and world.painting.studio.kit() == kit
     hold(edit world, Settings { tool: :tissue }, vec2(220, 200), vec2(260, 200), 20)
   }
+}
+
+test "a brush that's taken back paints just as it would have, on the sheet that was kept" {
+  set_time_limit(10m)
+  var world = World.new(:scrap)
+  hold(edit world, rose_mop, vec2(200, 60), vec2(400, 60), 30)
+  world.start_clock()
+  var tries = Tries.new(world)
+
+  // It's worked down, and picks up some of the rose.
+  chosen = Settings { size: each(BrushSize.all), dips_each_stroke: false }
+  world.dip(chosen)
+  hold(edit world, chosen, vec2(100, 60), vec2(300, 60), 30)
+  brush = world.painting.studio.kit().brush
+  expect brush.pigments[Pigment.rose.slot()].held > 0
+
+  world = tries.go_back(world)
+  var left = copy tries.aside[1]
+  world.take_brush_from(left)
+  expect world.painting.studio.kit().brush == brush and is_balanced(world)
+  expect world.painting.studio.cells.items() == tries.moment.painting.studio.cells.items()
+  expect world.clock() == 0 and world.first_touch is none
+
+  // The lower half of both sheets is bare.
+  draw(edit world, chosen, vec2(100, 300), vec2(500, 300))
+  draw(edit left, chosen, vec2(100, 300), vec2(500, 300))
+  lower_half = world.painting.studio.cells.items()[120 * 40..]
+  expect lower_half == left.painting.studio.cells.items()[120 * 40..]
+  expect lower_half.any(cell => not cell.is_dry())
 }
 
 fn running_wash() -> (World, Settings) {

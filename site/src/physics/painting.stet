@@ -53,6 +53,12 @@ pub fn Painting.dip(edit self, paint: Paint, coverage: Coverage) {
   @studio.dip(paint.load(coverage))
 }
 
+// The same load is wetter on a smaller brush, so its coverage comes with it.
+pub fn Painting.take_brush_from(edit self, other: Painting) {
+  @coverage = other.coverage
+  @studio.dip_to_match(other.studio)
+}
+
 pub fn Painting.stroke(edit self, mark: Mark) {
   band = mark.band(@studio.height) else return
   trades = @for_each_in(band, (at, cell, grain) => {

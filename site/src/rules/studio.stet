@@ -102,6 +102,23 @@ pub fn Studio.dip(edit self, wanted: Load) {
   @kits.each((_, edit kit) => { kit = kit.after_dip(wanted) })
 }
 
+// Brings the brush to just what another studio's holds. This is a dip, since a brush that was
+// simply swapped in would leave the pans and the tissue out of step with it.
+pub fn Studio.dip_to_match(edit self, other: Studio) {
+  claim every slot in 0..pigment_count { @unaccounted(slot) == (old self).unaccounted(slot) }
+  claim every slot in 0..pigment_count { @kit().dipped(slot) >= (old self).kit().dipped(slot) }
+  claim identical(@cells.items(), (old @cells).items())
+  claim same_capacity(@kit().tissue, (old self).kit().tissue)
+  claim @kit().brush.water == other.kit().brush.water
+  claim every slot in 0..pigment_count {
+    if (old self).unaccounted(slot) == 0 and (old self).has_roomy_tissue() {
+      is_loaded(@kit().brush.pigments[slot], other.kit().brush.pigments[slot], @kit().pans[slot])
+    }
+  }
+
+  @kits.each((_, edit kit) => { kit = kit.after_dip(other.kit().brush) })
+}
+
 // Touches a band of rows with the brush or the tissue. `trades` has an item for each of its cells.
 // A flick throws drops from a distance, so its color lands only where its water does.
 pub fn Studio.touch(

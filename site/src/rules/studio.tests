@@ -50,6 +50,38 @@ test "a dip tops up the new color, and wipes the old one on the tissue" {
   expect (kit.dipped(0), kit.dipped(1)) == (70, 50)
 }
 
+test "a brush can be matched to any that it later became, and no pigment is made or lost" (
+  earlier: List<Act>,
+  later: List<Act>,
+) {
+  var kept = Studio.new(small_side, small_side, 1)
+  for act in earlier { perform(edit kept, act) }
+
+  var left = copy kept, matched = copy kept
+  for act in later { perform(edit left, act) }
+
+  matched.dip_to_match(left)
+  kit = matched.kit()
+  expect kit.brush == left.kit().brush and matched.cells.items() == kept.cells.items()
+  for slot in 0..pigment_count {
+    on_sheet = matched.cells.items().sum(cell => Int(cell.pigment(slot)))
+    expect kit.brush.pigments[slot].held + on_sheet + kit.tissue.pigments[slot].held
+      == kit.dipped(slot)
+  }
+}
+
+test "matching a brush takes what's lacking from the pans, and wipes the rest on the tissue" {
+  var studio = Studio.new(small_side, small_side, 1), other = Studio.new(small_side, small_side, 1)
+  studio.dip(load_of(10, [70, 20, 9, 0, 0, 0]))
+  other.dip(load_of(99, [0, 0, 0, 500, 0, 0]))
+  other.dip(load_of(3, [30, 50, 9, 0, 0, 0]))
+  studio.dip_to_match(other)
+  kit = studio.kit()
+  expect kit.brush == load_of(3, [30, 50, 9, 0, 0, 0])
+  expect kit.tissue.pigments.map(tank => Int(tank.held)) == [40, 0, 0, 0, 0, 0]
+  expect List.filled_by(4, slot => kit.dipped(slot)) == [70, 50, 9, 0]
+}
+
 test "masking fluid only takes on dry paper, and peeling it leaves the tape" {
   var studio = Studio.new(small_side, small_side, 1)
   studio.dip(load_of(90, [0; pigment_count]))
