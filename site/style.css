@@ -52,7 +52,7 @@ h1 { margin: 0 0 12px; font: italic 19px/1.2 var(--font-heading); }
 .timing button[aria-pressed="true"] { color: white; background: #b4482a; }
 .clock { display: flex; gap: 8px; align-items: baseline; min-width: 104px; min-height: 28px; margin: 0; white-space: nowrap; }
 .clock b { margin-left: auto; font-size: 18px; font-variant-numeric: tabular-nums; }
-.damp-switch, .damp-switch label { display: flex; gap: 6px; align-items: center; font-size: 13px; font-weight: 400; }
+.damp-switch, .timing label { display: flex; gap: 6px; align-items: center; font-size: 13px; font-weight: 400; }
 
 /* The paint box */
 

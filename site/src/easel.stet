@@ -123,6 +123,13 @@ pub fn end_stroke() {
 // All that a moment or a try keeps.
 pub type Snapshot { pub readonly world: World, chosen: Settings, is_mixing: Bool }
 
+// Takes the other's brush and paint box, apart from the tilt and the hair dryer.
+pub fn Snapshot.take_brush_from(edit self, other: Snapshot) {
+  @world.take_brush_from(other.world)
+  @chosen = Settings { ..other.chosen, conditions: @chosen.conditions }
+  @is_mixing = other.is_mixing
+}
+
 // A stroke that's under way ends first, and whatever has been chosen takes effect.
 pub fn snapshot() -> Snapshot {
   end_stroke()

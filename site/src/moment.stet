@@ -11,6 +11,7 @@ import ./world { World }
 
 pub var kept: Tries<Snapshot>? = none
 pub var is_comparing = false
+pub var keeps_brush = false
 var screens = Map<Int, HTMLCanvasElement>()
 pub live has_question = keep.running or go_back.running
 
@@ -51,7 +52,20 @@ pub action go_back() {
   }
 
   edit all = @kept else return
-  easel.restore(all.go_back(easel.snapshot()))
+  easel.restore(next_try(edit all, easel.snapshot(), @keeps_brush))
+}
+
+pub fn set_keeping_brush(keeps: Bool) { @keeps_brush = keeps }
+
+// Sets the present try aside as it was `left`, and returns the state that the next one begins in.
+fn next_try(edit all: Tries<Snapshot>, take left: Snapshot, with_brush: Bool) -> Snapshot {
+  require not all.is_full()
+
+  // The brush is read from the record, since using `left` again would copy its whole world.
+  number = all.present
+  var next = all.go_back(left)
+  if with_brush { next.take_brush_from(all.aside[number]) }
+  next
 }
 
 fn try_in_the_way() -> Int? {

@@ -252,3 +252,108 @@ test "tries that have gone leave no memory behind" {
   // One scrap takes about two megabytes.
   expect sizes[2] - sizes[1] < 100_000
 }
+
+// ## Keeping the brush
+
+fn brush_water(tab: BrowserTab) -> Text { gauges(tab)[10] }
+
+fn dry_share(tab: BrowserTab) -> Text { gauges(tab)[5] }
+
+test "a kept brush comes with the paint box, but the tilt, the dryer and the clock go back" {
+  set_time_limit(12m)
+  tab = open_page()
+  for key in ["w", "p", "k"] { tab.press(key) }
+  for label in ["Keep my brush", "Spatter", "Mop"] { tab.click(label) }
+  tab.type("Water", "50")
+  tab.type("Color", "150")
+  for label in ["Mix", "Dip for each stroke", "Hair dryer"] { tab.click(label) }
+  for _ in 0..2 { tab.press_in(css(".tilt svg"), "down") }
+  expect tab.texts(css("#tilt")) == ["Tilt 20°"]
+
+  // Half a load is a whisker under 50%, and the gauge rounds down.
+  expect brush_water(tab) == "49%"
+
+  tab.click("Go back")
+  for label in ["Spatter", "Mop", "Clean water"] {
+    expect (label, tab.attribute(label, "aria-pressed")) == (label, "true")
+  }
+
+  expect tab.value("Water") == "50" and tab.value("Color") == "150" and brush_water(tab) == "49%"
+  expect tab.is_checked("Mix") and not tab.is_checked("Dip for each stroke")
+  expect tab.texts(css("#tilt")) == ["Level"]
+  expect tab.attribute("Hair dryer", "aria-pressed") == "false" and clock(tab) == "Try 2 0.0 s"
+}
+
+test "a kept brush stays worked down, and the moment and each try still have their own" {
+  set_time_limit(12m)
+  tab = open_page()
+  tab.press("w")
+  for label in ["Dip for each stroke", "Keep this moment", "Keep my brush"] { tab.click(label) }
+  expect brush_water(tab) == "100%"
+  drag(tab, (100, 200), (500, 200))
+  expect brush_water(tab) == "68%"
+
+  tab.click("Go back")
+  expect dry_share(tab) == "100%" and brush_water(tab) == "68%"
+  drag(tab, (100, 300), (500, 300))
+  expect brush_water(tab) == "46%"
+
+  for label in ["Keep my brush", "Go back"] { tab.click(label) }
+  expect brush_water(tab) == "100%"
+
+  for label in ["Keep my brush", "Compare", "Carry on with Try 1"] { tab.click(label) }
+  expect brush_water(tab) == "68%" and tab.is_checked("Keep my brush")
+  expect spot_at(tab, 300, 200) != "dry paper" and spot_at(tab, 300, 300) == "dry paper"
+}
+
+fn spot_at(tab: BrowserTab, x: F64, y: F64) -> Text {
+  move_to(tab, x, y)
+  let_pass(tab, 400ms)
+  tab.texts(css("#spot b"))[0]
+}
+
+test "going back with the brush still ends a stroke, and the held tool makes no mark" {
+  set_time_limit(12m)
+  tab = open_page()
+  for label in ["Keep this moment", "Keep my brush", "Mask"] { tab.click(label) }
+  move_to(tab, 100, 200)
+  tab.pointer_down()
+  expect spot_at(tab, 300, 200) == "masking fluid"
+  tab.press("g")
+  for x in [300.0, 400.0, 500.0, 200.0] { expect spot_at(tab, x, 200) == "dry paper" }
+
+  tab.pointer_up()
+  expect tab.attribute("Mask", "aria-pressed") == "true"
+  tab.press("c")
+  expect tab.texts(css(".comparison .label"))[1] == "Try 2: not touched"
+}
+
+test "the page opens with the switch off, and going back then gives the moment's brush" {
+  set_time_limit(12m)
+  tab = open_page()
+  expect not tab.is_checked("Keep my brush")
+  for label in ["Keep this moment", "Mop", "Viridian", "Go back"] { tab.click(label) }
+  expect tab.texts(css(".paint-box [aria-pressed=true]")).has("Round")
+  expect tab.texts(css("#recipe")) == ["Ultramarine: grainy, lifts"]
+}
+
+test "the switch leaves a lesson and a pause alone, and outlasts a sheet, a lesson and the GPU" {
+  set_time_limit(12m)
+  tab = open_page(address: "/?paper=scrap&lesson=timing")
+  let_pass(tab, 600ms)
+  tab.press("p")
+  tab.press_in("Pause", "tab")
+  tab.press("space")
+  let_pass(tab, 200ms)
+  expect tab.is_checked("Keep my brush") and is_paused(tab)
+  expect is_teaching(tab) and chosen_in(tab, "Lessons") == ["Four drops"]
+
+  pick(tab, "New sheet", "Scrap, under a lens")
+  expect tab.count(css("dialog")) == 0 and not is_teaching(tab) and tab.is_checked("Keep my brush")
+  tab.lose_gpu(missing_for: 1s)
+  let_pass(tab, 2500ms)
+  expect tab.is_checked("Keep my brush")
+  pick(tab, "Lessons", "Poppies")
+  let_pass(tab, 200ms)
+  expect is_teaching(tab) and tab.is_checked("Keep my brush")
+}

@@ -18,6 +18,15 @@ pub view Timing() {
       <button aria-pressed={easel.is_paused} on.click={easel.toggle_pause()}>
         <Icon name={icons.pause}/>"Pause"
       </button>
+      <label>
+        <input
+          type="checkbox"
+          role="switch"
+          checked={moment.keeps_brush}
+          on.change={moment.set_keeping_brush(checked)}
+        />
+        "Keep my brush"
+      </label>
     </div>
     <Clock/>
     <div class="damp-switch">

@@ -122,14 +122,14 @@ test "typing a letter to find a menu's item doesn't pause" {
   expect not is_paused(tab)
 }
 
-test "the sheet, the clock, the four buttons and the damp's switch are in view together" {
+test "the sheet, the clock, the four buttons and both switches are in view together" {
   set_time_limit(12m)
   tab = open_page()
   tab.press("k")
   for (width, height) in [(1360, 800), (390, 800), (360, 640), (800, 390), (667, 375)] {
     tab.resize(width, height)
     boxes = tab.bounding_boxes(css("#sheet, #clock, .timing button, .timing label"))
-    expect boxes.size == 7 and boxes.all(box => holds(window_of(width, height), box))
+    expect boxes.size == 8 and boxes.all(box => holds(window_of(width, height), box))
     expect boxes.all(box => boxes.count(other => other.overlaps(box)) == 1)
     expect not tab.overflows_horizontally(css("html"))
   }
