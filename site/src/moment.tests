@@ -357,3 +357,56 @@ test "the switch leaves a lesson and a pause alone, and outlasts a sheet, a less
   let_pass(tab, 200ms)
   expect is_teaching(tab) and tab.is_checked("Keep my brush")
 }
+
+// A figure's rounding goes by the other two, but its bar has the exact count.
+fn units(tab: BrowserTab, place: Str) -> Int {
+  tab.value(css("progress[aria-label='{place}']")).to_int() else panic("not a count")
+}
+
+test "a brush of another color is kept over the very sheet that was, and the ledger adds up" {
+  set_time_limit(12m)
+  tab = open_page()
+  tab.click("Mop")
+  drag(tab, (200, 200), (400, 200))
+  for key in ["p", "k"] { tab.press(key) }
+  as_kept = (gauges(tab), picture(tab), paint_box(tab))
+  on_sheet = units(tab, "On the sheet")
+
+  for label in ["Keep my brush", "Round", "Permanent rose", "Mix", "Aureolin"] { tab.click(label) }
+  drag(tab, (150, 200), (450, 200))
+  tab.press("p")
+  (left, chosen, on_brush) = (gauges(tab), paint_box(tab), units(tab, "On the brush"))
+  tab.press("g")
+  back = gauges(tab)
+  expect back[..6] == as_kept.0[..6] and picture(tab) == as_kept.1
+  expect units(tab, "On the sheet") == on_sheet > 0 and units(tab, "On the brush") == on_brush > 0
+  expect back[10] == left[10] and paint_box(tab) == chosen
+  expect total(tab).ends_with("none is lost.")
+
+  // The brush is kept from one try to the next, and the ledger doesn't creep.
+  tab.press("g")
+  expect gauges(tab) == back
+
+  for label in ["Keep my brush", "Go back"] { tab.click(label) }
+  expect (gauges(tab), picture(tab), paint_box(tab)) == as_kept
+  for label in ["Keep my brush", "Compare", "Carry on with Try 1"] { tab.click(label) }
+  expect gauges(tab) == left and paint_box(tab) == chosen
+}
+
+test "a paint that's chosen just before going back is kept, even if a question comes first" {
+  set_time_limit(12m)
+  tab = open_page()
+  tab.click("Keep my brush")
+  set_four_aside(tab)
+  tab.click("Viridian")
+  tab.press("g")
+  tab.click("Discard it")
+  expect ledger(tab) == ["0.422 mg", "0.000 mg", "0.422 mg"]
+  expect tab.texts(css("#recipe")) == ["Viridian: grainy, lifts"]
+
+  // The viridian was taken after the moment, so it's in its pan again.
+  for key in ["w", "g"] { tab.press(key) }
+  tab.click("Discard it")
+  expect ledger(tab) == ["0.000 mg", "0.000 mg", "0.422 mg"] and brush_water(tab) == "100%"
+  expect total(tab) == "Of 0.422 mg from the pans, none is lost."
+}
