@@ -125,6 +125,10 @@ pub type Snapshot { pub readonly world: World, chosen: Settings, is_mixing: Bool
 
 // Takes the other's brush and paint box, apart from the tilt and the hair dryer.
 pub fn Snapshot.take_brush_from(edit self, other: Snapshot) {
+  claim identical(@chosen.conditions, old @chosen.conditions)
+  claim identical(other.chosen, Settings { ..@chosen, conditions: other.chosen.conditions })
+  claim @is_mixing == other.is_mixing
+
   @world.take_brush_from(other.world)
   @chosen = Settings { ..other.chosen, conditions: @chosen.conditions }
   @is_mixing = other.is_mixing

@@ -6,6 +6,8 @@ import ./easel { Snapshot }
 import ./picture/scene
 import ./picture/surface { Surface }
 import ./rules/cell { Cell }
+import ./rules/kit { is_loaded }
+import ./rules/pigment { pigment_count }
 import ./tries { Tries, most_set_aside }
 import ./world { World }
 
@@ -60,6 +62,22 @@ pub fn set_keeping_brush(keeps: Bool) { @keeps_brush = keeps }
 // Sets the present try aside as it was `left`, and returns the state that the next one begins in.
 fn next_try(edit all: Tries<Snapshot>, take left: Snapshot, with_brush: Bool) -> Snapshot {
   require not all.is_full()
+  spec before = (old all).moment.world.painting.studio
+  spec after = result.world.painting.studio
+  spec held = (old left).world.painting.studio.kit().brush
+
+  // With the brush or without, it's the sheet that was kept, and no pigment is made or lost.
+  claim identical(after.cells.items(), before.cells.items())
+  claim every slot in 0..pigment_count { after.unaccounted(slot) == before.unaccounted(slot) }
+  claim identical(all.moment, (old all).moment)
+  claim identical(all.aside.get((old all).present), some(old left))
+  claim if not with_brush { identical(result, all.moment) }
+  claim if with_brush { after.kit().brush.water == held.water }
+  claim every slot in 0..pigment_count {
+    if with_brush and before.unaccounted(slot) == 0 and before.has_roomy_tissue() {
+      is_loaded(after.kit().brush.pigments[slot], held.pigments[slot], after.kit().pans[slot])
+    }
+  }
 
   // The brush is read from the record, since using `left` again would copy its whole world.
   number = all.present

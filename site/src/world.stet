@@ -43,7 +43,11 @@ pub fn World.dip(edit self, settings: Settings) {
   @painting.dip(settings.paint, area.to_int_clamped(1, 1_000_000))
 }
 
-pub fn World.take_brush_from(edit self, other: World) { @painting.take_brush_from(other.painting) }
+pub fn World.take_brush_from(edit self, other: World) {
+  claim identical(self, World { ..old self, painting: @painting })
+
+  @painting.take_brush_from(other.painting)
+}
 
 pub fn World.pass_time(edit self, conditions: Conditions) { @painting.step(conditions) }
 

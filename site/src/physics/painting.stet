@@ -55,6 +55,8 @@ pub fn Painting.dip(edit self, paint: Paint, coverage: Coverage) {
 
 // The same load is wetter on a smaller brush, so its coverage comes with it.
 pub fn Painting.take_brush_from(edit self, other: Painting) {
+  claim identical(self, Painting { ..old self, studio: @studio, coverage: other.coverage })
+
   @coverage = other.coverage
   @studio.dip_to_match(other.studio)
 }
