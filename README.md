@@ -26,6 +26,7 @@ These are proved of the whole-number code, most of which the GPU runs, whatever 
 These are proved of the page itself:
 - **New sheet and Lessons replace your own sheet only if you answer yes.** That's claimed of every call to the one function that replaces a sheet. Knowing that a sheet is yours, and which button means yes, are only tested.
 - **Going back or carrying on hands back exactly what was put aside.** That's claimed of the record that holds the moment and tries. Neither changes the moment or another try, or loses one, a discard removes just the try that it names, and no number is used twice. Packing the sheet and paint box into that record, and unpacking them, are only tested.
+- **With "Keep my brush" on or off, going back gives every cell of the sheet that was kept,** and makes or loses no pigment. With it on, the brush has just the water, pigment and room that it had, unless that would take more than is left in a pan, which begins with 17 kg. With it off, you get the whole moment. That's claimed of the function that works out the next try. Passing it the switch, putting its answer on the board, and what the paint box and clock then show are only tested.
 - **A try is discarded only after a yes, or by the call that its Discard button makes.** A new moment needs a yes if any try is set aside, and the moment is only forgotten by the two functions that replace a sheet or lose one with the GPU. Knowing that a try is set aside, and that a question or button names the right one, are only tested.
 
 The proofs trust the generated shaders, the browser and the GPU. The rules about the sheet are claimed of each method of Studio, so a new method needs its own claims. They would also hold of a sheet on which nothing moved, and they stop at the cells, so these are only tested:
@@ -36,7 +37,8 @@ The proofs trust the generated shaders, the browser and the GPU. The rules about
 - The brush gives to drier paper and takes from wetter, and it skips as it runs dry. With water to give it spatters, and with none it keeps its pigment.
 - A tool is aimed where the pointer or the keys put it, and a dip asks for the chosen paint and the right size of load. After a lesson the brush holds what the paint box shows, and a new sheet gets no strokes from the last. Each of the three papers takes paint right up to its tape.
 - Any tool makes a sheet yours, and no control does but "Keep this moment". "Keep painting" changes nothing, nothing is painted while the page asks, the browser asks before a reload, and a lost painting is reported.
-- Going back restores every cell, the ledger and the paint box, and no pigment is missing in any try. The same handling then gives the same painting, with or without a pause, and so does a sheet on which no moment was kept. Cells are compared on the CPU, and on the page it's the gauges and some pixels.
+- With "Keep my brush" off, going back restores every cell, the ledger and the paint box, and no pigment is missing in any try. The same handling then gives the same painting, with or without a pause, and so does a sheet on which no moment was kept. Cells are compared on the CPU, and on the page it's the gauges and some pixels.
+- A brush that's kept paints just as it would have, and the switch changes only when you set it.
 - The clock, the pause, the ending of a stroke, and each try's label and picture are as described below, and the controls and the comparison fit a laptop and a phone.
 - The rigger's thinnest line of masking fluid has no gaps, and the picture shows no color beyond it. The picture does blend each cell with its neighbors, so a wash's edge can tint the line itself.
 - Rose and phthalo blue are the pigments that stain. Rewetting does lift the other four, and a dry brush or tissue doesn't.
@@ -47,7 +49,7 @@ The page has only been run on a software GPU, so its frame rate on a real one ha
 
 ## The moment and its tries
 - A moment keeps the sheet with its moving water and masks, the brush, tissue and ledger, and all that the paint box shows, down to the Mix switch. There's one at a time. Keeping it ends a lesson, makes the sheet yours and begins Try 1.
-- Going back sets the present try aside, restores the moment and begins the next try. It turns time back, so later stains go, and pigment that was taken since is in its pan again. A try that's set aside doesn't dry, and carrying on with one sets the present try aside in its place.
+- Going back sets the present try aside, restores the moment and begins the next try. It turns time back, so later stains go, and pigment that was taken since is in its pan again, unless it's on a brush that you keep. A try that's set aside doesn't dry, and carrying on with one sets the present try aside in its place.
 - With "Keep my brush" on, going back leaves you the tool, size, recipe, Water, Color, Mix and "Dip for each stroke", and the brush with just the water and color that are left on it. The sheet, clock, tilt and hair dryer still go back. The moment doesn't change, the try that's set aside has its own brush and paint box, and "Carry on" ignores the switch.
 - That switch is off when the page opens, and is no part of a moment or a try. It stays as you set it through a new sheet, a lesson or a lost GPU. Setting it needs no moment, and doesn't end a lesson, resume from a pause or make the sheet yours.
 - Four tries can be set aside. Go back then asks before it discards the lowest-numbered, and a new moment asks before it discards any. Both questions behave as New sheet's does.
@@ -59,7 +61,7 @@ The page has only been run on a software GPU, so its frame rate on a real one ha
 Some finer points:
 - A moment that's kept in a lesson has the teacher's choices, tilt and hair dryer, and the brush is dipped to match. Pausing doesn't end the teacher's stroke.
 - If a question comes first, the moment is kept, or the try set aside, when you answer it.
-- A brush that you keep is counted as if the moment's brush had been dipped to match it. Pigment that yours has more of comes from the pans, and any that it has less of is wiped on the moment's tissue. So the ledger still adds up, but its tissue and total may be higher than the moment's.
+- A brush that you keep is counted as if the moment's brush had been dipped to match it. Pigment that yours has more of comes from the pans, and any that it has less of is wiped on the moment's tissue. So the ledger still adds up, but its tissue and total may be higher than the moment's, and rounding to fit them can move the brush's or the sheet's figure by 0.001 mg.
 - If you keep "Dip for each stroke" on, the next stroke dips a kept brush as it would any other.
 - The tool's place is no part of a try. It stays where you're holding it, so Space makes the next drop on the same spot.
 - A tool touches a try, and resumes from a pause, just when it's close enough to make a sheet yours. The label says "on masking fluid" or "off the paper" if that's where its middle was.
