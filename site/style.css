@@ -49,6 +49,8 @@ h1 { margin: 0 0 12px; font: italic 19px/1.2 var(--font-heading); }
 }
 
 .timing .buttons { display: flex; flex-wrap: wrap; gap: 6px; }
+.timing .buttons button:last-of-type { margin-right: 6px; }
+.timing .buttons label { min-height: 28px; }
 .timing button[aria-pressed="true"] { color: white; background: #b4482a; }
 .clock { display: flex; gap: 8px; align-items: baseline; min-width: 104px; min-height: 28px; margin: 0; white-space: nowrap; }
 .clock b { margin-left: auto; font-size: 18px; font-variant-numeric: tabular-nums; }
