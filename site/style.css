@@ -148,6 +148,15 @@ dialog.comparison {
   .timing button svg { display: none; }
 }
 
+/* A laptop keeps the controls for timing to one row, since a second would shrink the sheet. */
+
+@media (width >= 1020px) and (height > 500px) {
+  .timing, .timing .buttons { flex-wrap: nowrap; }
+  .timing button, .clock { flex: none; }
+  .timing label { min-width: 90px; }
+  .damp-switch, .timing label { line-height: 1.1; }
+}
+
 /* A small laptop keeps the paint box to one row. */
 
 @media (861px <= width <= 1220px) {

@@ -134,3 +134,16 @@ test "the sheet, the clock, the four buttons and both switches are in view toget
     expect not tab.overflows_horizontally(css("html"))
   }
 }
+
+test "on a laptop the controls for timing take just one row from the sheet" {
+  set_time_limit(12m)
+  tab = open_page()
+  tab.press("k")
+  for width in [1024, 1100, 1225, 1360] {
+    tab.resize(width, 700)
+    bar = tab.bounding_box(css(".timing"))
+    boxes = tab.bounding_boxes(css(".timing :is(button, label, .clock, .muted)"))
+    expect (width, bar.height) == (width, 45.0) and boxes.all(box => holds(bar, box))
+    expect boxes.all(box => boxes.count(other => other.overlaps(box)) == 1)
+  }
+}
