@@ -12,24 +12,26 @@ To learn the timing, lay a wash and keep the moment (K). Make your drop, go back
     slow/lessons.sh        # takes about ten minutes. Run it after changing a lesson or the physics
 
 ## Its rules
-These are proved of the whole-number code, most of which the GPU runs, whatever the physics asks of it:
-- **Every unit of pigment that has left a pan is on the brush, the sheet or the tissue.** That's true of a new sheet, and each step, touch, dip, mask and peel keeps it true, for each pigment, and a dip puts none back. The ledger's survey counts each unit on the sheet once, and what it calls lost is whatever the three counts leave over.
-- **The ledger's three figures add up to its total,** whenever nothing is lost. Each of the four is less than 0.001 mg from its count, and is zero only when there's none. A loss of 0.001 mg or more would leave the three short of the total. Writing them out, and the sentence that names a loss of any size, are only tested.
-- **Color never crosses masked paper, or paper that's still dry.** Any region that such paper fences in has just as much of each pigment after a step as before it. That's the rule's limit: a drip or a heaped puddle can wet dry paper, and its color then follows. A step takes no mask off, and lets no water under one. The brush and the tissue change only the cells that they're aimed at, and never masked ones.
-- **Spatter never lays color without water.** A cell that gains any pigment in a flick gains water in it too, however little is left on the brush.
-- **A stain never lifts.** Once a staining pigment has settled, no water, brush or tissue takes any of it away. A step leaves nothing unsettled on dry paper.
-- **A step makes no water,** and the sheet loses no more than the physics asked to evaporate.
+These are proved of the code that moves and counts water and pigment, whatever the physics asks of it. A step is a sixtieth of a second, and a cell is one small square of the sheet.
+- **Every unit of pigment that has left a pan is on the brush, the sheet or the tissue.** That's true of each pigment on a new sheet, and stays true as the sheet dries and as you paint, blot, dip, mask and peel. A dip puts none back in a pan. The ledger counts each unit on the sheet once, and calls any shortfall lost.
+- **The ledger's three figures add up to its total,** whenever nothing is lost. Each of the four is less than 0.001 mg from the true amount, and is zero only when there's none. A loss of 0.001 mg or more would leave the three short of the total.
+- **Color never crosses masked paper, or paper that's still dry.** An area that such paper fences in neither gains nor loses pigment in a step. But a drip or a heaped puddle can wet dry paper, and its color then follows. A mask stays on until it's peeled, and lets no water under it. The brush and the tissue change only the cells that they're aimed at, and never masked ones.
+- **Spatter never lays color without water,** however little is left on the brush.
+- **A stain never lifts.** Once a staining pigment has settled, no water, brush or tissue takes any of it away. Until then it can run or be blotted, and all of it has settled by the time a step leaves the paper dry.
+- **Running and drying make no water,** and the sheet loses no more than the physics asked to evaporate.
 - **Masking and peeling move no water or pigment.** The fluid takes on just the bare, dry cells that it's aimed at. Peeling takes it all off, and leaves the tape.
-- **The brush holds a limited load.** A load's room, for water and for each pigment, goes by the brush's size alone. A dip leaves just that load on the brush, or less of a pigment whose pan has run out, and nothing else changes its room. It can't give more than it has, or take more than it has room for, and the sheet gains just the water that the brush loses.
+- **The brush holds a limited load.** Its room for water and for each pigment is set when it's dipped, and goes by its size and not by the paint. A dip leaves just the load that was asked for, or less of a pigment whose pan has run out. The brush can't give more than it has, or take more than it has room for, and the sheet gains just the water that the brush loses.
 - **Paper is called dry only when it has no water at all,** and damp or nearly dry just when all of its water is in the fibers.
 
-These are proved of the page itself:
-- **New sheet and Lessons replace your own sheet only if you answer yes.** That's claimed of every call to the one function that replaces a sheet. Knowing that a sheet is yours, and which button means yes, are only tested.
-- **Going back or carrying on hands back exactly what was put aside.** That's claimed of the record that holds the moment and tries. Neither changes the moment or another try, or loses one, a discard removes just the try that it names, and no number is used twice. Packing the sheet and paint box into that record, and unpacking them, are only tested.
-- **With "Keep my brush" on or off, going back gives every cell of the sheet that was kept,** and makes or loses no pigment. With it on, the brush has just the water, pigment and room that it had, unless that would take more than is left in a pan, which begins with 17 kg. With it off, you get the whole moment. That's claimed of the function that works out the next try. Passing it the switch, putting its answer on the board, and what the paint box and clock then show are only tested.
-- **A try is discarded only after a yes, or by the call that its Discard button makes.** A new moment needs a yes if any try is set aside, and the moment is only forgotten by the two functions that replace a sheet or lose one with the GPU. Knowing that a try is set aside, and that a question or button names the right one, are only tested.
+These are proved of the code behind the page's buttons:
+- **New sheet and Lessons replace your own sheet only if you answer yes.** Knowing that a sheet is yours, and that nothing else wipes it but a lost GPU, are only tested.
+- **The moment and each try come back exactly as they were put aside,** apart from a brush that you keep. Going back or carrying on changes neither the moment nor another try, and loses none. A discard removes just the try that it names, and a try's number isn't used again until there's a new moment.
+- **With "Keep my brush" on or off, going back gives every cell of the sheet that was kept,** and makes or loses no pigment. With it off, you get the whole moment. With it on, the brush has just the water, pigment and room that it had, unless that would take more than is left in a pan, which begins with 17 kg.
+- **Go back and "Keep this moment" discard a try that's set aside only if you answer yes.** With none set aside, a new moment replaces the last unasked. A try's Discard button doesn't ask either, and a new sheet, a lesson or a lost GPU takes the moment and all its tries. Knowing that a try is set aside, and that there's no other way to lose one while the page is open, are only tested.
 
-The proofs trust the generated shaders, the browser and the GPU. The rules about the sheet are claimed of each method of Studio, so a new method needs its own claims. They would also hold of a sheet on which nothing moved, and they stop at the cells, so these are only tested:
+Those four proofs stop short of the controls and the board. It's only tested that each button, switch and answer does what it says, to the try that it names. So is copying the sheet and paint box into a moment or a try, and putting them back on the board. Nothing proves that the painting is then left alone, and a double click on a dialog's button can mark it (see REVIEWS.md).
+
+All the proofs trust the generated shaders, the browser and the GPU. They would also hold of a sheet on which nothing moved, and they say nothing of what's drawn or written on the screen. So these are only tested:
 - Water runs downhill and drips, soaks in, and dries from the edge at about the right speed. A wash gets a dark edge, heavy pigments gather in the hollows, and a late drop makes a ragged bloom.
 - An ordinary wash stays inside its edge at a gentle tilt. The test lays one on the scrap with the default water, and tilts it 20 degrees for ten seconds.
 - On a level board, one dry cell keeps two dripping washes apart.
@@ -42,7 +44,7 @@ The proofs trust the generated shaders, the browser and the GPU. The rules about
 - The clock, the pause, the ending of a stroke, and each try's label and picture are as described below, and the controls and the comparison fit a laptop and a phone.
 - The rigger's thinnest line of masking fluid has no gaps, and the picture shows no color beyond it. The picture does blend each cell with its neighbors, so a wash's edge can tint the line itself.
 - Rose and phthalo blue are the pigments that stain. Rewetting does lift the other four, and a dry brush or tissue doesn't.
-- The picture, the map, the ledger and the controls show what's happening. That includes reading the survey back from the GPU, and showing a speck of water where the map has fewer pixels than the sheet has cells.
+- The picture, the map, the ledger and the controls show what's happening. That includes reading the counts back from the GPU, writing out the ledger's figures, naming a loss of any size, and showing a speck of water where the map has fewer pixels than the sheet has cells.
 - The paper is at the stage that a lesson's caption names, and each painting ends as it should. The lessons are played on the CPU for this: on the scrap by test/lessons.sh, and on the larger papers only by slow/lessons.sh.
 
 The page has only been run on a software GPU, so its frame rate on a real one hasn't been measured.
@@ -82,7 +84,7 @@ Some finer points:
 - The smaller papers under New sheet show the grain from closer up, and suit a slow GPU. The address can choose one, as in `/?paper=postcard&lesson=none`.
 
 ## The code
-It's in site/src. The physics proposes, in floats, and the rules decide, in whole numbers.
+It's in site/src. The physics proposes, in floats, and the rules decide, in whole numbers. The rules about the sheet are claimed of each method of Studio, so a new method needs its own claims.
 
 | | |
 |-|-|
