@@ -25,3 +25,26 @@ Double-clicking "Cancel" or "Discard it" in Go back's question marks the try on 
 - Windows of 390 by 800 in dark mode, 844 by 390 and 900 by 520.
 
 A real GPU and a pen weren't tried, and the lessons weren't played through.
+
+## 2027-01-08, of bccb5c1
+This looked where the review above didn't. It found no new kind of bug, but the one above is still there, and has a second way in. The page ran in Chromium on a software GPU, with an emulated pen and touch screen, and the blooms were measured on the CPU.
+
+### The bug: a double click or tap on a menu's item paints on the sheet behind it
+Open `/?paper=scrap&lesson=none` in a window of 390 by 800, where the menus open over the sheet. Choose Lessons, and double-click Jellyfish. The lesson should play, as it does after a single click. It ended at once, and left a blue dab on its sheet, which then counted as the person's own: choosing another lesson asked "Replace your painting?".
+
+All four lessons did that with `tab.double_click`, and in eight of nine double taps with 140 ms between the touches. It happens in a window of 820 by 1100 too, but didn't in one of 1360 by 800. A double click on New sheet's "Scrap, under a lens" gives a new sheet with a dab on it. No dialog is involved, and no painting is lost.
+
+### For the owner to decide
+1. **A hand that rests on the sheet paints, and shuts out the pen.** On a touch screen, hold a finger at (500, 330), and draw with a pen from (100, 100) to (400, 100). There's a blot under the finger, and no line. Whichever lands first has the brush, and someone with a pen often rests their hand first. Should a pen come before a touch?
+2. **The briefest click hardly blooms on the full sheet.** Lay three bands of the default paint with the mop, wait until the middle has been damp for four seconds, press W, and touch it with the round brush. A press of 100 ms clears 36% of the color from the nine points square under it. One that's over within a frame, as a trackpad's tap can be, clears 6%. So two tries can differ more by the length of the click than by its timing, and their labels don't show that. Should a tap always give a whole drop?
+3. **"Too late to bloom" comes early, above all after the hair dryer.** Dry that wash with the dryer, and stop as its middle turns "Nearly dry". The 100 ms drop then clears 58%, and 34% two seconds later, which is as much as on "Damp" paper that dried by itself. With no dryer it's 28% and 20%. Only a wash's last seconds are tested. Should the map's words be softer?
+4. **"Show it on the sheet" hides masking fluid.** Draw a line with Mask on bare paper, and press D. The line vanishes, from a view that's meant to be painted in, and the small map never shows it. Should both show it?
+
+### What else was tried, with no fault found
+- All four lessons on the page, two on the postcard and two on the scrap, with no pigment lost at any caption. slow/lessons.sh's rehearsals, on the postcard and the full sheet, found no fault either.
+- A second click that lands in a dialog that the first has opened, in 24 sizes of window. At 1024 by 768, Try 1's Discard opens right under Compare, but a double click or tap there discards nothing. Two separate clicks do.
+- Clicking or tapping the sheet to close a menu or the comparison, letting go outside the window, a right click in mid-stroke, and opening a dialog while the tilt's bead is held.
+- A pen at light and full pressure, a pixel ratio of 2, Caps Lock, and the focus after a discard. With a touch screen's larger buttons, the sheet and the timing controls fit six windows from 360 by 640 to 1360 by 800.
+- On each paper, all six pigments dried, partly masked, rewetted and blotted. Only the four that don't stain lifted, and nothing moved under the mask. Dripping washes on a level board colored no new cell in 20 seconds.
+
+With scrollbars that take up room, the column of gauges scrolls sideways a little at 1100 by 620. A real GPU, pen and trackpad weren't tried.
