@@ -178,3 +178,25 @@ pub fn holds(outer: BoundingBox, inner: BoundingBox) -> Bool {
 pub fn window_of(width: Int, height: Int) -> BoundingBox {
   BoundingBox { x: 0, y: 0, width: F64(width), height: F64(height) }
 }
+
+// The mop draws a line of rose, and the page is then paused.
+pub fn make_the_rose_stroke(tab: BrowserTab) {
+  for label in ["Mop", "Permanent rose"] { tab.click(label) }
+  drag(tab, (100, 100), (200, 100))
+  tab.click("Pause")
+}
+
+pub fn middle_of(box: BoundingBox) -> (F64, F64) { (box.x + box.width / 2, box.y + box.height / 2) }
+
+// Presses whatever is at this place in the window, for 70 ms.
+pub fn press_at(tab: BrowserTab, place: (F64, F64), by_finger: Bool = false) {
+  if by_finger {
+    tab.finger_down(css("html"), place.0, place.1)
+  } else {
+    tab.point_at(css("html"), place.0, place.1)
+    tab.pointer_down()
+  }
+
+  let_pass(tab, 70ms)
+  if by_finger { tab.finger_up() } else { tab.pointer_up() }
+}
