@@ -1,7 +1,7 @@
-import test_tabs { BrowserTab, css }
+import test_tabs { BoundingBox, BrowserTab, css }
 import ../helpers {
   clock, gauges, is_paused, is_teaching, ledger, let_pass, make_the_rose_stroke, middle_of, move_to,
-  open_page, pick, picture, press_at, set_four_aside,
+  open_page, paint_box, pick, picture, press_at, set_four_aside,
 }
 
 with test_tabs
@@ -80,4 +80,97 @@ test "on a phone, a double click or tap in a menu leaves the new sheet alone" {
     pick(tab, "Lessons", "Four drops")
     expect tab.count(css("dialog")) == 0
   }
+}
+
+// ## Whatever is closed, and whatever lies behind
+
+type Gesture = double_click | unhurried_clicks | double_tap
+
+fn make(tab: BrowserTab, gesture: Gesture, place: (F64, F64)) {
+  if gesture == :double_click {
+    tab.point_at(css("html"), place.0, place.1)
+    tab.double_click(css("html"))
+    let_pass(tab, 280ms)
+  } else {
+    press_twice(tab, place, gesture == :double_tap)
+  }
+}
+
+type Cover = new_sheet | lessons | replacing | going_back | keeping | comparison
+
+// Leaves the page paused, with a full record of tries unless it's a menu that's open.
+fn open(tab: BrowserTab, cover: Cover) {
+  pick(tab, "New sheet", "Scrap, under a lens")
+  if tab.is_visible("Replace it") { tab.press_in("Replace it", "enter") }
+  let_pass(tab, 100ms)
+  tab.press("p")
+  if cover is not (:new_sheet | :lessons) { set_four_aside(tab) }
+  match cover {
+    :new_sheet => tab.click("New sheet")
+    :lessons => tab.click("Lessons")
+    :replacing => pick(tab, "Lessons", "Four drops")
+    :going_back => tab.press("g")
+    :keeping => tab.press("k")
+    :comparison => tab.press("c")
+  }
+}
+
+const closers: List<(Cover, Text)> = [
+  (:new_sheet, "Scrap, under a lens"),
+  (:lessons, "Four drops"),
+  (:replacing, "Keep painting"),
+  (:replacing, "Replace it"),
+  (:going_back, "Cancel"),
+  (:going_back, "Discard it"),
+  (:keeping, "Cancel"),
+  (:keeping, "Discard them"),
+  (:comparison, "Close"),
+  (:comparison, "Carry on with Try 1"),
+]
+
+fn outcome(tab: BrowserTab) -> Text {
+  let_pass(tab, 400ms)
+  "{clock(tab)}, {is_teaching(tab)}, {is_paused(tab)}, {paint_box(tab)}, "
+    + if is_teaching(tab) { "" } else { "{gauges(tab)}" }
+}
+
+test "a double press on anything that closes a menu or a dialog does what a single one does" {
+  set_time_limit(20m)
+  (width, gesture) = each((390, Gesture.double_tap), (1100, Gesture.double_click))
+  tab = open_page(width: width, height: 800)
+  for (cover, label) in closers {
+    open(tab, cover)
+    place = middle_of(tab.bounding_box(label))
+    press_at(tab, place)
+    single = outcome(tab)
+
+    open(tab, cover)
+    make(tab, gesture, place)
+    expect (cover, label, outcome(tab)) == (cover, label, single)
+  }
+}
+
+test "a double press outside a menu or the comparison closes it, and works nothing behind" {
+  set_time_limit(20m)
+  (opener, gesture) = (each("Lessons", "Compare"), each(Gesture.all))
+  tab = open_page()
+  for key in ["p", "k"] { tab.press(key) }
+  before = (gauges(tab), paint_box(tab))
+  behind =
+    css("main > header button, #sheet, .timing :is(button, input), .loading input, .board svg")
+  for box in tab.bounding_boxes(behind) {
+    tab.press_in(opener, "enter")
+    place = (box.x + box.width * 0.2, box.y + box.height * 0.2)
+    cover = tab.bounding_box(css("dialog, [role=menu]"))
+    if cover.overlaps(BoundingBox { x: place.0, y: place.1, width: 1, height: 1 }) {
+      tab.press("escape")
+      continue
+    }
+
+    make(tab, gesture, place)
+    expect (place, tab.count(css("dialog, [role=menu]")), is_paused(tab)) == (place, 0, true)
+    expect (place, paint_box(tab), tab.count(css(".timing :checked"))) == (place, before.1, 0)
+  }
+
+  expect gauges(tab) == before.0 and clock(tab) == "Try 1 0.0 s"
 }
