@@ -29,7 +29,7 @@ These are proved of the code behind the page's buttons:
 - **With "Keep my brush" on or off, going back gives every cell of the sheet that was kept,** and makes or loses no pigment. With it off, you get the whole moment. With it on, the brush has just the water, pigment and room that it had, unless that would take more than is left in a pan, which begins with 17 kg.
 - **Go back and "Keep this moment" discard a try that's set aside only if you answer yes.** With none set aside, a new moment replaces the last unasked. A try's Discard button doesn't ask either, and a new sheet, a lesson or a lost GPU takes the moment and all its tries. Knowing that a try is set aside, and that there's no other way to lose one while the page is open, are only tested.
 
-Those four proofs stop short of the controls and the board. It's only tested that each button, switch and answer does what it says, to the try that it names. So is copying the sheet and paint box into a moment or a try, and putting them back on the board. Nothing proves that the painting is then left alone, and a double click on a dialog's button can mark it (see REVIEWS.md).
+Those four proofs stop short of the controls and the board. It's only tested that each button, switch and answer does what it says, to the try that it names. So is copying the sheet and paint box into a moment or a try, and putting them back on the board. Nothing proves that the painting is then left alone.
 
 All the proofs trust the generated shaders, the browser and the GPU. They would also hold of a sheet on which nothing moved, and they say nothing of what's drawn or written on the screen. So these are only tested:
 - Water runs downhill and drips, soaks in, and dries from the edge at about the right speed. A wash gets a dark edge, heavy pigments gather in the hollows, and a late drop makes a ragged bloom.
@@ -39,6 +39,7 @@ All the proofs trust the generated shaders, the browser and the GPU. They would 
 - The brush gives to drier paper and takes from wetter, and it skips as it runs dry. With water to give it spatters, and with none it keeps its pigment.
 - A tool is aimed where the pointer or the keys put it, and a dip asks for the chosen paint and the right size of load. After a lesson the brush holds what the paint box shows, and a new sheet gets no strokes from the last. Each of the three papers takes paint right up to its tape.
 - Any tool makes a sheet yours, and no control does but "Keep this moment". "Keep painting" changes nothing, nothing is painted while the page asks, the browser asks before a reload, and a lost painting is reported.
+- A double click or tap that closes a question, a menu or the comparison does just what a single one does, by the rule that's given below.
 - With "Keep my brush" off, going back restores every cell, the ledger and the paint box, and no pigment is missing in any try. The same handling then gives the same painting, with or without a pause, and so does a sheet on which no moment was kept. Cells are compared on the CPU, and on the page it's the gauges and some pixels.
 - A brush that's kept paints just as it would have, and the switch changes only when you set it.
 - The clock, the pause, the ending of a stroke, and each try's label and picture are as described below, and the controls and the comparison fit a laptop and a phone.
@@ -79,6 +80,7 @@ Some finer points:
 - A wash dries in about 50 seconds on the full sheet and 35 on the scrap, which is much quicker than a real one. It loses its shine sooner on the smaller papers, so the teacher waits less there.
 - A painting isn't stored, so the page asks before it's wiped. A sheet becomes yours when you keep a moment, or put any tool down on it or close enough to reach it from the board. New sheet and Lessons then offer "Keep painting" and "Replace it", and the browser asks before you reload or leave. Any other sheet is replaced unasked.
 - While that question is open the sheet goes on drying, and takes no stroke or shortcut. A stroke that was under way ends.
+- Once a click or tap has closed a question, a menu or the comparison, a press within half a second and 30 pixels of it is ignored, whatever it lands on. A key or a press elsewhere ends that sooner. So a double click that's slower than that does reach the sheet, and a stroke that you begin that quickly on the same spot is lost.
 - If a lost GPU takes your sheet, the caption says so until your next stroke, moment, new sheet or lesson, and an open question is withdrawn. A stroke that's made while there's no GPU lands nowhere, and doesn't count.
 - A new sheet or a lesson comes with a clean brush, tissue and ledger.
 - The smaller papers under New sheet show the grain from closer up, and suit a slow GPU. The address can choose one, as in `/?paper=postcard&lesson=none`.

@@ -7,6 +7,7 @@ import ./survey { Accounts }
 import ./tries { Tries }
 import ./views/comparison { Comparison }
 import ./views/dampness { Dampness }
+import ./views/double_press
 import ./views/keys { Keys }
 import ./views/ledger { Ledger }
 import ./views/masthead { Masthead }
@@ -31,7 +32,15 @@ claim never uses Tries.new except [moment.replace_moment]
 claim never uses moment.forget except [easel.replace_sheet, easel.lose_sheet]
 
 view Page() {
-  <main class="light" on.keydown={keys.press(event)}>
+  <main
+    class="light"
+    on.pointerdown={double_press.note_press(event)}
+    on.pointerup={double_press.note_release(event)}
+    on.keydown={
+      double_press.note_key(event)
+      keys.press(event)
+    }
+  >
     <Masthead/>
     <div class="desk">
       <Sheet/>

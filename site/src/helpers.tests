@@ -188,12 +188,20 @@ pub fn make_the_rose_stroke(tab: BrowserTab) {
 
 pub fn middle_of(box: BoundingBox) -> (F64, F64) { (box.x + box.width / 2, box.y + box.height / 2) }
 
+// A step's target that will do for any place in the window, and that place as it's measured there.
+pub fn aim_at(tab: BrowserTab, place: (F64, F64)) -> (Text, F64, F64) {
+  target = css(if tab.count(css("dialog")) > 0 { "dialog" } else { "html" })
+  box = tab.bounding_box(target)
+  (target, place.0 - box.x, place.1 - box.y)
+}
+
 // Presses whatever is at this place in the window, for 70 ms.
 pub fn press_at(tab: BrowserTab, place: (F64, F64), by_finger: Bool = false) {
+  (target, x, y) = aim_at(tab, place)
   if by_finger {
-    tab.finger_down(css("html"), place.0, place.1)
+    tab.finger_down(target, x, y)
   } else {
-    tab.point_at(css("html"), place.0, place.1)
+    tab.point_at(target, x, y)
     tab.pointer_down()
   }
 

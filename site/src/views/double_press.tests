@@ -1,7 +1,7 @@
 import test_tabs { BoundingBox, BrowserTab, css }
 import ../helpers {
-  clock, gauges, is_paused, is_teaching, ledger, let_pass, make_the_rose_stroke, middle_of, move_to,
-  open_page, paint_box, pick, picture, press_at, set_four_aside,
+  aim_at, clock, gauges, is_paused, is_teaching, ledger, let_pass, make_the_rose_stroke, middle_of,
+  move_to, open_page, paint_box, pick, picture, press_at, set_four_aside,
 }
 
 with test_tabs
@@ -88,8 +88,9 @@ type Gesture = double_click | unhurried_clicks | double_tap
 
 fn make(tab: BrowserTab, gesture: Gesture, place: (F64, F64)) {
   if gesture == :double_click {
-    tab.point_at(css("html"), place.0, place.1)
-    tab.double_click(css("html"))
+    (target, x, y) = aim_at(tab, place)
+    tab.point_at(target, x, y)
+    tab.double_click(target)
     let_pass(tab, 280ms)
   } else {
     press_twice(tab, place, gesture == :double_tap)
@@ -173,4 +174,35 @@ test "a double press outside a menu or the comparison closes it, and works nothi
   }
 
   expect gauges(tab) == before.0 and clock(tab) == "Try 1 0.0 s"
+}
+
+// ## Presses that count
+
+fn on_the_sheet(tab: BrowserTab) -> Text { tab.value(css("progress[aria-label='On the sheet']")) }
+
+test "a press paints unless it's within half a second and 30 pixels of the one that closed" {
+  set_time_limit(12m)
+  tab = open_page()
+  for (gap, pixels, paints) in [(450ms, 28.0, false), (550ms, 0.0, true), (0ms, 32.0, true)] {
+    tab.click("Lessons")
+    before = on_the_sheet(tab)
+    press_at(tab, (300, 200))
+    let_pass(tab, gap)
+    press_at(tab, (300 + pixels, 200))
+    let_pass(tab, 400ms)
+    expect (gap, on_the_sheet(tab) != before) == (gap, paints)
+  }
+}
+
+test "both halves of a double press on the open sheet paint" {
+  set_time_limit(12m)
+  tab = open_page()
+  for by_finger in [false, true] {
+    press_at(tab, (300, 200), by_finger: by_finger)
+    let_pass(tab, 400ms)
+    after_one = on_the_sheet(tab)
+    press_at(tab, (300, 200), by_finger: by_finger)
+    let_pass(tab, 400ms)
+    expect on_the_sheet(tab) != after_one
+  }
 }
