@@ -29,6 +29,12 @@ pub fn let_pass(tab: BrowserTab, time: Duration) {
   wait(time)
 }
 
+// At the tests' usual rate of frames, the limit on catching up drops a step now and then.
+pub fn keep_true_time(tab: BrowserTab) {
+  tab.set_frame_rate(20)
+  let_pass(tab, 200ms)
+}
+
 // The sheet is centered, with 32 points to spare on its tighter sides.
 pub fn pixel_for(tab: BrowserTab, x: F64, y: F64) -> (F64, F64) {
   box = tab.bounding_box(css("#sheet"))
@@ -81,6 +87,11 @@ pub fn chosen_in(tab: BrowserTab, menu: Str) -> List<Text> {
 pub fn ledger(tab: BrowserTab) -> List<Text> {
   let_pass(tab, 400ms)
   tab.texts(css("#ledger .number"))
+}
+
+// The exact count of the pigment there.
+pub fn on_the_sheet(tab: BrowserTab) -> Text {
+  tab.value(css("progress[aria-label='On the sheet']"))
 }
 
 pub fn is_teaching(tab: BrowserTab) -> Bool { tab.has_text(css(".caption"), "This is a lesson") }

@@ -1,8 +1,8 @@
 import test_tabs { BrowserTab, TestColor, css }
 import ./helpers {
   Input, chosen_in, clock, color_at, drag, gauges, is_blue, is_paused, is_pink, is_teaching,
-  is_white, ledger, let_pass, lift, look, move_to, open_page, paint_box, set_four_aside, total,
-  pick, picture, put_down, run_until, slide,
+  is_white, keep_true_time, ledger, let_pass, lift, look, move_to, open_page, paint_box,
+  set_four_aside, total, pick, picture, put_down, run_until, slide,
 }
 
 with test_tabs
@@ -132,12 +132,6 @@ test "keeping a moment ends a lesson, and the moment goes with its sheet" {
   drag(tab, (100, 100), (200, 100))
   pick(tab, "Lessons", "Poppies")
   expect not tab.has_text(css("dialog"), "moment")
-}
-
-// At the tests' usual rate of frames, the limit on catching up drops a step now and then.
-fn keep_true_time(tab: BrowserTab) {
-  tab.set_frame_rate(20)
-  let_pass(tab, 200ms)
 }
 
 test "both questions behave as New sheet's does" {

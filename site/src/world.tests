@@ -1,4 +1,5 @@
 import shading { sin, vec2 }
+import ./hand { Follower }
 import ./physics/brush { Paint, dripping }
 import ./physics/painting { center_of }
 import ./physics/stage { Stage, stage_of }
@@ -327,4 +328,52 @@ test "the first touch is the first that reaches the sheet, by any tool, and no l
   hold(edit world, chosen, vec2(300, 200), vec2(100, 200), 10)
   hold(edit world, chosen, vec2(100, 100), vec2(200, 100), 10)
   expect world.first_touch?.tenths == 1 and world.first_touch?.read_spot().cover == :masking_fluid
+}
+
+// ## Taps
+
+// The pointer is down for `steps`, as it goes from one place to the other, and `total` steps pass.
+fn follow(edit world: World, settings: Settings, from: Vec2, to: Vec2, steps: Int, total: Int) {
+  var follower = Follower()
+  follower.point(Hand { at: from, pressure: 1 })
+  for step in 0..total {
+    if step <= steps and from != to {
+      follower.point(Hand { at: from.mix(to, F32(step) / F32(steps)), pressure: 1 })
+    }
+
+    if step == steps { follower.point(Hand { at: to }) }
+    world.move_hand(settings, follower.step())
+    world.pass_time(Conditions {})
+  }
+}
+
+fn blue_under_the_drop(world: World) -> F64 {
+  var units = 0
+  for k, cell in world.painting.studio.cells.items() {
+    if (center_of(k % 120, k / 120) * 5 - vec2(300, 200)).length() <= 5 {
+      units += cell.pigment(Pigment.ultramarine.slot())
+    }
+  }
+
+  F64(units)
+}
+
+test "the briefest tap clears as much of a damp wash as a press of a tenth of a second" {
+  set_time_limit(10m)
+  var wash = World.new(:scrap)
+  for y in [160, 200, 240] {
+    follow(edit wash, Settings { size: :mop }, vec2(220, F32(y)), vec2(380, F32(y)), 30, 40)
+  }
+
+  water = Settings { paint: Paint { wetness: dripping } }
+  while stage_of(wash.painting.studio.cell(60, 40)) != :damp { leave(edit wash, water, 1) }
+  leave(edit wash, water, 4 * steps_per_second)
+
+  percents_cleared = [6, 0].map(steps => {
+    var tried = copy wash
+    follow(edit tried, water, vec2(300, 200), vec2(300, 200), steps, 150)
+    (100 - 100 * blue_under_the_drop(tried) / blue_under_the_drop(wash)).to_fixed(0)
+  })
+
+  expect percents_cleared == ["68", "68"]
 }

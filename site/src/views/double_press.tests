@@ -1,7 +1,7 @@
 import test_tabs { BoundingBox, BrowserTab, css }
 import ../helpers {
   aim_at, clock, gauges, is_paused, is_teaching, ledger, let_pass, make_the_rose_stroke, middle_of,
-  move_to, open_page, paint_box, pick, picture, press_at, set_four_aside,
+  move_to, on_the_sheet, open_page, paint_box, pick, picture, press_at, set_four_aside,
 }
 
 with test_tabs
@@ -177,8 +177,6 @@ test "a double press outside a menu or the comparison closes it, and works nothi
 }
 
 // ## Presses that count
-
-fn on_the_sheet(tab: BrowserTab) -> Text { tab.value(css("progress[aria-label='On the sheet']")) }
 
 test "a press paints unless it's within half a second and 30 pixels of the one that closed" {
   set_time_limit(12m)

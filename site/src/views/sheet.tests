@@ -1,5 +1,8 @@
 import test_tabs { BrowserTab, css }
-import ../helpers { color_at, is_blue, is_white, let_pass, look, open_page }
+import ../helpers {
+  color_at, is_blue, is_white, keep_true_time, let_pass, look, move_to, on_the_sheet, open_page,
+  total,
+}
 
 with test_tabs
 
@@ -91,4 +94,47 @@ test "the tool lifts if the sheet loses the focus while Space is down" {
   tab.focus(sheet)
   move(tab, "right", 4)
   expect spot(tab) == "dry paper"
+}
+
+// ## Taps
+
+fn tap(tab: BrowserTab, x: F64, y: F64, held: Duration = 0ms) {
+  move_to(tab, x, y)
+  tab.pointer_down()
+  if held > 0ms { let_pass(tab, held) }
+  tab.pointer_up()
+}
+
+test "two of the briefest taps give two whole drops, and going back cuts a third short" {
+  set_time_limit(12m)
+  tab = open_page(width: 1360, height: 800)
+  keep_true_time(tab)
+  tab.press("k")
+  for x in [200.0, 400.0] {
+    tap(tab, x, 200, held: 100ms)
+    let_pass(tab, 400ms)
+  }
+
+  two_drops = on_the_sheet(tab)
+  tab.press("g")
+  tap(tab, 200, 200)
+  let_pass(tab, 50ms)
+  tap(tab, 400, 200)
+  let_pass(tab, 400ms)
+  move_to(tab, 300, 200)
+  expect spot(tab) == "dry paper" and on_the_sheet(tab) == two_drops
+  expect total(tab).ends_with("none is lost.")
+  move_to(tab, 625, 200)
+  look(tab)
+  expect is_white(color_at(tab, 300, 200))
+  expect is_blue(color_at(tab, 202, 202)) and is_blue(color_at(tab, 402, 202))
+
+  tab.press("k")
+  tab.click("Discard them")
+  tap(tab, 300, 300)
+  let_pass(tab, 50ms)
+  tab.press("g")
+  expect spot(tab) == "dry paper" and on_the_sheet(tab) == two_drops
+  tab.press("c")
+  expect tab.texts(css(".comparison .label"))[1] == "Try 2: not touched"
 }
