@@ -51,3 +51,58 @@ test "a press lands at the next step, whatever the tool did before it" (hovers: 
   expect after_waving == poses_of_a_press((edit _) => {})
   expect after_waving[0]?.is_down() == true
 }
+
+// ## Taps
+
+type Steps = Int where 0 <= it <= 12
+type Motion = still | wobbling | sliding
+
+// The pointer is down for `held` steps, and comes `gap` steps after the last press was let go.
+data Press { gap: Steps, held: Steps, motion: Motion }
+
+// The poses in which the tool was on the paper, in a list for each time that it was put down.
+fn touches(presses: [Press]) -> List<List<Hand>> {
+  var follower = Follower {}, seen = List<Hand?>()
+  for press in presses {
+    follower.point(Hand { at: vec2(100, 0) })
+    for _ in 0..press.gap { seen.push(follower.step()) }
+    follower.point(Hand { at: vec2(100, 0), pressure: 1 })
+    if press.motion == :wobbling { follower.point(Hand { at: vec2(101, 1), pressure: 1 }) }
+    if press.motion == :sliding { follower.point(Hand { at: vec2(105, 0), pressure: 1 }) }
+    for _ in 0..press.held { seen.push(follower.step()) }
+    follower.point(Hand { at: vec2(100, 0) })
+  }
+
+  for _ in 0..presses.size * 12 { seen.push(follower.step()) }
+
+  var runs: List<List<Hand>> = [[]]
+  for pose in seen {
+    if pose is some(hand) and hand.is_down() {
+      runs[runs.size - 1].push(hand)
+    } else {
+      runs.push([])
+    }
+  }
+
+  runs.filter(run => not run.is_empty())
+}
+
+test "each press leaves what it would alone, and a tap what a tenth of a second does" (
+  presses: List<Press>,
+) {
+  made = touches(presses)
+  expect made.size == presses.size
+  for k, press in presses {
+    is_tap = press.motion != :sliding and press.held <= 6
+    alone = touches([Press { ..press, held: if is_tap { 6 } else { press.held } }])[0]
+
+    // A press that comes within a few steps of the last has always had to wait for it.
+    if is_tap or presses[..=k].all(earlier => earlier.gap >= 4) { expect made[k] == alone }
+  }
+}
+
+test "a long press, or a stroke however quick, is on the paper for no longer than it takes" {
+  expect [6, 7, 12].map(held => touches([Press { gap: 0, held, motion: :still }])[0].size)
+    == [7, 8, 13]
+  expect touches([Press { gap: 0, held: 0, motion: :sliding }])[0].size == 3
+}

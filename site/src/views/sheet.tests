@@ -1,8 +1,9 @@
 import test_tabs { BrowserTab, css }
 import ../helpers {
-  color_at, is_blue, is_white, keep_true_time, let_pass, look, move_to, on_the_sheet, open_page,
-  total,
+  Input, color_at, drag, gauges, is_blue, is_white, keep_true_time, let_pass, lift, look,
+  move_to, on_the_sheet, open_page, put_down, total,
 }
+import ../settings { Tool }
 
 with test_tabs
 
@@ -137,4 +138,40 @@ test "two of the briefest taps give two whole drops, and going back cuts a third
   expect spot(tab) == "dry paper" and on_the_sheet(tab) == two_drops
   tab.press("c")
   expect tab.texts(css(".comparison .label"))[1] == "Try 2: not touched"
+}
+
+// The try begins paused, so each press comes at the same time on the clock.
+fn after_a_press(tab: BrowserTab, input: Input, held: Duration) -> List<Text> {
+  put_down(tab, input)
+  if held > 0ms { let_pass(tab, held) }
+  lift(tab, input)
+  let_pass(tab, 300ms - held)
+  tab.press("p")
+
+  // Masking fluid shows only in the picture.
+  look(tab)
+  across = List.filled_by(8, k => "{color_at(tab, 300 - F64(k) * 2, 203).g}")
+  seen = gauges(tab) + [on_the_sheet(tab)] + across
+  tab.press("g")
+  tab.press("c")
+  tab.press_in(css(".comparison .ghost"), "enter")
+  tab.press("escape")
+  seen
+}
+
+test "with any tool, by pointer or by Space, a tap leaves what a tenth of a second does" {
+  set_time_limit(20m)
+  tab = open_page()
+  keep_true_time(tab)
+  drag(tab, (200, 212), (400, 212))
+  move_to(tab, 300, 200)
+  for key in ["p", "k"] { tab.press(key) }
+  for tool in Tool.all {
+    tab.click(tool.label)
+    tab.press("k")
+    whole = after_a_press(tab, :mouse, 100ms)
+    for input in Input.all {
+      expect (tool, input, after_a_press(tab, input, 0ms)) == (tool, input, whole)
+    }
+  }
 }
