@@ -28,6 +28,9 @@ var follower = Follower()
 var aim = sheet_size / 2
 var next_survey = 0.0
 var chosen = Settings {}
+
+// What the tool is working with. That's what has been chosen, except while a tap is being finished.
+var in_use = Settings {}
 pub var is_mixing = false
 var wants_dip = false
 var wants_peel = false
@@ -181,17 +184,20 @@ pub fn nudge(offset: Vec2, is_down: Bool) {
   guide(Hand { at: @aim, pressure: if is_down { 1 } else { 0 } })
 }
 
+// For a press that the browser has ended, where the person didn't let go.
+pub fn cut_tap_short() { @follower.cut_short() }
+
 fn guide(goal: Hand) {
   if not @takes_strokes { return }
   @follower.point(goal)
-  notice_touch(none, goal)
+  notice_touch(none, goal, @chosen)
 }
 
 // A touch counts as soon as it's made. It's looked for at each step too, since the tool trails the
 // pointer, and can cross paper that the pointer went round.
-fn notice_touch(before: Hand?, hand: Hand) {
+fn notice_touch(before: Hand?, hand: Hand, held: Settings) {
   from = if before is some(last) and last.is_down() { last.at } else { hand.at }
-  if hand.is_down() and reaches_sheet(from, hand.at, @chosen.radius() * hand.pressure) {
+  if hand.is_down() and reaches_sheet(from, hand.at, held.radius() * hand.pressure) {
     (@work, @is_paused) = (:on_the_sheet, false)
   }
 }
@@ -292,23 +298,28 @@ fn catch_up() {
 }
 
 fn step() {
-  catch_up()
+  // A choice that's made just after a tap is no part of it.
+  if not (@follower.owes_a_tap() and @world?.hand?.is_down() == true) {
+    catch_up()
+    @in_use = @chosen
+  }
+
   if not @is_paused { follow_lesson() }
 
   edit present = @world else return
   own_hand = @follower.step()
-  if @teacher is none and own_hand is some(hand) { notice_touch(present.hand, hand) }
+  if @teacher is none and own_hand is some(hand) { notice_touch(present.hand, hand, @in_use) }
 
   // The person's tool still follows the pointer. Had it reached the sheet, time would have resumed.
   if @is_paused or moment.is_comparing {
-    if @teacher is none { present.place_hand(@chosen, own_hand) }
+    if @teacher is none { present.place_hand(@in_use, own_hand) }
     return
   }
 
   if edit @teacher is some(teacher) {
     teacher.act(edit present)
   } else {
-    present.move_hand(@chosen, own_hand)
+    present.move_hand(@in_use, own_hand)
   }
 
   present.pass_time(@settings.conditions)

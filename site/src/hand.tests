@@ -13,7 +13,7 @@ fn poses(events: [(F32, Bool)]) -> List<Hand> {
 
 test "two quick taps both land, with no line between them" {
   landed = poses([(10, true), (10, false), (90, true), (90, false)]).filter(hand => hand.is_down())
-  expect landed.map(hand => hand.at.x) == [10, 90]
+  expect landed.map(hand => hand.at.x) == List.filled(7, F32(10)) + List.filled(7, F32(90))
 }
 
 test "a stroke that's let go at once is still finished" {
@@ -105,4 +105,17 @@ test "a long press, or a stroke however quick, is on the paper for no longer tha
   expect [6, 7, 12].map(held => touches([Press { gap: 0, held, motion: :still }])[0].size)
     == [7, 8, 13]
   expect touches([Press { gap: 0, held: 0, motion: :sliding }])[0].size == 3
+}
+
+test "lifting the tool ends a tap at any step, and all that was waiting for it" (steps: Steps) {
+  var follower = Follower {}
+  for x in [10, 90] {
+    follower.point(Hand { at: vec2(F32(x), 0), pressure: 1 })
+    follower.point(Hand { at: vec2(F32(x), 0) })
+  }
+
+  for _ in 0..steps { _ = follower.step() }
+  follower.lift()
+  follower.point(Hand { at: vec2(50, 0) })
+  for _ in 0..20 { expect follower.step()?.is_down() == false }
 }

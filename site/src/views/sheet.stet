@@ -46,6 +46,16 @@ pub view Sheet() {
     if replace(edit @is_space_down, false) { easel.nudge(Vec2.zero(), false) }
   }
 
+  fn cancel(event: PointerEvent) {
+    if @grip.is_held_by(event) { easel.cut_tap_short() }
+    release(event)
+  }
+
+  fn lose_focus() {
+    if @is_space_down { easel.cut_tap_short() }
+    release_space()
+  }
+
   <canvas
     id="sheet"
     role="application"
@@ -55,10 +65,10 @@ pub view Sheet() {
     on.pointerdown={press(event)}
     on.pointermove={follow(event)}
     on.pointerup={release(event)}
-    on.pointercancel={release(event)}
+    on.pointercancel={cancel(event)}
     on.keydown={press_key(event)}
     on.keyup={if event.key == " " { release_space() }}
-    on.blur={release_space()}
+    on.blur={lose_focus()}
   ></canvas>
   if easel.has_gpu == false {
     <p class="alert warning" role="alert">"This page needs WebGPU."</p>

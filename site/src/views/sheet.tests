@@ -1,7 +1,7 @@
 import test_tabs { BrowserTab, css }
 import ../helpers {
-  Input, color_at, drag, gauges, is_blue, is_white, keep_true_time, let_pass, lift, look,
-  move_to, on_the_sheet, open_page, put_down, total,
+  Input, color_at, drag, gauges, is_blue, is_white, keep_true_time, let_pass, lift, look, move_to,
+  on_the_sheet, open_page, put_down, total,
 }
 import ../settings { Tool }
 
@@ -174,4 +174,45 @@ test "with any tool, by pointer or by Space, a tap leaves what a tenth of a seco
       expect (tool, input, after_a_press(tab, input, 0ms)) == (tool, input, whole)
     }
   }
+}
+
+// What's on the sheet once `interrupt` has come, a twentieth of a second into a new try's press.
+fn left_by(tab: BrowserTab, input: Input, interrupt: fn()) -> Int {
+  put_down(tab, input)
+  let_pass(tab, 50ms)
+  interrupt()
+  let_pass(tab, 400ms)
+  units = on_the_sheet(tab).to_int() else panic("not a count")
+  for key in ["g", "c"] { tab.press(key) }
+  tab.press_in(css(".comparison .ghost"), "enter")
+  tab.press("escape")
+  units
+}
+
+test "a choice just after a tap leaves it whole, and whatever ends a stroke cuts it short" {
+  set_time_limit(12m)
+  tab = open_page()
+  keep_true_time(tab)
+  tab.press("k")
+  whole = left_by(tab, :mouse, () => lift(tab, :mouse))
+  for label in ["Mop", "Tissue", "Clean water"] {
+    left = left_by(tab, :mouse, () => {
+      lift(tab, :mouse)
+      tab.click(label)
+    })
+
+    expect (label, left) == (label, whole)
+  }
+
+  for (first, second) in [("p", "p"), ("c", "escape")] {
+    left = left_by(tab, :mouse, () => {
+      lift(tab, :mouse)
+      for key in [first, second] { tab.press(key) }
+    })
+
+    expect 0 < left < whole * 2 / 3
+  }
+
+  expect 0 < left_by(tab, :finger, () => tab.cancel_touch()) < whole * 2 / 3
+  expect 0 < left_by(tab, :keyboard, () => tab.focus("Color")) < whole * 2 / 3
 }
