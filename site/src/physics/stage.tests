@@ -1,6 +1,6 @@
 import ../rules/pigment { Pigment }
 import ./helpers { color_in_ring, leave, leave_until, pour, scrap }
-import ./painting { Painting }
+import ./painting { Conditions, Painting }
 
 fn wash(pigment: Pigment) -> Painting {
   var sheet = scrap()
@@ -42,4 +42,26 @@ test "a drop blooms for as long as the map says that it will, which is at least 
   }
 
   expect seconds_promised >= 8
+}
+
+fn leave_to(edit sheet: Painting, stage: Stage, conditions: Conditions) {
+  while stage_of(sheet.studio.cell(24, 24)) != stage { sheet.step(conditions) }
+}
+
+test "the map doesn't call it too late where a drop blooms, straight after the hair dryer" {
+  set_time_limit(3m)
+  var sheet = wash(:ultramarine)
+  leave_to(edit sheet, :nearly_dry, Conditions { has_dryer: true })
+  expect would_bloom(sheet, :ultramarine)
+  expect Stage.nearly_dry.advice == "it may still bloom"
+}
+
+test "the map promises no bloom in rewetted rose, where a drop moves nothing" {
+  set_time_limit(3m)
+  var sheet = wash(:rose)
+  _ = leave_until(edit sheet, cell => cell.is_dry(), conditions: Conditions { has_dryer: true })
+  pour(edit sheet, 99, 0.8, :rose, 0)
+  leave_to(edit sheet, :damp, Conditions {})
+  expect not would_bloom(sheet, :rose)
+  expect Stage.damp.advice == "a fresh wash will bloom"
 }
