@@ -8,9 +8,22 @@ fn wash(pigment: Pigment) -> Painting {
   sheet
 }
 
-fn promises_a_bloom(sheet: Painting) -> Bool {
-  stage_of(sheet.studio.cell(24, 24)).advice == "a drop will bloom"
+fn rewetted(pigment: Pigment) -> Painting {
+  var sheet = wash(pigment)
+  _ = leave_until(edit sheet, cell => cell.is_dry(), conditions: Conditions { has_dryer: true })
+  pour(edit sheet, 99, 0.8, pigment, 0)
+  sheet
 }
+
+// Whether the key's words say that there will be a bloom, or that there won't, if they say either.
+fn forecast(sheet: Painting, is_fresh: Bool) -> Bool? {
+  words = stage_of(sheet.studio.cell(24, 24)).advice
+  is_silent = not words.contains("bloom") or words.contains("may")
+  if is_silent or words.contains("fresh") and not is_fresh { return none }
+  words.contains("will bloom")
+}
+
+fn promises_a_bloom(sheet: Painting) -> Bool { forecast(sheet, true) == true }
 
 // Whether a drop in the middle would push a third of the color out from under it.
 fn would_bloom(sheet: Painting, pigment: Pigment) -> Bool {
@@ -58,10 +71,19 @@ test "the map doesn't call it too late where a drop blooms, straight after the h
 
 test "the map promises no bloom in rewetted rose, where a drop moves nothing" {
   set_time_limit(3m)
-  var sheet = wash(:rose)
-  _ = leave_until(edit sheet, cell => cell.is_dry(), conditions: Conditions { has_dryer: true })
-  pour(edit sheet, 99, 0.8, :rose, 0)
+  var sheet = rewetted(:rose)
   leave_to(edit sheet, :damp, Conditions {})
   expect not would_bloom(sheet, :rose)
   expect Stage.damp.advice == "a fresh wash will bloom"
+}
+
+test "whatever the key says of a bloom is so, however the paper came to that stage" {
+  set_time_limit(10m)
+  pigment = each(Pigment.rose, Pigment.ultramarine)
+  (is_fresh, has_dryer) = each((true, true), (true, false), (false, false))
+  var sheet = if is_fresh { wash(pigment) } else { rewetted(pigment) }
+  while not sheet.studio.cell(24, 24).is_dry() {
+    if forecast(sheet, is_fresh) is some(blooms) { expect would_bloom(sheet, pigment) == blooms }
+    for _ in 0..if has_dryer { 15 } else { 120 } { sheet.step(Conditions { has_dryer }) }
+  }
 }
