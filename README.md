@@ -35,7 +35,7 @@ All the proofs trust the generated shaders, the browser and the GPU. They would 
 - Water runs downhill and drips, soaks in, and dries from the edge at about the right speed. A wash gets a dark edge, heavy pigments gather in the hollows, and a late drop makes a ragged bloom.
 - An ordinary wash stays inside its edge at a gentle tilt. The test lays one on the scrap with the default water, and tilts it 20 degrees for ten seconds.
 - On a level board, one dry cell keeps two dripping washes apart.
-- A drop blooms for as long as the map says that it will.
+- In a fresh wash, a drop blooms for as long as the map says Damp.
 - A tap leaves just what a press of a tenth of a second does, by mouse, finger or Space, and longer presses and strokes aren't drawn out.
 - The brush gives to drier paper and takes from wetter, and it skips as it runs dry. With water to give it spatters, and with none it keeps its pigment.
 - A tool is aimed where the pointer or the keys put it, and a dip asks for the chosen paint and the right size of load. After a lesson the brush holds what the paint box shows, and a new sheet gets no strokes from the last. Each of the three papers takes paint right up to its tape.
@@ -79,6 +79,7 @@ Some finer points:
 - The brush is dipped for each stroke, unless you switch that off. It can pick up each pigment to twice the strength of the strongest paint.
 - A tap, however brief, is held on the paper for a tenth of a second, with any tool. A press that strays 4 points is a stroke, and isn't drawn out. A press that comes before a tap has finished waits for it, and so does a change of tool or paint. Whatever ends a stroke cuts a tap short, and so does a touch that the browser cancels, or the sheet's losing the focus while Space is down.
 - A brush with no water flicks nothing. One that runs out while it spatters keeps whatever pigment it still has.
+- The map shows water alone, and can't tell whether the color is still loose. So Damp promises a bloom only in a fresh wash, and paint that has dried and been rewetted may hardly bloom, or not at all if it stains. And Nearly dry paper may still bloom, above all straight after the hair dryer.
 - A wash dries in about 50 seconds on the full sheet and 35 on the scrap, which is much quicker than a real one. It loses its shine sooner on the smaller papers, so the teacher waits less there.
 - A painting isn't stored, so the page asks before it's wiped. A sheet becomes yours when you keep a moment, or put any tool down on it or close enough to reach it from the board. New sheet and Lessons then offer "Keep painting" and "Replace it", and the browser asks before you reload or leave. Any other sheet is replaced unasked.
 - While that question is open the sheet goes on drying, and takes no stroke or shortcut. A stroke that was under way ends.

@@ -7,8 +7,8 @@ pub table Stage | label: Str   | color: u32 | advice: Str {
   flooded       | "Flooded"    | 0x27479e   | "runs if it's tilted"
   wet           | "Wet"        | 0x4a9fd8   | "color melts in"
   moist         | "Moist"      | 0x86d5b8   | "soft edges hold"
-  damp          | "Damp"       | 0xf2b544   | "a drop will bloom"
-  nearly_dry    | "Nearly dry" | 0xd69c86   | "too late to bloom"
+  damp          | "Damp"       | 0xf2b544   | "a fresh wash will bloom"
+  nearly_dry    | "Nearly dry" | 0xd69c86   | "it may still bloom"
   dry           | "Dry"        | 0xffffff   | "edges are crisp"
 }
 
