@@ -376,3 +376,41 @@ test "once a painting is replaced or lost, nothing asks about it" {
   tab.reload()
   expect tab.browser_messages().is_empty()
 }
+
+// ## The tilt and the hair dryer
+
+fn tilt_and_blow(tab: BrowserTab, way: Str) {
+  for _ in 0..4 { tab.press_in(css(".tilt svg"), way) }
+  tab.click("Hair dryer")
+}
+
+fn board(tab: BrowserTab) -> (Text, Bool) {
+  (tab.texts(css("#tilt"))[0], tab.attribute("Hair dryer", "aria-pressed") == "true")
+}
+
+test "touching a lesson gives the person their own brush, on a level board with no dryer" {
+  set_time_limit(12m)
+  by_key = each(false, true)
+  tab = open_page(width: 1360, height: 800)
+  tilt_and_blow(tab, "down")
+  expect board(tab) == ("Tilt 40°", true)
+  pick(tab, "Lessons", "Poppies")
+  let_pass(tab, 3s)
+  if by_key { tab.press_in(css("#sheet"), "left") } else { drag(tab, (300, 200), (300, 200)) }
+  expect not is_teaching(tab) and board(tab) == ("Level", false)
+  expect tab.attribute("Round", "aria-pressed") == "true"
+  expect tab.texts(css("#recipe")) == ["Ultramarine: grainy, lifts"]
+}
+
+test "the tilt and the dryer outlast a lesson that's declined, and a new sheet with no lesson" {
+  set_time_limit(12m)
+  tab = open_page()
+  drag(tab, (100, 100), (200, 100))
+  tilt_and_blow(tab, "down")
+  pick(tab, "Lessons", "Poppies")
+  tab.click("Keep painting")
+  expect board(tab) == ("Tilt 40°", true)
+  expect start_again(tab)
+  let_pass(tab, 200ms)
+  expect board(tab) == ("Tilt 40°", true)
+}
