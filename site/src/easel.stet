@@ -10,6 +10,7 @@ import ./layout { Paper, place_of, reaches_sheet, sheet_size }
 import ./lessons/script { Cue }
 import ./lessons/teacher { Lesson, Teacher }
 import ./moment
+import ./physics/painting { Conditions }
 import ./physics/units { steps_per_second }
 import ./picture/scene
 import ./picture/surface { Surface }
@@ -47,6 +48,9 @@ var teacher: Teacher? = none
 // What the teacher is doing, while there's a lesson.
 pub var cue: Cue? = none
 pub live settings = @cue?.settings else @chosen
+
+// A lesson hides the person's choices, so no tilt or dryer may wait there to come back unasked.
+tested claim @lesson is none or @chosen.conditions == Conditions {}
 
 // The person's own work. There's none until they put a tool down on the sheet, or keep a moment.
 pub type Work = unstarted | on_the_sheet | lost | lost_with_tries

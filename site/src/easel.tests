@@ -38,6 +38,15 @@ const interruptions: List<Interruption> = [
   :tilt,
 ]
 
+fn interrupt(tab: BrowserTab, interruption: Interruption) {
+  match interruption {
+    :touch_the_board => drag(tab, (300, 418), (300, 418))
+    :click(label) => tab.click(label)
+    :press(key) => tab.press(key)
+    :tilt => tab.press_in(css(".tilt svg"), "down")
+  }
+}
+
 fn brush_gauges(tab: BrowserTab) -> List<Text> {
   let_pass(tab, 400ms)
   [tab.texts(css("#ledger .number"))[0], tab.texts(css("#brush-water .number"))[0]]
@@ -52,12 +61,7 @@ test "however the teacher is interrupted, the brush then holds what the paint bo
     tab.click("Round")
     if tab.is_checked("Dip for each stroke") { tab.click("Dip for each stroke") }
     watch_a_stroke_of_phthalo(tab)
-    match interruption {
-      :touch_the_board => drag(tab, (300, 418), (300, 418))
-      :click(label) => tab.click(label)
-      :press(key) => tab.press(key)
-      :tilt => tab.press_in(css(".tilt svg"), "down")
-    }
+    interrupt(tab, interruption)
 
     // Choosing the same size again loads the brush as the box says.
     handed_over = brush_gauges(tab)
@@ -413,4 +417,23 @@ test "the tilt and the dryer outlast a lesson that's declined, and a new sheet w
   expect start_again(tab)
   let_pass(tab, 200ms)
   expect board(tab) == ("Tilt 40°", true)
+}
+
+test "however a lesson is ended, the board is as it would be had nothing been set before" {
+  set_time_limit(12m)
+  tab = open_page()
+  for k, interruption in interruptions {
+    boards = [false, true].map(was_set => {
+      _ = start_again(tab)
+      if was_set { tilt_and_blow(tab, ["left", "up", "right"][k % 3]) }
+      watch_a_stroke_of_phthalo(tab)
+      interrupt(tab, interruption)
+      seen = board(tab)
+      if seen.1 { tab.press("h") }
+      if interruption == :tilt { tab.press_in(css(".tilt svg"), "up") }
+      seen
+    })
+
+    expect (interruption, boards[1]) == (interruption, boards[0])
+  }
 }
