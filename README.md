@@ -38,7 +38,7 @@ All the proofs trust the generated shaders, the browser and the GPU. They would 
 - In a fresh wash, a drop blooms for as long as the map says Damp.
 - A tap leaves just what a press of a tenth of a second does, by mouse, finger or Space, and longer presses and strokes aren't drawn out.
 - The brush gives to drier paper and takes from wetter, and it skips as it runs dry. With water to give it spatters, and with none it keeps its pigment.
-- A tool is aimed where the pointer or the keys put it, and a dip asks for the chosen paint and the right size of load. After a lesson the brush holds what the paint box shows, and a new sheet gets no strokes from the last. Each of the three papers takes paint right up to its tape.
+- A tool is aimed where the pointer or the keys put it, and a dip asks for the chosen paint and the right size of load. After a lesson the brush holds what the paint box shows, and no earlier tilt or hair dryer comes back. A new sheet gets no strokes from the last. Each of the three papers takes paint right up to its tape.
 - Any tool makes a sheet yours, and no control does but "Keep this moment". "Keep painting" changes nothing, nothing is painted while the page asks, the browser asks before a reload, and a lost painting is reported.
 - A double click or tap that closes a question, a menu or the comparison does just what a single one does, by the rule that's given below.
 - With "Keep my brush" off, going back restores every cell, the ledger and the paint box, and no pigment is missing in any try. The same handling then gives the same painting, with or without a pause, and so does a sheet on which no moment was kept. Cells are compared on the CPU, and on the page it's the gauges and some pixels.
@@ -85,7 +85,7 @@ Some finer points:
 - While that question is open the sheet goes on drying, and takes no stroke or shortcut. A stroke that was under way ends.
 - Once a click or tap has closed a question, a menu or the comparison, a press within half a second and 30 pixels of it is ignored, whatever it lands on. A key or a press elsewhere ends that sooner. So a double click that's slower than that does reach the sheet, and a stroke that you begin that quickly on the same spot is lost.
 - If a lost GPU takes your sheet, the caption says so until your next stroke, moment, new sheet or lesson, and an open question is withdrawn. A stroke that's made while there's no GPU lands nowhere, and doesn't count.
-- A new sheet or a lesson comes with a clean brush, tissue and ledger.
+- A new sheet or a lesson comes with a clean brush, tissue and ledger. A lesson also drops your tilt and hair dryer, so touching it gives you your own brush, on a level board with the dryer off. Ending it with the paint box or by keeping a moment leaves you the teacher's choices. A new sheet with no lesson keeps your tilt and dryer.
 - The smaller papers under New sheet show the grain from closer up, and suit a slow GPU. The address can choose one, as in `/?paper=postcard&lesson=none`.
 
 ## The code

@@ -86,6 +86,7 @@ pub action new_sheet(next_paper: Paper, next_lesson: Lesson?) {
 
 fn replace_sheet(next_paper: Paper, next_lesson: Lesson?) {
   (@paper, @lesson, @cue, @work) = (next_paper, next_lesson, none, :unstarted)
+  if next_lesson is not none { @chosen.conditions = Conditions {} }
   @is_paused = false
   @sheets_used += 1
   moment.forget()
