@@ -1,4 +1,5 @@
 import test_tabs { BrowserTab, css, open_tab }
+import ../helpers { make_the_rose_stroke, open_page, set_four_aside }
 
 with test_tabs
 
@@ -63,5 +64,34 @@ test "wherever the bead is left, pressing toward the middle levels the board" {
     }
 
     expect tab.texts(css("#tilt")) == ["Level"]
+  }
+}
+
+// ## Behind a dialog
+
+test "the bead is let go when the comparison or Go back's question opens" {
+  set_time_limit(12m)
+  tab = open_page(width: 1360, height: 800)
+  make_the_rose_stroke(tab)
+  set_four_aside(tab)
+  for (key, button) in [("c", "Close"), ("g", "Cancel")] {
+    tab.point_at(pad, 0, 0)
+    tab.pointer_down()
+    tab.press(key)
+    tab.point_at(button, 10, 10)
+    tab.pointer_up()
+    tab.click(button)
+    expect (key, tab.texts(css("#tilt"))) == (key, ["Level"])
+
+    tab.point_at(pad, 0, 0)
+    tab.pointer_down()
+    for pressed in [key, "escape"] { tab.press(pressed) }
+    tab.point_at(pad, 30, 0)
+    expect (key, tab.texts(css("#tilt"))) == (key, ["Level"])
+    tab.pointer_up()
+    tab.pointer_down()
+    expect tab.texts(css("#tilt")) == ["Tilt 30°"]
+    tab.point_at(pad, 0, 0)
+    tab.pointer_up()
   }
 }
