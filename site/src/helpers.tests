@@ -206,8 +206,7 @@ pub fn aim_at(tab: BrowserTab, place: (F64, F64)) -> (Text, F64, F64) {
   (target, place.0 - box.x, place.1 - box.y)
 }
 
-// Presses whatever is at this place in the window, for 70 ms.
-pub fn press_at(tab: BrowserTab, place: (F64, F64), by_finger: Bool = false) {
+pub fn hold_at(tab: BrowserTab, place: (F64, F64), by_finger: Bool) {
   (target, x, y) = aim_at(tab, place)
   if by_finger {
     tab.finger_down(target, x, y)
@@ -215,7 +214,11 @@ pub fn press_at(tab: BrowserTab, place: (F64, F64), by_finger: Bool = false) {
     tab.point_at(target, x, y)
     tab.pointer_down()
   }
+}
 
+// Presses whatever is at this place in the window, for 70 ms.
+pub fn press_at(tab: BrowserTab, place: (F64, F64), by_finger: Bool = false) {
+  hold_at(tab, place, by_finger)
   let_pass(tab, 70ms)
   if by_finger { tab.finger_up() } else { tab.pointer_up() }
 }

@@ -1,5 +1,7 @@
-import test_tabs { css, open_tab, role, wait }
-import ../helpers { holds, window_of }
+import test_tabs { BoundingBox, BrowserTab, css, open_tab, role, wait }
+import ../helpers {
+  aim_at, hold_at, holds, middle_of, open_page, paint_box, press_at, set_four_aside, window_of,
+}
 
 with test_tabs
 
@@ -62,4 +64,45 @@ test "the tools' names and the whole of the longest recipe can be read" {
   expect tab.bounding_boxes(css("#recipe span")).all(term => holds(recipe, term))
   expect holds(window_of(width, 800), recipe)
   expect not tab.overflows_horizontally(css("html, #recipe, [aria-label=Tool] button"))
+}
+
+// Moves a pointer that's down to a place that's this far across the control.
+fn pull(tab: BrowserTab, box: BoundingBox, share: F64, by_finger: Bool) {
+  (target, x, y) = aim_at(tab, (box.x + box.width * share, box.y + box.height / 2))
+  if by_finger { tab.finger_move(target, x, y) } else { tab.point_at(target, x, y) }
+}
+
+test "whatever is being dragged is let go when any dialog opens, until it's pressed again" {
+  set_time_limit(20m)
+  by_finger = each(false, true)
+  tab = open_page()
+  tab.press("p")
+  set_four_aside(tab)
+  for control in [css(".tilt svg"), "Water", "Color"] {
+    box = tab.bounding_box(control)
+    for key in ["c", "g", "k", "enter"] {
+      // Each new press has to work, so the control is first put somewhere else.
+      press_at(tab, (box.x + box.width * 0.3, box.y + box.height / 2), by_finger: by_finger)
+      before = paint_box(tab)
+      hold_at(tab, middle_of(box), by_finger)
+      held = paint_box(tab)
+      expect (control, key, held != before) == (control, key, true)
+
+      if key == "enter" {
+        for label in ["Lessons", "Poppies"] { tab.press_in(label, key) }
+      } else {
+        tab.press(key)
+      }
+
+      expect tab.count(css("dialog")) == 1
+      pull(tab, box, 0.9, by_finger)
+      expect (control, key, paint_box(tab)) == (control, key, held)
+
+      tab.press("escape")
+      pull(tab, box, 0.1, by_finger)
+      expect (control, key, paint_box(tab)) == (control, key, held)
+      if by_finger { tab.finger_up() } else { tab.pointer_up() }
+      if key != "enter" and not by_finger { expect (key, tab.is_focused(control)) == (key, true) }
+    }
+  }
 }
