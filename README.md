@@ -40,7 +40,7 @@ All the proofs trust the generated shaders, the browser and the GPU. They would 
 - The brush gives to drier paper and takes from wetter, and it skips as it runs dry. With water to give it spatters, and with none it keeps its pigment.
 - A tool is aimed where the pointer or the keys put it, and a dip asks for the chosen paint and the right size of load. After a lesson the brush holds what the paint box shows, and no earlier tilt or hair dryer comes back. A new sheet gets no strokes from the last. Each of the three papers takes paint right up to its tape.
 - Any tool makes a sheet yours, and no control does but "Keep this moment". "Keep painting" changes nothing, nothing is painted while the page asks, the browser asks before a reload, and a lost painting is reported.
-- A double click or tap that closes a question, a menu or the comparison does just what a single one does, by the rule that's given below.
+- A double click or tap that closes a question, a menu or the comparison does just what a single one does, by the rule that's given below. Nothing that was being dragged moves behind a question or the comparison.
 - With "Keep my brush" off, going back restores every cell, the ledger and the paint box, and no pigment is missing in any try. The same handling then gives the same painting, with or without a pause, and so does a sheet on which no moment was kept. Cells are compared on the CPU, and on the page it's the gauges and some pixels.
 - A brush that's kept paints just as it would have, and the switch changes only when you set it.
 - The clock, the pause, the ending of a stroke, and each try's label and picture are as described below, and the controls and the comparison fit a laptop and a phone.
@@ -83,6 +83,7 @@ Some finer points:
 - A wash dries in about 50 seconds on the full sheet and 35 on the scrap, which is much quicker than a real one. It loses its shine sooner on the smaller papers, so the teacher waits less there.
 - A painting isn't stored, so the page asks before it's wiped. A sheet becomes yours when you keep a moment, or put any tool down on it or close enough to reach it from the board. New sheet and Lessons then offer "Keep painting" and "Replace it", and the browser asks before you reload or leave. Any other sheet is replaced unasked.
 - While that question is open the sheet goes on drying, and takes no stroke or shortcut. A stroke that was under way ends.
+- Opening the comparison or any question lets go of the tilt's bead, or of a slider, until you press it again.
 - Once a click or tap has closed a question, a menu or the comparison, a press within half a second and 30 pixels of it is ignored, whatever it lands on. A key or a press elsewhere ends that sooner. So a double click that's slower than that does reach the sheet, and a stroke that you begin that quickly on the same spot is lost.
 - If a lost GPU takes your sheet, the caption says so until your next stroke, moment, new sheet or lesson, and an open question is withdrawn. A stroke that's made while there's no GPU lands nowhere, and doesn't count.
 - A new sheet or a lesson comes with a clean brush, tissue and ledger. A lesson also drops your tilt and hair dryer, so touching it gives you your own brush, on a level board with the dryer off. Ending it with the paint box or by keeping a moment leaves you the teacher's choices. A new sheet with no lesson keeps your tilt and dryer.

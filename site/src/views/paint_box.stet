@@ -1,4 +1,5 @@
 // The controls under the sheet. During a lesson, they show what the teacher has chosen.
+import browser
 import icons { Icon }
 import ../easel
 import ../physics/brush { dripping }
@@ -124,26 +125,20 @@ view Loading() {
   live color = percent(easel.settings.paint.strength)
 
   <div class="group loading">
-    <label>
-      "Water"
-      <input
-        type="range"
-        min="0"
-        max="100"
-        value={@water}
-        on.input={easel.choose(:wetness(F32(value) / 100 * dripping))}
-      />
-    </label>
-    <label>
-      "Color"
-      <input
-        type="range"
-        min="5"
-        max="200"
-        value={@color}
-        on.input={easel.choose(:strength(F32(value) / 100))}
-      />
-    </label>
+    <Slider
+      label="Water"
+      low={0}
+      high={100}
+      setting={@water}
+      on.slide={easel.choose(:wetness(F32(value) / 100 * dripping))}
+    />
+    <Slider
+      label="Color"
+      low={5}
+      high={200}
+      setting={@color}
+      on.slide={easel.choose(:strength(F32(value) / 100))}
+    />
     <label data-tip={dipping_tip}>
       <input
         type="checkbox"
@@ -157,13 +152,54 @@ view Loading() {
   </div>
 }
 
+const slider_keys: List<Text> = [
+  "ArrowLeft", "ArrowRight", "ArrowUp", "ArrowDown", "PageUp", "PageDown", "Home", "End",
+]
+
+type Hold = free | held | let_go
+
+// The browser goes on dragging a slider from behind a dialog, so the thumb is put back instead.
+view Slider(label: Str, low: Int, high: Int, setting: Int, on.slide: Int) {
+  var hold = Hold.free
+
+  task let_go {
+    run while easel.is_covered
+
+    if @hold == :held { @hold = :let_go }
+  }
+
+  fn put_back(handle: EventHandle) {
+    if browser.event_of(handle)?.target?.as<HTMLInputElement>() is some(slider) {
+      slider.value = "{setting}"
+    }
+  }
+
+  <label>
+    {label}
+    <input
+      type="range"
+      min={low}
+      max={high}
+      value={setting}
+      on.pointerdown={@hold = :held}
+      on.pointerup={@hold = :free}
+      on.keydown={if slider_keys.has(event.key) { @hold = :held }}
+      on.input={if @hold == :let_go { put_back(event.handle) } else { on.slide(value) }}
+    />
+  </label>
+}
+
 fn percent(fraction: F32) -> Int { (fraction * 100).round().to_int_clamped() }
 
 view Board() {
   live conditions = easel.settings.conditions
 
   <div class="board">
-    <TiltPad tilt={@conditions.tilt} on.tilt={easel.choose(:tilt(value))}/>
+    <TiltPad
+      tilt={@conditions.tilt}
+      is_covered={easel.is_covered}
+      on.tilt={easel.choose(:tilt(value))}
+    />
     <div class="group">
       <button
         aria-pressed={@conditions.has_dryer}

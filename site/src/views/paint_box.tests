@@ -1,6 +1,7 @@
 import test_tabs { BoundingBox, BrowserTab, css, open_tab, role, wait }
 import ../helpers {
-  aim_at, hold_at, holds, middle_of, open_page, paint_box, press_at, set_four_aside, window_of,
+  aim_at, gauges, hold_at, holds, middle_of, open_page, paint_box, press_at, set_four_aside,
+  window_of,
 }
 
 with test_tabs
@@ -105,4 +106,22 @@ test "whatever is being dragged is let go when any dialog opens, until it's pres
       if key != "enter" and not by_finger { expect (key, tab.is_focused(control)) == (key, true) }
     }
   }
+}
+
+test "a slider that was let go stays so through another dialog, and still takes the arrow keys" {
+  set_time_limit(12m)
+  tab = open_page()
+  tab.press("k")
+  tab.type("Water", "10")
+  box = tab.bounding_box("Water")
+  hold_at(tab, middle_of(box), false)
+  expect tab.value("Water") == "50"
+  for key in ["c", "escape", "c"] { tab.press(key) }
+  pull(tab, box, 0.9, false)
+  tab.pointer_up()
+  tab.press("escape")
+  expect tab.value("Water") == "50" and gauges(tab)[10] == "49%"
+
+  tab.press("right")
+  expect tab.value("Water") == "51"
 }

@@ -10,8 +10,15 @@ fn nudged(slope: F32, notches: F32) -> F32 {
   ((slope * notches_to_the_rim).round() + notches) / notches_to_the_rim
 }
 
-pub view TiltPad(tilt: Vec2, on.tilt: Vec2) {
+pub view TiltPad(tilt: Vec2, is_covered: Bool, on.tilt: Vec2) {
   var grip = Grip()
+
+  // A pointer that has hold goes on being heard, even from behind a dialog.
+  task let_go {
+    run while is_covered
+
+    @grip = Grip()
+  }
 
   fn drag(event: PointerEvent) {
     across = vec2(F32(event.x / event.width), F32(event.y / event.height))
