@@ -10,6 +10,7 @@ To learn the timing, lay a wash and keep the moment (K). Make your drop, go back
     stet prove
     stet test --scripts    # takes about twenty minutes, since its GPU is drawn in software
     slow/lessons.sh        # takes about ten minutes. Run it after changing a lesson or the physics
+    slow/tilts.sh          # takes about a minute. Run it after changing the physics
 
 ## Its rules
 These are proved of the code that moves and counts water and pigment, whatever the physics asks of it. A step is a sixtieth of a second, and a cell is one small square of the sheet.
@@ -33,7 +34,7 @@ Those four proofs stop short of the controls and the board. It's only tested tha
 
 All the proofs trust the generated shaders, the browser and the GPU. They would also hold of a sheet on which nothing moved, and they say nothing of what's drawn or written on the screen. So these are only tested:
 - Water runs downhill and drips, soaks in, and dries from the edge at about the right speed. A wash gets a dark edge, heavy pigments gather in the hollows, and a late drop makes a ragged bloom.
-- An ordinary wash stays inside its edge at a gentle tilt. The test lays one on the scrap with the default water, and tilts it 20 degrees for ten seconds.
+- An ordinary wash stays inside its edge at a gentle tilt. On the full sheet, three bands of the mop with the default water hold for at least 20 seconds at 10 degrees, for ten at 20 degrees, and for two at 30. Only slow/tilts.sh checks the full sheet's figures, and the other tests tilt the scrap, which holds longer.
 - On a level board, one dry cell keeps two dripping washes apart.
 - In a fresh wash, a drop blooms for as long as the map says Damp.
 - A tap leaves just what a press of a tenth of a second does, by mouse, finger or Space, and longer presses and strokes aren't drawn out.
@@ -73,7 +74,7 @@ Some finer points:
 - The moment and each try are whole copies of the world. On the full sheet that's 47 MB of the GPU's memory each, so the page grows from about 100 MB to 340 MB with four set aside.
 
 ## What was decided
-- A drip may run onto dry paper, as real ones do. Color may go wherever running water has first wetted the paper, even into another wash, and a heaped puddle may spread in the same way. Masks and tape always stop it. Crossing a thin dry line can take 10 to 20 degrees for a dripping wash, and 40 for an ordinary one.
+- A drip may run onto dry paper, as real ones do. Color may go wherever running water has first wetted the paper, even into another wash, and a heaped puddle may spread in the same way. Masks and tape always stop it. On the full sheet, a dripping wash leaves its edge within 7 seconds at 10 degrees, and crosses the thinnest dry line within 3. An ordinary wash crosses that line within 10 seconds at 20 degrees, and within 3 at 30.
 - The pans are where pigment comes from, and there's no rinsing jar. When you change color, what's left on the brush is wiped on the tissue.
 - The ledger shows thousandths of a milligram. Its total is rounded down, and the three figures are rounded up or down to match it. Less than a thousandth reads "<0.001 mg", and counts as nothing. If two such traces are too much for the other figure to make up, the larger reads "0.001 mg", so that the total stays true.
 - The brush is dipped for each stroke, unless you switch that off. It can pick up each pigment to twice the strength of the strongest paint.
