@@ -8,7 +8,7 @@ To learn the timing, lay a wash and keep the moment (K). Make your drop, go back
 
     stet run               # serves it at http://127.0.0.1:8080, for a browser that has WebGPU
     stet prove
-    stet test --scripts    # takes about twenty minutes, since its GPU is drawn in software
+    stet test --scripts    # takes about twenty-five minutes, since its GPU is drawn in software
     slow/lessons.sh        # takes about ten minutes. Run it after changing a lesson or the physics
     slow/tilts.sh          # takes about a minute. Run it after changing the physics
 
@@ -53,7 +53,7 @@ All the proofs trust the generated shaders, the browser and the GPU. They would 
 The page has only been run on a software GPU, so its frame rate on a real one hasn't been measured.
 
 ## The moment and its tries
-- A moment keeps the sheet with its moving water and masks, the brush, tissue and ledger, and all that the paint box shows, down to the Mix switch. There's one at a time. Keeping it ends a lesson, makes the sheet yours and begins Try 1.
+- A moment keeps the sheet with its moving water and masks, the brush, tissue and ledger, and all that the paint box shows, down to the Mix switch. There's one at a time, and with no try set aside, a new one replaces the last unasked. Keeping it ends a lesson, makes the sheet yours and begins Try 1.
 - Going back sets the present try aside, restores the moment and begins the next try. It turns time back, so later stains go, and pigment that was taken since is in its pan again, unless it's on a brush that you keep. A try that's set aside doesn't dry, and carrying on with one sets the present try aside in its place.
 - With "Keep my brush" on, going back leaves you the tool, size, recipe, Water, Color, Mix and "Dip for each stroke", and the brush with just the water and color that are left on it. The sheet, clock, tilt and hair dryer still go back. The moment doesn't change, the try that's set aside has its own brush and paint box, and "Carry on" ignores the switch.
 - That switch is off when the page opens, and is no part of a moment or a try. It stays as you set it through a new sheet, a lesson or a lost GPU. Setting it needs no moment, and doesn't end a lesson, resume from a pause or make the sheet yours.
@@ -78,9 +78,11 @@ Some finer points:
 - The pans are where pigment comes from, and there's no rinsing jar. When you change color, what's left on the brush is wiped on the tissue.
 - The ledger shows thousandths of a milligram. Its total is rounded down, and the three figures are rounded up or down to match it. Less than a thousandth reads "<0.001 mg", and counts as nothing. If two such traces are too much for the other figure to make up, the larger reads "0.001 mg", so that the total stays true.
 - The brush is dipped for each stroke, unless you switch that off. It can pick up each pigment to twice the strength of the strongest paint.
+- The first pointer down has the brush until it lifts, even if it's a resting hand, and a pen or finger that comes later is ignored.
 - A tap, however brief, is held on the paper for a tenth of a second, with any tool. A press that strays 4 points is a stroke, and isn't drawn out. A press that comes before a tap has finished waits for it, and so does a change of tool or paint. Whatever ends a stroke cuts a tap short, and so does a touch that the browser cancels, or the sheet's losing the focus while Space is down.
 - A brush with no water flicks nothing. One that runs out while it spatters keeps whatever pigment it still has.
 - The map shows water alone, and can't tell whether the color is still loose. So Damp promises a bloom only in a fresh wash, and paint that has dried and been rewetted may hardly bloom, or not at all if it stains. And Nearly dry paper may still bloom, above all straight after the hair dryer.
+- Neither the map nor "Show it on the sheet" shows masking fluid.
 - A wash dries in about 50 seconds on the full sheet and 35 on the scrap, which is much quicker than a real one. It loses its shine sooner on the smaller papers, so the teacher waits less there.
 - A painting isn't stored, so the page asks before it's wiped. A sheet becomes yours when you keep a moment, or put any tool down on it or close enough to reach it from the board. New sheet and Lessons then offer "Keep painting" and "Replace it", and the browser asks before you reload or leave. Any other sheet is replaced unasked.
 - While that question is open the sheet goes on drying, and takes no stroke or shortcut. A stroke that was under way ends.
@@ -101,6 +103,7 @@ It's in site/src. The physics proposes, in floats, and the rules decide, in whol
 | lessons/ | The teacher, who uses the same tools that you do. A caption that names a stage needs a line in slow/rehearse.stet, at the project's top |
 | survey.stet, figures.stet | What the gauges count, and how the ledger rounds it |
 | tries.stet | The record of a moment and its tries |
+| hand.stet | How the pointer's events become the tool's poses, taps included |
 | easel.stet, moment.stet, views/ | The page's state and its controls |
 
 The page uses Stet's look, icons, dialog, menus, tooltips and shortcuts. It leaves out extra/zoomable, because that pans on a drag, and here a drag paints. It leaves out extra/undo, because that has one line of steps and forgets the oldest unasked, and tries branch from one moment.
