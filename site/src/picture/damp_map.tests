@@ -3,18 +3,20 @@ import ../helpers { let_pass, look, move_to, open_page, pixel_for }
 
 with test_tabs
 
-// One tap of the rigger wets about five cells of a full sheet.
+// A touch of the rigger that's cut short at once wets about five cells of a full sheet. A whole tap
+// would wet too many to hide between the map's pixels.
 fn sprinkle(tab: BrowserTab, places: [(F64, F64)]) {
   tab.click("Rigger")
   tab.press("w")
   for (x, y) in places {
-    move_to(tab, x, y)
-    tab.pointer_down()
-    tab.pointer_up()
+    (left, top) = pixel_for(tab, x, y)
+    tab.finger_down(css("#sheet"), left, top)
+    tab.cancel_touch()
+    let_pass(tab, 70ms)
   }
 
   move_to(tab, 625, 200)
-  let_pass(tab, 50ms * places.size + 100ms)
+  let_pass(tab, 100ms)
 }
 
 // Whether the map is plainly colored at this pixel, or at one that touches it.
