@@ -79,7 +79,7 @@ Some finer points:
 - The ledger shows thousandths of a milligram. Its total is rounded down, and the three figures are rounded up or down to match it. Less than a thousandth reads "<0.001 mg", and counts as nothing. If two such traces are too much for the other figure to make up, the larger reads "0.001 mg", so that the total stays true.
 - The brush is dipped for each stroke, unless you switch that off. It can pick up each pigment to twice the strength of the strongest paint.
 - The first pointer down has the brush until it lifts, even if it's a resting hand, and a pen or finger that comes later is ignored.
-- A tap, however brief, is held on the paper for a tenth of a second, with any tool. A press that strays 4 points is a stroke, and isn't drawn out. A press that comes before a tap has finished waits for it, and so does a change of tool or paint. Whatever ends a stroke cuts a tap short, and so does a touch that the browser cancels, or the sheet's losing the focus while Space is down.
+- A tap, however brief, is held on the paper for a tenth of a second, with any tool. A press that strays 4 points is a stroke, and isn't drawn out. A press that comes before a tap has finished waits for it. So does a change of tool or paint, unless it comes before the tap has even landed. Whatever ends a stroke cuts a tap short, and so does a touch that the browser cancels, or the sheet's losing the focus while Space is down.
 - A brush with no water flicks nothing. One that runs out while it spatters keeps whatever pigment it still has.
 - The map shows water alone, and can't tell whether the color is still loose. So Damp promises a bloom only in a fresh wash, and paint that has dried and been rewetted may hardly bloom, or not at all if it stains. And Nearly dry paper may still bloom, above all straight after the hair dryer.
 - Neither the map nor "Show it on the sheet" shows masking fluid.
