@@ -89,7 +89,7 @@ Some finer points:
 - Opening the comparison or any question lets go of the tilt's bead, or of a slider, until you press it again.
 - Once a click or tap has closed a question, a menu or the comparison, a press within half a second and 30 pixels of it is ignored, whatever it lands on. A key or a press elsewhere ends that sooner. So a double click that's slower than that does reach the sheet, and a stroke that you begin that quickly on the same spot is lost.
 - If a lost GPU takes your sheet, the caption says so until your next stroke, moment, new sheet or lesson, and an open question is withdrawn. A stroke that's made while there's no GPU lands nowhere, and doesn't count.
-- A new sheet or a lesson comes with a clean brush, tissue and ledger. A lesson also drops your tilt and hair dryer, so touching it gives you your own brush, on a level board with the dryer off. Ending it with the paint box or by keeping a moment leaves you the teacher's choices. A new sheet with no lesson keeps your tilt and dryer.
+- A new sheet or a lesson comes with a clean brush, tissue and ledger. A lesson also drops your tilt and hair dryer, so touching it gives you your own brush, on a level board with the dryer off. Ending it by a choice in the paint box, or by keeping a moment, leaves you the teacher's other choices. A new sheet with no lesson keeps your tilt and dryer.
 - The smaller papers under New sheet show the grain from closer up, and suit a slow GPU. The address can choose one, as in `/?paper=postcard&lesson=none`.
 
 ## The code
