@@ -115,6 +115,14 @@ test "a new sheet is dry and bare, whatever was being done to the last one" {
   }
 }
 
+test "an address that names no known paper or lesson gives a bare full sheet" {
+  set_time_limit(12m)
+  tab = open_page(width: 1360, height: 800, address: "/?paper=napkin&lesson=tulips")
+  expect ledger(tab) == ["10.559 mg", "0.000 mg", "0.000 mg"] and not is_teaching(tab)
+  expect tab.texts(css("#stages .number")).last() == "100%"
+  expect chosen_in(tab, "New sheet") == ["Full sheet"] and chosen_in(tab, "Lessons").is_empty()
+}
+
 // ## Keeping a painting
 
 fn is_asking(tab: BrowserTab) -> Bool {

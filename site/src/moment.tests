@@ -134,6 +134,25 @@ test "keeping a moment ends a lesson, and the moment goes with its sheet" {
   expect not tab.has_text(css("dialog"), "moment")
 }
 
+test "a moment that's kept in a lesson has the teacher's paint box and tilt" {
+  set_time_limit(12m)
+  tab = open_page(width: 1360, height: 800)
+  pick(tab, "Lessons", "Jellyfish")
+  expect test_tabs.becomes_true(1m, () => {
+    tab.texts(css(".caption"))[0].starts_with("Tilt the board")
+  })
+
+  tab.press("k")
+  expect not is_teaching(tab) and tab.attribute("Round", "aria-pressed") == "true"
+  expect tab.texts(css("#recipe, #tilt")) == ["Ultramarine: grainy, lifts", "Tilt 14°"]
+  expect tab.value("Water") == "100" and tab.value("Color") == "130"
+
+  tab.press_in(css(".tilt svg"), "up")
+  expect tab.texts(css("#tilt")) == ["Level"]
+  tab.press("g")
+  expect tab.texts(css("#tilt")) == ["Tilt 14°"]
+}
+
 test "both questions behave as New sheet's does" {
   set_time_limit(12m)
   (key, title) = each(("g", "Discard Try 1?"), ("k", "Discard the tries that are set aside?"))

@@ -192,6 +192,19 @@ test "a press paints unless it's within half a second and 30 pixels of the one t
   }
 }
 
+test "a key between the two halves of a double press lets the second paint" {
+  set_time_limit(12m)
+  has_key = each(false, true)
+  tab = open_page(width: 1360, height: 800)
+  tab.click("Lessons")
+  press_at(tab, (300, 200))
+  expect tab.count(css("[role=menu]")) == 0
+  if has_key { tab.press("b") }
+  let_pass(tab, 200ms)
+  press_at(tab, (300, 200))
+  expect (ledger(tab)[1] != "0.000 mg") == has_key
+}
+
 test "both halves of a double press on the open sheet paint" {
   set_time_limit(12m)
   tab = open_page()

@@ -1,7 +1,7 @@
 import test_tabs { BrowserTab, css }
 import ../helpers {
   Input, color_at, drag, gauges, is_blue, is_white, keep_true_time, let_pass, lift, look, move_to,
-  on_the_sheet, open_page, put_down, total,
+  ledger, on_the_sheet, open_page, pixel_for, put_down, total,
 }
 import ../settings { Tool }
 
@@ -95,6 +95,45 @@ test "the tool lifts if the sheet loses the focus while Space is down" {
   tab.focus(sheet)
   move(tab, "right", 4)
   expect spot(tab) == "dry paper"
+}
+
+// Whether the paper is wet at each of these places.
+fn are_wet(tab: BrowserTab, places: [(F64, F64)]) -> List<Bool> {
+  places.map(((x, y)) => {
+    move_to(tab, x, y)
+    spot(tab) != "dry paper"
+  })
+}
+
+test "a second finger never gets the brush, even once the first has lifted" {
+  set_time_limit(12m)
+  tab = open_page(width: 1360, height: 800)
+  (first, second, slid) =
+    (pixel_for(tab, 500, 330), pixel_for(tab, 100, 100), pixel_for(tab, 400, 100))
+  tab.finger_down(sheet, first.0, first.1)
+  let_pass(tab, 200ms)
+  tab.finger_down(sheet, second.0, second.1, finger: 2)
+  let_pass(tab, 200ms)
+  tab.finger_up()
+  let_pass(tab, 200ms)
+  tab.finger_move(sheet, slid.0, slid.1, finger: 2)
+  let_pass(tab, 200ms)
+  tab.finger_up(finger: 2)
+  expect are_wet(tab, [(500, 330), (100, 100), (250, 100), (400, 100)])
+    == [true, false, false, false]
+}
+
+test "an arrow key with Ctrl doesn't move the tool, and nor does a click while Space is held" {
+  set_time_limit(12m)
+  tab = open_page(width: 1360, height: 800)
+  tab.focus(sheet)
+  move(tab, "ctrl+right", 5)
+  tab.key_down("space")
+  let_pass(tab, 200ms)
+  tap(tab, 100, 100)
+  let_pass(tab, 200ms)
+  tab.key_up("space")
+  expect are_wet(tab, [(300, 200), (350, 200), (100, 100)]) == [true, false, false]
 }
 
 // ## Taps
@@ -215,4 +254,29 @@ test "a choice just after a tap leaves it whole, and whatever ends a stroke cuts
 
   expect 0 < left_by(tab, :finger, () => tab.cancel_touch()) < whole * 2 / 3
   expect 0 < left_by(tab, :keyboard, () => tab.focus("Color")) < whole * 2 / 3
+}
+
+test "clean water that's chosen after a tap has landed waits for it, and in the same frame doesn't" {
+  set_time_limit(12m)
+  (gap, figures) =
+    each((50ms, ["0.000 mg", "0.003 mg", "0.419 mg"]), (0ms, ["0.000 mg", "0.000 mg", "0.422 mg"]))
+  tab = open_page(width: 1360, height: 800)
+  keep_true_time(tab)
+  tap(tab, 300, 200)
+  if gap > 0ms { let_pass(tab, gap) }
+  tab.press("w")
+  expect ledger(tab) == figures.map(figure => "{figure}") and spot(tab) != "dry paper"
+}
+
+test "peeling waits for a tap of masking fluid to finish, and takes all of it off" {
+  set_time_limit(12m)
+  (peels, left) = each((true, "dry paper"), (false, "masking fluid"))
+  tab = open_page(width: 1360, height: 800)
+  keep_true_time(tab)
+  tab.click("Mask")
+  tap(tab, 300, 200)
+  let_pass(tab, 50ms)
+  if peels { tab.press_in("Peel mask", "enter") }
+  let_pass(tab, 100ms)
+  expect spot(tab) == left
 }
