@@ -15,6 +15,7 @@ import ./physics/units { steps_per_second }
 import ./picture/scene
 import ./picture/surface { Surface }
 import ./settings { Choice, Settings }
+import ./snapshot { Snapshot }
 import ./survey { Reading, Survey }
 import ./world { World }
 
@@ -128,29 +129,15 @@ pub fn end_stroke() {
   if @teacher is none and edit @world is some(present) { present.lift_hand() }
 }
 
-// All that a moment or a try keeps.
-pub type Snapshot { pub readonly world: World, chosen: Settings, is_mixing: Bool }
-
-// Takes the other's brush and paint box, apart from the tilt and the hair dryer.
-pub fn Snapshot.take_brush_from(edit self, other: Snapshot) {
-  claim identical(@chosen.conditions, old @chosen.conditions)
-  claim identical(other.chosen, Settings { ..@chosen, conditions: other.chosen.conditions })
-  claim @is_mixing == other.is_mixing
-
-  @world.take_brush_from(other.world)
-  @chosen = Settings { ..other.chosen, conditions: @chosen.conditions }
-  @is_mixing = other.is_mixing
-}
-
 // A stroke that's under way ends first, and whatever has been chosen takes effect.
-pub fn snapshot() -> Snapshot {
+pub fn take_snapshot() -> Snapshot {
   end_stroke()
   catch_up()
   Snapshot { world: @world else panic("There's no sheet."), chosen: @chosen, is_mixing: @is_mixing }
 }
 
-pub fn restore(take snapshot: Snapshot) {
-  Snapshot { world: restored, chosen: choices, is_mixing: mixes } = take snapshot
+pub fn restore(take kept: Snapshot) {
+  Snapshot { world: restored, chosen: choices, is_mixing: mixes } = take kept
   hand = @world?.hand
   (@world, @chosen, @is_mixing) = (restored, choices, mixes)
 

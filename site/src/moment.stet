@@ -2,12 +2,11 @@
 import browser
 import graphics
 import widgets/dialog
-import ./easel { Snapshot }
+import ./easel
 import ./picture/scene
 import ./picture/surface { Surface }
 import ./rules/cell { Cell }
-import ./rules/kit { is_loaded }
-import ./rules/pigment { pigment_count }
+import ./snapshot { Snapshot, next_try }
 import ./tries { Tries, most_set_aside }
 import ./world { World }
 
@@ -37,7 +36,7 @@ pub action keep() {
 
 fn replace_moment() {
   easel.begin_first_try()
-  @kept = Tries.new(easel.snapshot())
+  @kept = Tries.new(easel.take_snapshot())
 }
 
 pub action go_back() {
@@ -54,37 +53,10 @@ pub action go_back() {
   }
 
   edit all = @kept else return
-  easel.restore(next_try(edit all, easel.snapshot(), @keeps_brush))
+  easel.restore(next_try(edit all, easel.take_snapshot(), @keeps_brush))
 }
 
 pub fn set_keeping_brush(keeps: Bool) { @keeps_brush = keeps }
-
-// Sets the present try aside as it was `left`, and returns the state that the next one begins in.
-fn next_try(edit all: Tries<Snapshot>, take left: Snapshot, with_brush: Bool) -> Snapshot {
-  require not all.is_full()
-  spec before = (old all).moment.world.painting.studio
-  spec after = result.world.painting.studio
-  spec held = (old left).world.painting.studio.kit().brush
-
-  // With the brush or without, it's the sheet that was kept, and no pigment is made or lost.
-  claim identical(after.cells.items(), before.cells.items())
-  claim every slot in 0..pigment_count { after.unaccounted(slot) == before.unaccounted(slot) }
-  claim identical(all.moment, (old all).moment)
-  claim identical(all.aside.get((old all).present), some(old left))
-  claim if not with_brush { identical(result, all.moment) }
-  claim if with_brush { after.kit().brush.water == held.water }
-  claim every slot in 0..pigment_count {
-    if with_brush and before.unaccounted(slot) == 0 and before.has_roomy_tissue() {
-      is_loaded(after.kit().brush.pigments[slot], held.pigments[slot], after.kit().pans[slot])
-    }
-  }
-
-  // The brush is read from the record, since using `left` again would copy its whole world.
-  number = all.present
-  var next = all.go_back(left)
-  if with_brush { next.take_brush_from(all.aside[number]) }
-  next
-}
 
 fn try_in_the_way() -> Int? {
   all = try @kept
@@ -131,7 +103,7 @@ pub fn stop_comparing() {
 
 pub fn carry_on(number: Int) {
   stop_comparing()
-  if edit @kept is some(all) { easel.restore(all.carry_on(number, easel.snapshot())) }
+  if edit @kept is some(all) { easel.restore(all.carry_on(number, easel.take_snapshot())) }
 }
 
 // The person has pressed this try's own Discard button, so there's nothing to ask.
