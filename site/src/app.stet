@@ -1,8 +1,8 @@
-// The page. Its state is in easel.stet.
+// The page. What its parts share is in state/, and a view keeps only what is its own business.
 import widgets/dialog
 import widgets/tooltips { Tooltips }
-import ./easel
-import ./moment
+import ./state/easel
+import ./state/moment
 import ./survey { Accounts }
 import ./tries { Tries }
 import ./views/comparison { Comparison }

@@ -1,7 +1,7 @@
 // The tries, side by side.
 import browser
 import widgets/dialog
-import ../moment { Outcome }
+import ../state/moment { Outcome }
 import ./dampness { describe }
 import ./timing { seconds }
 

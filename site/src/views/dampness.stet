@@ -1,6 +1,6 @@
 // The map of where the sheet is damp, and its key.
 import browser
-import ../easel
+import ../state/easel
 import ../physics/stage { Stage, stage_of }
 import ../rules/cell { Cell }
 import ./paint_box { Swatch }

@@ -1,7 +1,7 @@
 // Keyboard shortcuts, since a wash won't wait while the painter hunts for a button.
 import widgets/shortcuts { Command, Listener, Sheet }
-import ../easel
-import ../moment
+import ../state/easel
+import ../state/moment
 import ../physics/brush { dripping }
 
 type Shortcut = brush | tissue | drop | dryer | dampness | keep | go_back | compare | pause

@@ -1,7 +1,7 @@
 // The title, and the menus that start again.
 import icons { Icon }
 import widgets/menus { Menu, RadioItem }
-import ../easel
+import ../state/easel
 import ../layout { Paper }
 import ../lessons/teacher { Lesson }
 

@@ -1,7 +1,7 @@
 // The controls under the sheet. During a lesson, they show what the teacher has chosen.
 import browser
 import icons { Icon }
-import ../easel
+import ../state/easel
 import ../physics/brush { dripping }
 import ../picture/colors { full_color }
 import ../rules/pigment { Pigment }

@@ -1,7 +1,7 @@
 // The canvas that the person paints on, with a pointer or with the keys.
 import browser
 import shading { Vec2, vec2 }
-import ../easel
+import ../state/easel
 import ./grip { Grip }
 
 // How many points an arrow key moves the tool, without Shift and with it.

@@ -1,7 +1,7 @@
 // The controls for practicing timing, which stay beside the sheet in any window.
 import icons { Icon }
-import ../easel
-import ../moment
+import ../state/easel
+import ../state/moment
 
 pub view Timing() {
   <section class="timing" aria-label="Timing">

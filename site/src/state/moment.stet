@@ -3,12 +3,12 @@ import browser
 import graphics
 import widgets/dialog
 import ./easel
-import ./picture/scene
-import ./picture/surface { Surface }
-import ./rules/cell { Cell }
-import ./snapshot { Snapshot, next_try }
-import ./tries { Tries, most_set_aside }
-import ./world { World }
+import ../picture/scene
+import ../picture/surface { Surface }
+import ../rules/cell { Cell }
+import ../snapshot { Snapshot, next_try }
+import ../tries { Tries, most_set_aside }
+import ../world { World }
 
 pub var kept: Tries<Snapshot>? = none
 pub var is_comparing = false

@@ -5,19 +5,19 @@ import graphics
 import router
 import shading { Vec2, vec2 }
 import widgets/dialog
-import ./hand { Follower, Hand }
-import ./layout { Paper, place_of, reaches_sheet, sheet_size }
-import ./lessons/script { Cue }
-import ./lessons/teacher { Lesson, Teacher }
+import ../hand { Follower, Hand }
+import ../layout { Paper, place_of, reaches_sheet, sheet_size }
+import ../lessons/script { Cue }
+import ../lessons/teacher { Lesson, Teacher }
 import ./moment
-import ./physics/painting { Conditions }
-import ./physics/units { steps_per_second }
-import ./picture/scene
-import ./picture/surface { Surface }
-import ./settings { Choice, Settings }
-import ./snapshot { Snapshot }
-import ./survey { Reading, Survey }
-import ./world { World }
+import ../physics/painting { Conditions }
+import ../physics/units { steps_per_second }
+import ../picture/scene
+import ../picture/surface { Surface }
+import ../settings { Choice, Settings }
+import ../snapshot { Snapshot }
+import ../survey { Reading, Survey }
+import ../world { World }
 
 const survey_gap_ms = 200
 

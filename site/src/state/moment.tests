@@ -1,5 +1,5 @@
 import test_tabs { BrowserTab, TestColor, css }
-import ./helpers {
+import ../helpers {
   Input, chosen_in, clock, color_at, drag, gauges, is_blue, is_paused, is_pink, is_teaching,
   is_white, keep_true_time, ledger, let_pass, lift, look, move_to, open_page, paint_box,
   set_four_aside, total, pick, picture, put_down, run_until, slide,

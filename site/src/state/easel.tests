@@ -1,9 +1,9 @@
 import test_tabs { BrowserTab, becomes_true, css }
-import ./helpers {
+import ../helpers {
   Input, chosen_in, color_at, drag, is_blue, is_pink, is_teaching, is_white, ledger, let_pass, lift,
   look, move_to, open_page, pick, put_down, slide,
 }
-import ./settings { Tool }
+import ../settings { Tool }
 
 with test_tabs
 
