@@ -3,6 +3,7 @@ import widgets/dialog
 import widgets/tooltips { Tooltips }
 import ./state/easel
 import ./state/moment
+import ./state/teaching
 import ./survey { Accounts }
 import ./tries { Tries }
 import ./views/comparison { Comparison }
@@ -61,7 +62,7 @@ view Page() {
 
 view Caption() {
   <p class="caption" role="status">
-    if easel.cue is some(cue) {
+    if teaching.cue is some(cue) {
       {cue.caption}
       <small>"This is a lesson. Touch the sheet to take the brush."</small>
     } else if easel.work == :lost {

@@ -7,14 +7,14 @@ import shading { Vec2, vec2 }
 import widgets/dialog
 import ../hand { Follower, Hand }
 import ../layout { Paper, place_of, reaches_sheet, sheet_size }
-import ../lessons/script { Cue }
-import ../lessons/teacher { Lesson, Teacher }
+import ../lessons/teacher { Lesson }
+import ./choices
 import ./moment
-import ../physics/painting { Conditions }
+import ./teaching
 import ../physics/units { steps_per_second }
 import ../picture/scene
 import ../picture/surface { Surface }
-import ../settings { Choice, Settings }
+import ../settings { Settings }
 import ../snapshot { Snapshot }
 import ../survey { Reading, Survey }
 import ../world { World }
@@ -29,29 +29,13 @@ pub var reading: Reading? = none
 var follower = Follower()
 var aim = sheet_size / 2
 var next_survey = 0.0
-var chosen = Settings {}
 
-// What the tool is working with. That's what has been chosen, except while a tap is being finished.
-var in_use = Settings {}
-pub var is_mixing = false
-var wants_dip = false
-var wants_peel = false
-
-// The address can choose both of these, as in "?paper=scrap&lesson=none".
+// The address can choose the paper, as in "?paper=scrap".
 pub var paper = Paper.from_name(router.query("paper") else "") else Paper.full
-pub var lesson = Lesson.from_name(router.query("lesson") else Lesson.all[0].name)
 var sheets_used = 0
 
 // There's no world while there's no GPU.
 pub var world: World? = none
-var teacher: Teacher? = none
-
-// What the teacher is doing, while there's a lesson.
-pub var cue: Cue? = none
-pub live settings = @cue?.settings else @chosen
-
-// A lesson hides the person's choices, so no tilt or dryer may wait there to come back unasked.
-tested claim @lesson is none or @chosen.conditions == Conditions {}
 
 // The person's own work. There's none until they put a tool down on the sheet, or keep a moment.
 pub type Work = unstarted | on_the_sheet | lost | lost_with_tries
@@ -86,8 +70,9 @@ pub action new_sheet(next_paper: Paper, next_lesson: Lesson?) {
 }
 
 fn replace_sheet(next_paper: Paper, next_lesson: Lesson?) {
-  (@paper, @lesson, @cue, @work) = (next_paper, next_lesson, none, :unstarted)
-  if next_lesson is not none { @chosen.conditions = Conditions {} }
+  (@paper, @work) = (next_paper, :unstarted)
+  teaching.line_up(next_lesson)
+  if next_lesson is not none { choices.drop_tilt_and_dryer() }
   @is_paused = false
   @sheets_used += 1
   moment.forget()
@@ -99,24 +84,6 @@ task ask_before_leaving {
   await router.ask_before_leaving("Leave your painting? It isn't saved.")
 }
 
-// The teacher steps aside as soon as the person does anything, and leaves them the sheet.
-fn take_over() { (@lesson, @cue) = (none, none) }
-
-pub fn choose(choice: Choice) {
-  // The controls have been showing the teacher's choices, so those are what this one changes.
-  @chosen = @settings
-  @chosen.apply(choice)
-  if choice.reloads_brush() { @wants_dip = true }
-  take_over()
-}
-
-pub fn set_mixing(is_mixing: Bool) { @is_mixing = is_mixing }
-
-pub fn peel_masks() {
-  @wants_peel = true
-  take_over()
-}
-
 pub fn toggle_pause() {
   @is_paused = not @is_paused
   if @is_paused { end_stroke() }
@@ -126,23 +93,25 @@ pub fn toggle_pause() {
 pub fn end_stroke() {
   @follower.lift()
   @strokes_ended += 1
-  if @teacher is none and edit @world is some(present) { present.lift_hand() }
+  if not teaching.has_the_brush() and edit @world is some(present) { present.lift_hand() }
 }
 
 // A stroke that's under way ends first, and whatever has been chosen takes effect.
 pub fn take_snapshot() -> Snapshot {
   end_stroke()
-  catch_up()
-  Snapshot { world: @world else panic("There's no sheet."), chosen: @chosen, is_mixing: @is_mixing }
+  edit present = @world else panic("There's no sheet.")
+  choices.catch_up(edit present)
+  Snapshot { world: present, chosen: choices.chosen, is_mixing: choices.is_mixing }
 }
 
 pub fn restore(take kept: Snapshot) {
-  Snapshot { world: restored, chosen: choices, is_mixing: mixes } = take kept
+  Snapshot { world: restored, chosen, is_mixing } = take kept
   hand = @world?.hand
-  (@world, @chosen, @is_mixing) = (restored, choices, mixes)
+  @world = restored
+  choices.restore(chosen, is_mixing)
 
   // The tool stays where the person is holding it.
-  if edit @world is some(present) { present.place_hand(@chosen, hand) }
+  if edit @world is some(present) { present.place_hand(choices.chosen, hand) }
 
   // A reading that's on its way is of the try that was just left.
   update_gauges.stop()
@@ -151,8 +120,8 @@ pub fn restore(take kept: Snapshot) {
 
 // In a lesson the controls show the teacher's choices, so those are what the person is left with.
 pub fn begin_first_try() {
-  (@chosen, @work) = (@settings, :on_the_sheet)
-  take_over()
+  choices.adopt_shown()
+  @work = :on_the_sheet
   if edit @world is some(present) { present.start_clock() }
 }
 
@@ -163,7 +132,7 @@ pub fn draw_map_on(canvas: HTMLCanvasElement) { @map_screen = canvas }
 pub fn show_dampness(shows: Bool) { @shows_dampness = shows }
 
 pub fn point(event: PointerEvent, is_down: Bool) {
-  if is_down { take_over() }
+  if is_down { teaching.interrupt() }
   @aim = place_of(vec2(F32(event.x), F32(event.y)), vec2(F32(event.width), F32(event.height)))
   pressure = if event.pen { 0.2 + F32(event.pressure) } else { 1 }
   guide(Hand { at: @aim, pressure: if is_down { pressure } else { 0 } })
@@ -171,7 +140,7 @@ pub fn point(event: PointerEvent, is_down: Bool) {
 
 // The keys move the tool on from wherever they or the pointer left it.
 pub fn nudge(offset: Vec2, is_down: Bool) {
-  take_over()
+  teaching.interrupt()
   @aim = (@aim + offset).max(Vec2.zero()).min(sheet_size)
   guide(Hand { at: @aim, pressure: if is_down { 1 } else { 0 } })
 }
@@ -182,7 +151,7 @@ pub fn cut_tap_short() { @follower.cut_short() }
 fn guide(goal: Hand) {
   if not @takes_strokes { return }
   @follower.point(goal)
-  notice_touch(none, goal, @chosen)
+  notice_touch(none, goal, choices.chosen)
 }
 
 // A touch counts as soon as it's made. It's looked for at each step too, since the tool trails the
@@ -250,13 +219,13 @@ task play {
 
 fn tape_down_sheet() {
   var fresh = World.new(@paper)
-  @teacher = @lesson.map(it => Teacher.begin(it, edit fresh))
+  teaching.begin_on(edit fresh)
   @world = fresh
+  choices.begin_sheet()
 
   // Whatever is still waiting for a step was meant for the last sheet.
-  (@follower, @wants_peel, @wants_dip) = (Follower(), false, @teacher is none)
+  @follower = Follower()
   @next_survey = 0
-  follow_lesson()
 }
 
 action update_gauges(survey: Survey) {
@@ -270,57 +239,42 @@ fn draw(world: World, surface: Surface, canvas: HTMLCanvasElement, map: HTMLCanv
   graphics.resize_to_display(canvas)
   graphics.resize_to_display(map)
   surface.refresh(world.painting.studio)
-  scene.draw(canvas, world, surface, @settings, @shows_dampness)
+  scene.draw(canvas, world, surface, choices.shown, @shows_dampness)
   scene.draw_map(map, surface)
 }
 
-// Does what the controls have asked for since the last step.
-fn catch_up() {
-  edit present = @world else return
-
-  // The teacher may have been stopped in mid-stroke. The person mustn't go on from there, or with
-  // that paint.
-  if @lesson is none and @teacher.take() is not none {
-    present.place_hand(@chosen, none)
-    @wants_dip = true
-  }
-
-  if replace(edit @wants_dip, false) { present.dip(@chosen) }
-  if replace(edit @wants_peel, false) { present.peel_masks() }
-}
-
 fn step() {
-  // A choice that's made just after a tap is no part of it.
-  if not (@follower.owes_a_tap() and @world?.hand?.is_down() == true) {
-    catch_up()
-    @in_use = @chosen
-  }
-
-  if not @is_paused { follow_lesson() }
+  if not @is_paused and teaching.lesson_to_follow() is some(next) { new_sheet(@paper, next) }
 
   edit present = @world else return
-  own_hand = @follower.step()
-  if @teacher is none and own_hand is some(hand) { notice_touch(present.hand, hand, @in_use) }
-
-  // The person's tool still follows the pointer. Had it reached the sheet, time would have resumed.
-  if @is_paused or moment.is_comparing {
-    if @teacher is none { present.place_hand(@in_use, own_hand) }
-    return
-  }
-
-  if edit @teacher is some(teacher) {
-    teacher.act(edit present)
+  if teaching.lesson is none {
+    step_for_person(edit present)
   } else {
-    present.move_hand(@in_use, own_hand)
+    step_for_teacher(edit present)
   }
-
-  present.pass_time(@settings.conditions)
 }
 
-fn follow_lesson() {
-  if @teacher is some(teacher) and teacher.cue() is some(next) {
-    if @cue != next { @cue = next }
-  } else if @teacher?.lesson is some(finished) {
-    new_sheet(@paper, finished.following())
+fn step_for_person(edit world: World) {
+  // A choice that's made just after a tap is no part of it.
+  is_finishing_a_tap = @follower.owes_a_tap() and world.hand?.is_down() == true
+  if not is_finishing_a_tap { choices.catch_up(edit world) }
+
+  hand = @follower.step()
+  if hand is some(now) { notice_touch(world.hand, now, choices.in_use) }
+
+  // The tool still follows the pointer. Had it reached the sheet, the pause would have ended.
+  if @is_paused or moment.is_comparing {
+    world.place_hand(choices.in_use, hand)
+  } else {
+    world.move_hand(choices.in_use, hand)
+    world.pass_time(choices.chosen.conditions)
   }
+}
+
+fn step_for_teacher(edit world: World) {
+  // The person's tool keeps up with the pointer unseen, to be there when they take over.
+  _ = @follower.step()
+  if @is_paused { return }
+  teaching.act(edit world)
+  world.pass_time(choices.shown.conditions)
 }

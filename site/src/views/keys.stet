@@ -1,5 +1,6 @@
 // Keyboard shortcuts, since a wash won't wait while the painter hunts for a button.
 import widgets/shortcuts { Command, Listener, Sheet }
+import ../state/choices
 import ../state/easel
 import ../state/moment
 import ../physics/brush { dripping }
@@ -25,13 +26,13 @@ pub fn press(event: KeyEvent) {
   shortcut = @listener.press(event, commands) else return
   if event.repeat { return }
   match shortcut {
-    :brush => easel.choose(:tool(:brush))
-    :tissue => easel.choose(:tool(:tissue))
+    :brush => choices.choose(:tool(:brush))
+    :tissue => choices.choose(:tool(:tissue))
     :drop => {
-      easel.choose(:clean_water)
-      easel.choose(:wetness(dripping))
+      choices.choose(:clean_water)
+      choices.choose(:wetness(dripping))
     }
-    :dryer => easel.choose(:dryer(not easel.settings.conditions.has_dryer))
+    :dryer => choices.choose(:dryer(not choices.shown.conditions.has_dryer))
     :dampness => easel.show_dampness(not easel.shows_dampness)
     :keep => moment.keep()
     :go_back => moment.go_back()

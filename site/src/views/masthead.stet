@@ -2,6 +2,7 @@
 import icons { Icon }
 import widgets/menus { Menu, RadioItem }
 import ../state/easel
+import ../state/teaching
 import ../layout { Paper }
 import ../lessons/teacher { Lesson }
 
@@ -21,7 +22,7 @@ pub view Masthead() {
         view label() { <Icon name={icons.play}/>"Lessons" }
         for lesson in Lesson.all {
           <RadioItem
-            checked={easel.lesson == lesson}
+            checked={teaching.lesson == lesson}
             on.click={easel.new_sheet(easel.paper, lesson)}
           >
             {lesson.title}

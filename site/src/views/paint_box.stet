@@ -1,6 +1,7 @@
 // The controls under the sheet. During a lesson, they show what the teacher has chosen.
 import browser
 import icons { Icon }
+import ../state/choices
 import ../state/easel
 import ../physics/brush { dripping }
 import ../picture/colors { full_color }
@@ -23,9 +24,9 @@ view Tools() {
       for tool in Tool.all {
         <button
           aria-label={tool.label}
-          aria-pressed={easel.settings.tool == tool}
+          aria-pressed={choices.shown.tool == tool}
           data-tip="{tool.label}: {tool.hint}"
-          on.click={easel.choose(:tool(tool))}
+          on.click={choices.choose(:tool(tool))}
         >
           <Icon name={icon_for(tool)}/>{tool.label}
         </button>
@@ -33,7 +34,7 @@ view Tools() {
     </div>
     <div class="segmented" role="group" aria-label="Size">
       for size in BrushSize.all {
-        <button aria-pressed={easel.settings.size == size} on.click={easel.choose(:size(size))}>
+        <button aria-pressed={choices.shown.size == size} on.click={choices.choose(:size(size))}>
           {size.label}
         </button>
       }
@@ -51,7 +52,7 @@ fn icon_for(tool: Tool) -> icons.Drawing {
 }
 
 view Pans() {
-  live parts = easel.settings.paint.parts
+  live parts = choices.shown.paint.parts
 
   <div class="group">
     <div class="pans" role="group" aria-label="Pans">
@@ -61,7 +62,9 @@ view Pans() {
           aria-label={pigment.label}
           aria-pressed={@parts.has(pigment)}
           data-tip="{pigment.label}: {character_of(pigment)}"
-          on.click={easel.choose(if easel.is_mixing { :mix_in(pigment) } else { :pan(pigment) })}
+          on.click={choices.choose(
+            if choices.is_mixing { :mix_in(pigment) } else { :pan(pigment) }
+          )}
         >
           <Swatch color={full_color(pigment)}/>
         </button>
@@ -71,7 +74,7 @@ view Pans() {
         aria-label="Clean water"
         aria-pressed={@parts.is_empty()}
         data-tip="Clean water"
-        on.click={easel.choose(:clean_water)}
+        on.click={choices.choose(:clean_water)}
       >
         <Icon name={icons.droplet}/>
       </button>
@@ -87,8 +90,8 @@ view Pans() {
         <input
           type="checkbox"
           role="switch"
-          checked={easel.is_mixing}
-          on.change={easel.set_mixing(checked)}
+          checked={choices.is_mixing}
+          on.change={choices.set_mixing(checked)}
         />
         "Mix"
       </label>
@@ -121,8 +124,8 @@ const dipping_tip =
   "With this off, the brush keeps what's left in it until you choose a paint or a size"
 
 view Loading() {
-  live water = percent(easel.settings.paint.wetness / dripping)
-  live color = percent(easel.settings.paint.strength)
+  live water = percent(choices.shown.paint.wetness / dripping)
+  live color = percent(choices.shown.paint.strength)
 
   <div class="group loading">
     <Slider
@@ -130,22 +133,22 @@ view Loading() {
       low={0}
       high={100}
       setting={@water}
-      on.slide={easel.choose(:wetness(F32(value) / 100 * dripping))}
+      on.slide={choices.choose(:wetness(F32(value) / 100 * dripping))}
     />
     <Slider
       label="Color"
       low={5}
       high={200}
       setting={@color}
-      on.slide={easel.choose(:strength(F32(value) / 100))}
+      on.slide={choices.choose(:strength(F32(value) / 100))}
     />
     <label data-tip={dipping_tip}>
       <input
         type="checkbox"
         role="switch"
         data-tip={dipping_tip}
-        checked={easel.settings.dips_each_stroke}
-        on.change={easel.choose(:dips_each_stroke(checked))}
+        checked={choices.shown.dips_each_stroke}
+        on.change={choices.choose(:dips_each_stroke(checked))}
       />
       "Dip for each stroke"
     </label>
@@ -192,22 +195,22 @@ view Slider(label: Str, low: Int, high: Int, setting: Int, on.slide: Int) {
 fn percent(fraction: F32) -> Int { (fraction * 100).round().to_int_clamped() }
 
 view Board() {
-  live conditions = easel.settings.conditions
+  live conditions = choices.shown.conditions
 
   <div class="board">
     <TiltPad
       tilt={@conditions.tilt}
       is_covered={easel.is_covered}
-      on.tilt={easel.choose(:tilt(value))}
+      on.tilt={choices.choose(:tilt(value))}
     />
     <div class="group">
       <button
         aria-pressed={@conditions.has_dryer}
-        on.click={easel.choose(:dryer(not @conditions.has_dryer))}
+        on.click={choices.choose(:dryer(not @conditions.has_dryer))}
       >
         <Icon name={icons.wind}/>"Hair dryer"
       </button>
-      <button on.click={easel.peel_masks()}><Icon name={icons.shield_off}/>"Peel mask"</button>
+      <button on.click={choices.peel_masks()}><Icon name={icons.shield_off}/>"Peel mask"</button>
     </div>
   </div>
 }
