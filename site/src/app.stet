@@ -2,7 +2,11 @@
 import widgets/dialog
 import widgets/tooltips { Tooltips }
 import ./state/easel
+import ./state/frames
+import ./state/gauges
 import ./state/moment
+import ./state/ownership
+import ./state/sheets
 import ./state/teaching
 import ./survey { Accounts }
 import ./tries { Tries }
@@ -17,9 +21,13 @@ import ./views/sheet { Sheet }
 import ./views/timing { Timing }
 
 // Nothing on the page replaces the person's own sheet unless they've agreed.
-claim before easel.replace_sheet(_, _) {
-  easel.is_own_sheet returned false or dialog.confirm returned true
+claim before sheets.replace_sheet(_, _) {
+  ownership.is_own_sheet returned false or dialog.confirm returned true
 }
+
+claim never uses ownership.note_new_sheet except [sheets.replace_sheet]
+claim never uses easel.tape_down except [frames.play]
+claim never uses easel.clear except [sheets.lose_sheet]
 
 // Nor is a try lost unless they've agreed, or its sheet has gone.
 claim before moment.make_room(_) { dialog.confirm returned true }
@@ -30,7 +38,7 @@ claim before moment.replace_moment() {
 
 claim never uses Tries.discard except [moment.make_room, moment.discard_as_told]
 claim never uses Tries.new except [moment.replace_moment]
-claim never uses moment.forget except [easel.replace_sheet, easel.lose_sheet]
+claim never uses moment.forget except [sheets.replace_sheet, sheets.lose_sheet]
 
 view Page() {
   <main
@@ -51,7 +59,7 @@ view Page() {
     <PaintBox/>
     <aside>
       <Dampness/>
-      <Ledger accounts={easel.reading?.accounts() else Accounts {}}/>
+      <Ledger accounts={gauges.reading?.accounts() else Accounts {}}/>
       <Keys/>
     </aside>
     if moment.is_comparing { <Comparison/> }
@@ -65,10 +73,10 @@ view Caption() {
     if teaching.cue is some(cue) {
       {cue.caption}
       <small>"This is a lesson. Touch the sheet to take the brush."</small>
-    } else if easel.work == :lost {
+    } else if ownership.work == :lost {
       <strong>"Your painting was lost, because the browser took its GPU away."</strong>
       <small>"That can happen when the computer sleeps."</small>
-    } else if easel.work == :lost_with_tries {
+    } else if ownership.work == :lost_with_tries {
       <strong>
         "Your painting and its tries were lost, because the browser took its GPU away."
       </strong>

@@ -2,13 +2,13 @@
 import browser
 import graphics
 import widgets/dialog
-import ./easel
 import ../picture/scene
 import ../picture/surface { Surface }
 import ../rules/cell { Cell }
 import ../snapshot { Snapshot, next_try }
 import ../tries { Tries, most_set_aside }
 import ../world { World }
+import ./easel
 
 pub var kept: Tries<Snapshot>? = none
 pub var is_comparing = false

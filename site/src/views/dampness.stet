@@ -1,8 +1,9 @@
 // The map of where the sheet is damp, and its key.
 import browser
-import ../state/easel
 import ../physics/stage { Stage, stage_of }
 import ../rules/cell { Cell }
+import ../state/frames
+import ../state/gauges
 import ./paint_box { Swatch }
 
 pub view Dampness() {
@@ -12,7 +13,7 @@ pub view Dampness() {
       id="damp-map"
       role="img"
       aria-label="A map of the sheet, colored by how wet it is"
-      on.mount={easel.draw_map_on(element)}
+      on.mount={frames.draw_map_on(element)}
     ></canvas>
     <ul class="key" id="stages">
       for stage in Stage.all {
@@ -20,12 +21,12 @@ pub view Dampness() {
           <Swatch color={stage.color}/>
           <b>{stage.label}</b>
           <span class="muted">{stage.advice}</span>
-          <span class="number">{easel.reading?.share_at(stage) else ""}</span>
+          <span class="number">{gauges.reading?.share_at(stage) else ""}</span>
         </li>
       }
     </ul>
     <p id="spot">
-      "Under the brush: " <b>{easel.reading.map(seen => describe(seen.spot)) else ""}</b>
+      "Under the brush: " <b>{gauges.reading.map(seen => describe(seen.spot)) else ""}</b>
     </p>
   </section>
 }

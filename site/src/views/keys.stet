@@ -1,9 +1,11 @@
 // Keyboard shortcuts, since a wash won't wait while the painter hunts for a button.
 import widgets/shortcuts { Command, Listener, Sheet }
-import ../state/choices
-import ../state/easel
-import ../state/moment
 import ../physics/brush { dripping }
+import ../state/choices
+import ../state/dialogs
+import ../state/easel
+import ../state/frames
+import ../state/moment
 
 type Shortcut = brush | tissue | drop | dryer | dampness | keep | go_back | compare | pause
 
@@ -22,7 +24,7 @@ const commands: List<Command<Shortcut>> = [
 var listener = Listener()
 
 pub fn press(event: KeyEvent) {
-  if easel.is_covered { return }
+  if dialogs.is_open { return }
   shortcut = @listener.press(event, commands) else return
   if event.repeat { return }
   match shortcut {
@@ -33,7 +35,7 @@ pub fn press(event: KeyEvent) {
       choices.choose(:wetness(dripping))
     }
     :dryer => choices.choose(:dryer(not choices.shown.conditions.has_dryer))
-    :dampness => easel.show_dampness(not easel.shows_dampness)
+    :dampness => frames.show_dampness(not frames.shows_dampness)
     :keep => moment.keep()
     :go_back => moment.go_back()
     :compare => moment.compare()

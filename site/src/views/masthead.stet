@@ -1,10 +1,10 @@
 // The title, and the menus that start again.
 import icons { Icon }
 import widgets/menus { Menu, RadioItem }
-import ../state/easel
-import ../state/teaching
 import ../layout { Paper }
 import ../lessons/teacher { Lesson }
+import ../state/sheets
+import ../state/teaching
 
 pub view Masthead() {
   <header>
@@ -13,7 +13,7 @@ pub view Masthead() {
       <Menu class="primary">
         view label() { <Icon name={icons.file_plus}/>"New sheet" }
         for paper in Paper.all {
-          <RadioItem checked={easel.paper == paper} on.click={easel.new_sheet(paper, none)}>
+          <RadioItem checked={sheets.paper == paper} on.click={sheets.new_sheet(paper, none)}>
             {paper.label}
           </RadioItem>
         }
@@ -23,7 +23,7 @@ pub view Masthead() {
         for lesson in Lesson.all {
           <RadioItem
             checked={teaching.lesson == lesson}
-            on.click={easel.new_sheet(easel.paper, lesson)}
+            on.click={sheets.new_sheet(sheets.paper, lesson)}
           >
             {lesson.title}
           </RadioItem>

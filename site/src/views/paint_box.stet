@@ -1,12 +1,12 @@
 // The controls under the sheet. During a lesson, they show what the teacher has chosen.
 import browser
 import icons { Icon }
-import ../state/choices
-import ../state/easel
 import ../physics/brush { dripping }
 import ../picture/colors { full_color }
 import ../rules/pigment { Pigment }
 import ../settings { BrushSize, Tool }
+import ../state/choices
+import ../state/dialogs
 import ./tilt_pad { TiltPad }
 
 pub view PaintBox() {
@@ -166,7 +166,7 @@ view Slider(label: Str, low: Int, high: Int, setting: Int, on.slide: Int) {
   var hold = Hold.free
 
   task let_go {
-    run while easel.is_covered
+    run while dialogs.is_open
 
     if @hold == :held { @hold = :let_go }
   }
@@ -200,7 +200,7 @@ view Board() {
   <div class="board">
     <TiltPad
       tilt={@conditions.tilt}
-      is_covered={easel.is_covered}
+      is_covered={dialogs.is_open}
       on.tilt={choices.choose(:tilt(value))}
     />
     <div class="group">

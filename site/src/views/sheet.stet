@@ -1,7 +1,10 @@
 // The canvas that the person paints on, with a pointer or with the keys.
 import browser
 import shading { Vec2, vec2 }
+import ../state/aiming
+import ../state/device
 import ../state/easel
+import ../state/frames
 import ./grip { Grip }
 
 // How many points an arrow key moves the tool, without Shift and with it.
@@ -15,22 +18,22 @@ pub view Sheet() {
 
   // A stroke that the page has ended is over, even if the tool is still held afterward.
   task let_go {
-    restart on easel.takes_strokes, easel.strokes_ended
+    restart on aiming.takes_strokes, easel.strokes_ended
 
     (@grip, @is_space_down) = (Grip(), false)
   }
 
   fn press(event: PointerEvent) {
-    if not @is_space_down and @grip.press(event) { easel.point(event, true) }
+    if not @is_space_down and @grip.press(event) { aiming.point(event, true) }
   }
 
   fn follow(event: PointerEvent) {
     is_free = not @grip.is_held() and not @is_space_down
-    if is_free or @grip.is_held_by(event) { easel.point(event, not is_free) }
+    if is_free or @grip.is_held_by(event) { aiming.point(event, not is_free) }
   }
 
   fn release(event: PointerEvent) {
-    if @grip.release(event) { easel.point(event, false) }
+    if @grip.release(event) { aiming.point(event, false) }
   }
 
   fn press_key(event: KeyEvent) {
@@ -39,11 +42,11 @@ pub view Sheet() {
     event.prevent_default()
     if @grip.is_held() { return }
     if event.key == " " and not event.repeat { @is_space_down = true }
-    easel.nudge(heading * if event.shift { fine_stride } else { stride }, @is_space_down)
+    aiming.nudge(heading * if event.shift { fine_stride } else { stride }, @is_space_down)
   }
 
   fn release_space() {
-    if replace(edit @is_space_down, false) { easel.nudge(Vec2.zero(), false) }
+    if replace(edit @is_space_down, false) { aiming.nudge(Vec2.zero(), false) }
   }
 
   fn cancel(event: PointerEvent) {
@@ -61,7 +64,7 @@ pub view Sheet() {
     role="application"
     aria-label="A sheet of watercolor paper, taped to a board. To paint, drag across it, or hold Space and press the arrow keys."
     tabindex="0"
-    on.mount={easel.draw_on(element)}
+    on.mount={frames.draw_on(element)}
     on.pointerdown={press(event)}
     on.pointermove={follow(event)}
     on.pointerup={release(event)}
@@ -70,7 +73,7 @@ pub view Sheet() {
     on.keyup={if event.key == " " { release_space() }}
     on.blur={lose_focus()}
   ></canvas>
-  if easel.has_gpu == false {
+  if device.has_gpu == false {
     <p class="alert warning" role="alert">"This page needs WebGPU."</p>
   }
 }

@@ -1,12 +1,14 @@
 // The controls for practicing timing, which stay beside the sheet in any window.
 import icons { Icon }
+import ../state/device
 import ../state/easel
+import ../state/frames
 import ../state/moment
 
 pub view Timing() {
   <section class="timing" aria-label="Timing">
     <div class="buttons">
-      <button disabled={easel.has_gpu != true} on.click={moment.keep()}>
+      <button disabled={device.has_gpu != true} on.click={moment.keep()}>
         <Icon name={icons.bookmark}/>"Keep this moment"
       </button>
       <button disabled={moment.kept is none} on.click={moment.go_back()}>
@@ -35,8 +37,8 @@ pub view Timing() {
         <input
           type="checkbox"
           role="switch"
-          checked={easel.shows_dampness}
-          on.change={easel.show_dampness(checked)}
+          checked={frames.shows_dampness}
+          on.change={frames.show_dampness(checked)}
         />
         "Show it on the sheet"
       </label>
