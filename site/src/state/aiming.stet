@@ -9,8 +9,6 @@ import ./teaching
 
 var aim = sheet_size / 2
 
-pub live takes_strokes = device.has_gpu == true and not dialogs.is_open
-
 pub fn point(event: PointerEvent, is_down: Bool) {
   if is_down { teaching.interrupt() }
   @aim = place_of(vec2(F32(event.x), F32(event.y)), vec2(F32(event.width), F32(event.height)))
@@ -26,5 +24,6 @@ pub fn nudge(offset: Vec2, is_down: Bool) {
 }
 
 fn guide(pressure: F32) {
-  if @takes_strokes { easel.guide_tool(Hand { at: @aim, pressure }) }
+  takes_strokes = device.has_gpu == true and not dialogs.is_open
+  if takes_strokes { easel.guide_tool(Hand { at: @aim, pressure }) }
 }

@@ -1,25 +1,43 @@
-// Which pointer is dragging something. A second finger, a resting palm or another button is
-// ignored, and so is the rest of a double click that closed a menu or a dialog.
+// What has hold of the sheet, the bead or a slider. Each has a grip, which lets go when a dialog
+// opens.
+import ../state/dialogs
 import ./double_press { is_second_half }
 
-pub type Grip { pointer: Int? = none }
+// What the page has `let_go` is there for the taking, though its last holder may still be down.
+pub type Hold = free | by_pointer(id: Int) | by_key | let_go
 
-pub fn Grip.new() -> Grip { Grip {} }
+pub helper new_grip() {
+  pub var hold = Hold.free
+  pub live is_held = @hold is :by_pointer(_) | :by_key
 
-pub fn Grip.is_held(self) -> Bool { @pointer is not none }
+  // A pointer that has hold goes on being heard, even from behind a dialog.
+  task let_go_for_dialog {
+    run while dialogs.is_open
 
-pub fn Grip.is_held_by(self, event: PointerEvent) -> Bool { @pointer == event.id }
+    let_go()
+  }
 
-// Returns whether this press took hold.
-pub fn Grip.press(edit self, event: PointerEvent) -> Bool {
-  if @is_held() or event.button != 0 or is_second_half(event) { return false }
-  @pointer = event.id
-  true
-}
+  pub fn let_go() {
+    if @is_held { @hold = :let_go }
+  }
 
-// Returns whether this was the pointer that had hold.
-pub fn Grip.release(edit self, event: PointerEvent) -> Bool {
-  if not @is_held_by(event) { return false }
-  @pointer = none
-  true
+  pub fn is_held_by(event: PointerEvent) -> Bool { @hold == :by_pointer(event.id) }
+
+  // Returns whether this press took hold. A second finger, a resting palm or another button
+  // doesn't, and nor does the rest of a double click that closed a menu or a dialog.
+  pub fn press(event: PointerEvent) -> Bool {
+    if @is_held or event.button != 0 or is_second_half(event) { return false }
+    @hold = :by_pointer(event.id)
+    true
+  }
+
+  // Returns whether this was the pointer that had hold.
+  pub fn release(event: PointerEvent) -> Bool {
+    if not is_held_by(event) { return false }
+    @hold = :free
+    true
+  }
+
+  // For a key, or for a control where the browser decides what has hold.
+  pub fn set(hold: Hold) { @hold = hold }
 }

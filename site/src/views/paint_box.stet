@@ -1,12 +1,11 @@
 // The controls under the sheet. During a lesson, they show what the teacher has chosen.
-import browser
 import icons { Icon }
 import ../physics/brush { dripping }
 import ../picture/colors { full_color }
 import ../rules/pigment { Pigment }
 import ../settings { BrushSize, Tool }
 import ../state/choices
-import ../state/dialogs
+import ./slider { Slider }
 import ./tilt_pad { TiltPad }
 
 pub view PaintBox() {
@@ -155,54 +154,13 @@ view Loading() {
   </div>
 }
 
-const slider_keys: List<Text> = [
-  "ArrowLeft", "ArrowRight", "ArrowUp", "ArrowDown", "PageUp", "PageDown", "Home", "End",
-]
-
-type Hold = free | held | let_go
-
-// The browser goes on dragging a slider from behind a dialog, so the thumb is put back instead.
-view Slider(label: Str, low: Int, high: Int, setting: Int, on.slide: Int) {
-  var hold = Hold.free
-
-  task let_go {
-    run while dialogs.is_open
-
-    if @hold == :held { @hold = :let_go }
-  }
-
-  fn put_back(handle: EventHandle) {
-    if browser.event_of(handle)?.target?.as<HTMLInputElement>() is some(slider) {
-      slider.value = "{setting}"
-    }
-  }
-
-  <label>
-    {label}
-    <input
-      type="range"
-      min={low}
-      max={high}
-      value={setting}
-      on.pointerdown={@hold = :held}
-      on.pointerup={@hold = :free}
-      on.keydown={if slider_keys.has(event.key) { @hold = :held }}
-      on.input={if @hold == :let_go { put_back(event.handle) } else { on.slide(value) }}
-    />
-  </label>
-}
-
 fn percent(fraction: F32) -> Int { (fraction * 100).round().to_int_clamped() }
 
 view Board() {
   live conditions = choices.shown.conditions
 
   <div class="board">
-    <TiltPad
-      tilt={@conditions.tilt}
-      is_covered={dialogs.is_open}
-      on.tilt={choices.choose(:tilt(value))}
-    />
+    <TiltPad tilt={@conditions.tilt} on.tilt={choices.choose(:tilt(value))}/>
     <div class="group">
       <button
         aria-pressed={@conditions.has_dryer}

@@ -5,31 +5,30 @@ import ../state/aiming
 import ../state/device
 import ../state/easel
 import ../state/frames
-import ./grip { Grip }
+import ./grip { new_grip }
 
 // How many points an arrow key moves the tool, without Shift and with it.
 const stride = 10
 const fine_stride = 2
 
 pub view Sheet() {
-  // Whichever of these has the tool down keeps it, and the other is ignored.
-  var grip = Grip()
-  var is_space_down = false
+  // Whichever of a pointer and Space has the tool down keeps it, and the other is ignored.
+  live grip = new_grip()
+  live is_space_down = @grip.hold == :by_key
 
-  // A stroke that the page has ended is over, even if the tool is still held afterward.
-  task let_go {
-    restart on aiming.takes_strokes, easel.strokes_ended
+  // A stroke can also be ended with no dialog, as by a pause, or by the GPU's going or coming.
+  task let_go_of_ended_stroke {
+    restart on easel.strokes_ended, device.has_gpu == true
 
-    (@grip, @is_space_down) = (Grip(), false)
+    @grip.let_go()
   }
 
   fn press(event: PointerEvent) {
-    if not @is_space_down and @grip.press(event) { aiming.point(event, true) }
+    if @grip.press(event) { aiming.point(event, true) }
   }
 
   fn follow(event: PointerEvent) {
-    is_free = not @grip.is_held() and not @is_space_down
-    if is_free or @grip.is_held_by(event) { aiming.point(event, not is_free) }
+    if not @grip.is_held or @grip.is_held_by(event) { aiming.point(event, @grip.is_held) }
   }
 
   fn release(event: PointerEvent) {
@@ -40,13 +39,15 @@ pub view Sheet() {
     if event.ctrl or event.alt or event.meta { return }
     heading = heading_for(event.key) else return
     event.prevent_default()
-    if @grip.is_held() { return }
-    if event.key == " " and not event.repeat { @is_space_down = true }
+    if @grip.hold is :by_pointer(_) { return }
+    if event.key == " " and not event.repeat { @grip.set(:by_key) }
     aiming.nudge(heading * if event.shift { fine_stride } else { stride }, @is_space_down)
   }
 
   fn release_space() {
-    if replace(edit @is_space_down, false) { aiming.nudge(Vec2.zero(), false) }
+    if not @is_space_down { return }
+    @grip.set(:free)
+    aiming.nudge(Vec2.zero(), false)
   }
 
   fn cancel(event: PointerEvent) {

@@ -1,6 +1,6 @@
 // A bead in a dish, which is dragged toward the side of the board that should be lowest.
 import shading { Vec2, vec2 }
-import ./grip { Grip }
+import ./grip { new_grip }
 
 const steepest_degrees = 40
 const notches_to_the_rim = 4
@@ -10,15 +10,8 @@ fn nudged(slope: F32, notches: F32) -> F32 {
   ((slope * notches_to_the_rim).round() + notches) / notches_to_the_rim
 }
 
-pub view TiltPad(tilt: Vec2, is_covered: Bool, on.tilt: Vec2) {
-  var grip = Grip()
-
-  // A pointer that has hold goes on being heard, even from behind a dialog.
-  task let_go {
-    run while is_covered
-
-    @grip = Grip()
-  }
+pub view TiltPad(tilt: Vec2, on.tilt: Vec2) {
+  live grip = new_grip()
 
   fn drag(event: PointerEvent) {
     across = vec2(F32(event.x / event.width), F32(event.y / event.height))
