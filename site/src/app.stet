@@ -43,7 +43,7 @@ claim never uses moment.forget except [sheets.replace_sheet, sheets.lose_sheet]
 view Page() {
   <main
     class="light"
-    on.pointerdown={double_press.note_press(event)}
+    on.pointerdown={double_press.judge_press(event)}
     on.pointerup={double_press.note_release(event)}
     on.keydown={
       double_press.note_key(event)
