@@ -1,5 +1,5 @@
 import shading { sin, vec2 }
-import ./hand { Follower }
+import ./follower { Follower }
 import ./physics/brush { Paint, dripping }
 import ./physics/painting { center_of }
 import ./physics/stage { Stage, stage_of }

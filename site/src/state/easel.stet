@@ -1,5 +1,6 @@
 // The world that's on the board, the person's tool, and what happens to them in a step.
-import ../hand { Follower, Hand }
+import ../follower { Follower }
+import ../hand { Hand }
 import ../layout { Paper, reaches_sheet }
 import ../settings { Settings }
 import ../snapshot { Snapshot }
