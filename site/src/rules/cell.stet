@@ -50,6 +50,13 @@ pub spec fn keeps_stains(before: Cell, after: Cell) -> Bool {
   }
 }
 
+// Whether nothing floats in the cell, if it's dry. A stain that has dried is then fixed in full.
+pub spec fn is_settled_if_dry(cell: Cell) -> Bool {
+  if cell.water() == 0 {
+    every slot in 0..pigment_count { cell.deposits[slot].floating == 0 }
+  }
+}
+
 // Whether the cell is covered as it was, and no water has got under the cover.
 pub spec fn keeps_cover(before: Cell, after: Cell) -> Bool {
   after.cover == before.cover and if before.cover != :bare { after.water() <= before.water() }

@@ -1,7 +1,7 @@
 // What happens inside one cell in one step: water soaks in and evaporates, and pigment settles or
 // lifts.
 import ./amounts { Amount, Share, brim, whole }
-import ./cell { Cell, Deposit, keeps_stains }
+import ./cell { Cell, Deposit, is_settled_if_dry, keeps_stains }
 import ./pigment { Slot, for_each_slot, pigment_count, pigment_in }
 
 // How fast the physics would like those things to happen. The claims hold for any rates at all.
@@ -18,11 +18,7 @@ pub fn dried(cell: Cell, rates: Rates) -> Cell {
   claim keeps_stains(cell, result)
   claim result.cover == cell.cover
   claim result.water() == max(cell.water() - rates.evaporating, 0)
-
-  // Nothing is left floating on dry paper, so a stain that has dried is fixed in full.
-  claim if result.is_dry() {
-    every slot in 0..pigment_count { result.deposits[slot].floating == 0 }
-  }
+  claim is_settled_if_dry(result)
 
   // The surface has to dry before the fibers can.
   from_film = min(rates.evaporating, cell.film)

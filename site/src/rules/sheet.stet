@@ -1,6 +1,6 @@
 // One step of the whole sheet, whose cells are kept in rows from the top.
 import gpu
-import ./cell { Cell, keeps_cover, keeps_stains }
+import ./cell { Cell, is_settled_if_dry, keeps_cover, keeps_stains }
 import ./drying { dried }
 import ./flow { Neighbors, Plan, Site, flowed, is_open }
 import ./pigment { Slot, pigment_count }
@@ -71,13 +71,7 @@ pub fn advance(
   }
 
   claim every k in 0..before.size { keeps_stains(before.items()[k], after.items()[k]) }
-
-  // Nothing is left floating on dry paper.
-  claim every cell in after.items() {
-    if cell.is_dry() {
-      every slot in 0..pigment_count { cell.deposits[slot].floating == 0 }
-    }
-  }
+  claim every cell in after.items() { is_settled_if_dry(cell) }
 
   // A white that the painter has saved can't be spoiled, and a dry painting can't fade.
   claim every k in 0..before.size {

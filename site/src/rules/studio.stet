@@ -4,7 +4,7 @@
 // A type's claim can't read a Buffer. So `new` claims that no pigment is unaccounted for, and each
 // method claims to keep it so. Any method that's added has to claim that too.
 import gpu
-import ./cell { Cell, keeps_cover, keeps_stains }
+import ./cell { Cell, is_settled_if_dry, keeps_cover, keeps_stains }
 import ./flow { Plan }
 import ./kit { Holder, Kit, deal, gather, is_loaded }
 import ./load { Load, plenty, same_capacity }
@@ -73,12 +73,7 @@ pub fn Studio.advance(edit self, plans: gpu.Buffer<Plan>) {
     }
   }
 
-  claim every cell in @cells.items() {
-    if cell.water() == 0 {
-      every slot in 0..pigment_count { cell.deposits[slot].floating == 0 }
-    }
-  }
-
+  claim every cell in @cells.items() { is_settled_if_dry(cell) }
   claim only_evaporates((old @cells).items(), plans.items(), @cells.items())
   claim every k in 0..@cells.size { keeps_cover((old @cells).items()[k], @cells.items()[k]) }
   claim identical(@kit(), (old self).kit())
@@ -87,17 +82,24 @@ pub fn Studio.advance(edit self, plans: gpu.Buffer<Plan>) {
   swap(edit @cells, edit @spare_cells)
 }
 
-pub fn Studio.dip(edit self, wanted: Load) {
-  claim every slot in 0..pigment_count { @unaccounted(slot) == (old self).unaccounted(slot) }
-  claim every slot in 0..pigment_count { @kit().dipped(slot) >= (old self).kit().dipped(slot) }
-  claim identical(@cells.items(), (old @cells).items())
-  claim same_capacity(@kit().tissue, (old self).kit().tissue)
-  claim @kit().brush.water == wanted.water
-  claim every slot in 0..pigment_count {
-    if (old self).unaccounted(slot) == 0 and (old self).has_roomy_tissue() {
-      is_loaded(@kit().brush.pigments[slot], wanted.pigments[slot], @kit().pans[slot])
+// Whether the brush has been brought to the wanted load, and nothing else has happened. No pigment
+// is made, lost or put back in a pan, the sheet is untouched, and the tissue keeps its size.
+pub spec fn is_dip(before: Studio, after: Studio, wanted: Load) -> Bool {
+  (was, now) = (before.kit(), after.kit())
+  identical(after.cells.items(), before.cells.items())
+    and same_capacity(now.tissue, was.tissue)
+    and now.brush.water == wanted.water
+    and every slot in 0..pigment_count {
+      after.unaccounted(slot) == before.unaccounted(slot)
+        and now.dipped(slot) >= was.dipped(slot)
+        and if before.unaccounted(slot) == 0 and before.has_roomy_tissue() {
+          is_loaded(now.brush.pigments[slot], wanted.pigments[slot], now.pans[slot])
+        }
     }
-  }
+}
+
+pub fn Studio.dip(edit self, wanted: Load) {
+  claim is_dip(old self, self, wanted)
 
   @kits.each((_, edit kit) => { kit = kit.after_dip(wanted) })
 }
@@ -105,16 +107,7 @@ pub fn Studio.dip(edit self, wanted: Load) {
 // Brings the brush to just what another studio's holds. This is a dip, since a brush that was
 // simply swapped in would leave the pans and the tissue out of step with it.
 pub fn Studio.dip_to_match(edit self, other: Studio) {
-  claim every slot in 0..pigment_count { @unaccounted(slot) == (old self).unaccounted(slot) }
-  claim every slot in 0..pigment_count { @kit().dipped(slot) >= (old self).kit().dipped(slot) }
-  claim identical(@cells.items(), (old @cells).items())
-  claim same_capacity(@kit().tissue, (old self).kit().tissue)
-  claim @kit().brush.water == other.kit().brush.water
-  claim every slot in 0..pigment_count {
-    if (old self).unaccounted(slot) == 0 and (old self).has_roomy_tissue() {
-      is_loaded(@kit().brush.pigments[slot], other.kit().brush.pigments[slot], @kit().pans[slot])
-    }
-  }
+  claim is_dip(old self, self, other.kit().brush)
 
   @kits.each((_, edit kit) => { kit = kit.after_dip(other.kit().brush) })
 }

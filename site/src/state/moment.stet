@@ -16,6 +16,7 @@ pub var keeps_brush = false
 var screens = Map<Int, HTMLCanvasElement>()
 pub live has_question = keep.running or go_back.running
 
+// app.stet's claims name this and `replace_moment`, so neither can be written out in `keep`.
 fn has_tries_aside() -> Bool { @kept is some(all) and all.aside.size > 0 }
 
 pub action keep() {
@@ -63,7 +64,12 @@ fn try_in_the_way() -> Int? {
   if all.is_full() { all.aside.keys().min() } else { none }
 }
 
+// These two do the same, but have to stay apart, since app.stet's claims tell them by name. Only
+// they may discard a try, and `make_room` only after a yes.
 fn make_room(oldest: Int) { discard(oldest) }
+
+// The person has pressed this try's own Discard button, so there's nothing to ask.
+pub fn discard_as_told(number: Int) { discard(number) }
 
 fn discard(number: Int) {
   if edit @kept is some(all) { all.discard(number) }
@@ -105,9 +111,6 @@ pub fn carry_on(number: Int) {
   stop_comparing()
   if edit @kept is some(all) { easel.restore(all.carry_on(number, easel.take_snapshot())) }
 }
-
-// The person has pressed this try's own Discard button, so there's nothing to ask.
-pub fn discard_as_told(number: Int) { discard(number) }
 
 // This is none for a try that has gone.
 fn look_at<T: Owned>(number: Int, see: fn(World) -> T) -> T? {

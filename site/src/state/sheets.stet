@@ -36,6 +36,7 @@ pub action new_sheet(next_paper: Paper, next_lesson: Lesson?) {
   replace_sheet(next_paper, next_lesson)
 }
 
+// app.stet claims when this may be called, so it has to stay apart from `new_sheet`.
 fn replace_sheet(next_paper: Paper, next_lesson: Lesson?) {
   @paper = next_paper
   @times_replaced += 1
