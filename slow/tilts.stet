@@ -2,7 +2,7 @@
 import shading { vec2 }
 import ../site/src/hand { Hand }
 import ../site/src/physics/brush { Paint, dripping }
-import ../site/src/physics/painting { Conditions }
+import ../site/src/physics/painting { Conditions, steepest_degrees }
 import ../site/src/physics/units { steps_per_second }
 import ../site/src/rules/pigment { Pigment }
 import ../site/src/settings { Settings }
@@ -65,7 +65,7 @@ fn second_of_escape(figure: Figure) -> Int? {
   laid = copy world.painting.studio.cells.items()
   for second in 1..=longest_seconds {
     for _ in 0..steps_per_second {
-      world.pass_time(Conditions { tilt: vec2(0, figure.degrees / 40) })
+      world.pass_time(Conditions { tilt: vec2(0, figure.degrees / steepest_degrees) })
     }
 
     for k, cell in world.painting.studio.cells.items() {

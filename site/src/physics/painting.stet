@@ -18,6 +18,8 @@ import ./tools
 // `tilt` points downhill, and is 1.0 long when the board is at its steepest.
 pub data Conditions { tilt: Vec2 = Vec2.zero(), has_dryer: Bool = false }
 
+pub const steepest_degrees = 40
+
 // At the steepest tilt, each cell is lower than the last by this depth of water.
 const steepest_drop = 0.22
 

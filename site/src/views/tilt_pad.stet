@@ -1,8 +1,8 @@
 // A bead in a dish, which is dragged toward the side of the board that should be lowest.
 import shading { Vec2, vec2 }
+import ../physics/painting { steepest_degrees }
 import ./grip { new_grip }
 
-const steepest_degrees = 40
 const notches_to_the_rim = 4
 
 // A key goes from notch to notch, so it can't step over level, wherever the bead began.
