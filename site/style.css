@@ -157,7 +157,7 @@ dialog.comparison {
   .damp-switch, .timing label { line-height: 1.1; }
 }
 
-/* A small laptop keeps the paint box to one row. */
+/* A small laptop has a tighter paint box. That fits one row at 1050 pixels, and takes two at 1024. */
 
 @media (861px <= width <= 1220px) {
   .paint-box, .board { column-gap: 8px; }

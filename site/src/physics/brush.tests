@@ -1,5 +1,5 @@
 import shading { vec2 }
-import ./helpers { color_in_ring, leave_until, mean, middle, pour, scrap, water_in_ring }
+import ./helpers { color_in_ring, leave_until, mean, middle, pour, small_square, water_in_ring }
 import ./painting { Conditions, Painting }
 import ./units { strength }
 
@@ -10,7 +10,7 @@ fn press(edit sheet: Painting, steps: Int) {
 fn brush_wetness(sheet: Painting) -> F32 { wetness_of(sheet.studio.kit().brush, sheet.coverage) }
 
 test "the same brush wets dry paper, and drinks from a puddle" {
-  var dry = scrap(), puddle = scrap()
+  var dry = small_square(), puddle = small_square()
   dry.dip(Paint { wetness: 1 }, 2000)
   press(edit dry, 30)
   expect water_in_ring(dry, 0, 5) > 0.7 and brush_wetness(dry) < 0.95
@@ -32,7 +32,7 @@ test "a load is shared among its parts, and cut down to what the brush can hold"
 }
 
 test "a small brush in a deep, thick puddle fills up, and then takes no more" {
-  var sheet = scrap()
+  var sheet = small_square()
   pour(edit sheet, 20, 20, :rose, 30)
   sheet.dip(Paint { wetness: 0 }, 100)
   press(edit sheet, 60)
@@ -42,7 +42,7 @@ test "a small brush in a deep, thick puddle fills up, and then takes no more" {
 
 test "a wet brush scrubs up dry paint, and a dry one can't" {
   set_time_limit(3m)
-  var sheet = scrap()
+  var sheet = small_square()
   pour(edit sheet, 20, 0.3, :sienna, 1)
   _ = leave_until(edit sheet, cell => cell.is_dry(), Conditions { has_dryer: true })
   dried = color_in_ring(sheet, :sienna, 0, 5)
@@ -77,7 +77,7 @@ fn gaps_near(sheet: Painting, x: F32) -> F32 {
 }
 
 test "a stroke can run off the sheet, or miss it" (x: i16, y: i16) {
-  var sheet = scrap()
+  var sheet = small_square()
   sheet.dip(Paint { wetness: 1 }, 2000)
   sheet.stroke(Mark { from: vec2(F32(y), F32(x)), to: vec2(F32(x), F32(y)), radius: 8 })
   expect sheet.studio.cells.items().all(cell => cell.is_dry() or not cell.is_masked())

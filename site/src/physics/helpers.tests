@@ -9,7 +9,8 @@ import ./units { depth, pigment_units, steps_per_second, strength, water_units }
 const side = 48
 pub const middle = vec2(24, 24)
 
-pub fn scrap() -> Painting { Painting.new(side, side, 1) }
+// A sheet that is quicker to step than any of the papers.
+pub fn small_square() -> Painting { Painting.new(side, side, 1) }
 
 // Lays a perfectly even disk of paint, which no real brush could.
 pub fn pour(edit sheet: Painting, radius: F32, deep: F32, pigment: Pigment, strong: F32) {

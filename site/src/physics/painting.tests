@@ -1,9 +1,11 @@
 import ../rules/pigment { Pigment }
-import ./helpers { color_in_ring, leave, leave_until, mean, middle, pour, scrap, water_in_ring }
+import ./helpers {
+  color_in_ring, leave, leave_until, mean, middle, pour, small_square, water_in_ring,
+}
 import ./units { depth, strength }
 
 fn wash(pigment: Pigment, radius: F32 = 20, deep: F32 = 1.2) -> Painting {
-  var sheet = scrap()
+  var sheet = small_square()
   pour(edit sheet, radius, deep, pigment, 0.5)
   sheet
 }
@@ -67,7 +69,7 @@ test "a puddle holds on a level board, and drips on a steep one" {
 // The claims let water wet any dry paper, and a thin line between two puddles resists it least.
 test "on a level board, one dry cell keeps two dripping washes apart until they've dried" {
   set_time_limit(3m)
-  var sheet = scrap()
+  var sheet = small_square()
   sheet.mask(Mark { from: vec2(24.5, 0), to: vec2(each(24.5, 40), 48), radius: 0.55 })
   line = sheet.studio.cells.items().map(cell => cell.cover == :masking_fluid)
   pour(edit sheet, 99, brush.dripping, :rose, 1)

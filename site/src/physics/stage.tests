@@ -1,9 +1,9 @@
 import ../rules/pigment { Pigment }
-import ./helpers { color_in_ring, leave, leave_until, pour, scrap }
+import ./helpers { color_in_ring, leave, leave_until, pour, small_square }
 import ./painting { Conditions, Painting }
 
 fn wash(pigment: Pigment) -> Painting {
-  var sheet = scrap()
+  var sheet = small_square()
   pour(edit sheet, 99, 0.8, pigment, 0.5)
   sheet
 }

@@ -1,7 +1,9 @@
 import ../rules/load { Tank }
 import ../rules/pigment { Pigment, pigment_count }
 import ./brush { Paint }
-import ./helpers { color_in_ring, leave, leave_until, mean, middle, pour, scrap, water_in_ring }
+import ./helpers {
+  color_in_ring, leave, leave_until, mean, middle, pour, small_square, water_in_ring,
+}
 import ./painting { Conditions, Painting }
 
 const spot = Mark { from: middle, to: middle, radius: 14 }
@@ -11,7 +13,7 @@ fn blot(edit sheet: Painting) {
 }
 
 test "a tissue takes up a fresh wash, even of a stain" {
-  var sheet = scrap()
+  var sheet = small_square()
   pour(edit sheet, 20, 1, :rose, 1)
   blot(edit sheet)
   expect color_in_ring(sheet, :rose, 0, 4) < 0.1 and water_in_ring(sheet, 0, 4) < 0.1
@@ -22,7 +24,7 @@ test "a tissue takes up a fresh wash, even of a stain" {
 test "once it's dry nothing lifts, and rewetting lifts just the pigments that don't stain" {
   set_time_limit(3m)
   pigment = each(Pigment.all)
-  var sheet = scrap()
+  var sheet = small_square()
   pour(edit sheet, 20, 0.3, pigment, 1)
   _ = leave_until(edit sheet, cell => cell.is_dry(), Conditions { has_dryer: true })
   dried = color_in_ring(sheet, pigment, 0, 4)
@@ -37,7 +39,7 @@ test "once it's dry nothing lifts, and rewetting lifts just the pigments that do
 }
 
 test "a wash goes round masking fluid, and the paper under it stays white" {
-  var sheet = scrap()
+  var sheet = small_square()
   sheet.mask(Mark { ..spot, radius: 6 })
   pour(edit sheet, 20, 3, :rose, 1)
   leave(edit sheet, 2, Conditions { tilt: vec2(0, 1) })
@@ -46,7 +48,7 @@ test "a wash goes round masking fluid, and the paper under it stays white" {
 }
 
 test "spatter lands in scattered drops, which differ from flick to flick" {
-  var sheet = scrap(), covered = List<F32>()
+  var sheet = small_square(), covered = List<F32>()
   sheet.dip(Paint { parts: [:rose], strength: 1, wetness: 2 }, 2000)
   for flick in 0..12 {
     sheet.spatter(Mark { ..spot, radius: 20 }, u32(flick))
@@ -67,7 +69,7 @@ test "whatever is left on the brush, spatter colors a cell only if it wets it to
   flick: u32,
   is_on_a_wash: Bool,
 ) {
-  var sheet = scrap()
+  var sheet = small_square()
   if is_on_a_wash { pour(edit sheet, 99, 1, :sienna, 1) }
   sheet.dip(Paint { wetness: 0 }, coverage / 20 + 1)
   sheet.studio.dip(Load {
