@@ -1,6 +1,7 @@
 import test_tabs { BrowserTab, TestColor, becomes_true, css, open_tab, wait }
 import ./helpers {
-  color_at, drag, is_blue, is_pink, is_white, let_pass, look, move_to, open_page, pixel_for,
+  color_at, drag, gauges_at_once, is_blue, is_pink, is_white, let_pass, look, move_to, open_page,
+  pixel_for,
 }
 
 with test_tabs
@@ -153,7 +154,7 @@ test "the map follows a puddle from flooded to dry" {
   let_pass(tab, 400ms)
   look(tab)
   expect tab.texts(css("#spot")) == ["Under the brush: flooded paper"]
-  expect tab.texts(css("#stages .number"))[5] == "96%"
+  expect gauges_at_once(tab).shares.dry == "96%"
   expect is_blue(tab.color_at(css("#damp-map"), 60, 40))
   expect is_white(tab.color_at(css("#damp-map"), 60, 120))
 
@@ -207,8 +208,7 @@ test "the ledger follows one load from the pan to the brush, the sheet and the t
   let_pass(tab, 400ms)
   [brush, sheet, "0.000 mg"] = tab.texts(css("#ledger .number")) else panic("the tissue has some")
   expect [brush, sheet].map(to_a_tenth) == ["0.7", "0.7"]
-  water =
-    tab.texts(css("#brush-water .number"))[0].replace("%", "").to_int() else panic("no number")
+  water = gauges_at_once(tab).brush_water.replace("%", "").to_int() else panic("no number")
 
   // The hairs stir some color back up as they go, but no water, so that runs out a little sooner.
   expect 40 < water < 50

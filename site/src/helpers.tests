@@ -84,16 +84,6 @@ pub fn chosen_in(tab: BrowserTab, menu: Str) -> List<Text> {
   marked
 }
 
-pub fn ledger(tab: BrowserTab) -> List<Text> {
-  let_pass(tab, 400ms)
-  tab.texts(css("#ledger .number"))
-}
-
-// The exact count of the pigment there.
-pub fn on_the_sheet(tab: BrowserTab) -> Text {
-  tab.value(css("progress[aria-label='On the sheet']"))
-}
-
 pub fn is_teaching(tab: BrowserTab) -> Bool { tab.has_text(css(".caption"), "This is a lesson") }
 
 pub type Input = mouse | finger | keyboard
@@ -138,12 +128,6 @@ pub fn lift(tab: BrowserTab, input: Input) {
 
 pub fn is_paused(tab: BrowserTab) -> Bool { tab.attribute("Pause", "aria-pressed") == "true" }
 
-// The share at each of the six stages, and then the ledger and the brush's water.
-pub fn gauges(tab: BrowserTab) -> List<Text> {
-  let_pass(tab, 400ms)
-  tab.texts(css("aside .number, #balance"))
-}
-
 // The colors at places all over the sheet.
 pub fn picture(tab: BrowserTab) -> List<TestColor> {
   look(tab)
@@ -171,8 +155,6 @@ pub fn paint_box(tab: BrowserTab) -> List<Text> {
   tab.texts(css(".paint-box :is([aria-pressed=true], label:has(:checked)), #recipe, #tilt"))
     + [tab.value("Water"), tab.value("Color"), "{tab.attribute("Brush", "aria-pressed") else ""}"]
 }
-
-pub fn total(tab: BrowserTab) -> Text { tab.texts(css("#balance"))[0] }
 
 pub fn set_four_aside(tab: BrowserTab) {
   tab.press("k")
@@ -221,4 +203,61 @@ pub fn press_at(tab: BrowserTab, place: (F64, F64), by_finger: Bool = false) {
   hold_at(tab, place, by_finger)
   let_pass(tab, 70ms)
   if by_finger { tab.finger_up() } else { tab.pointer_up() }
+}
+
+// ## The gauges
+
+// How much of the sheet is at each stage.
+pub data Shares { flooded: Text, wet: Text, moist: Text, damp: Text, nearly_dry: Text, dry: Text }
+
+pub data LedgerText {
+  brush: Text = "0.000 mg",
+  sheet: Text = "0.000 mg",
+  tissue: Text = "0.000 mg",
+  total: Text,
+}
+
+pub data Gauges { shares: Shares, ledger: LedgerText, brush_water: Text }
+
+// The gauges lag behind the sheet, and this is long enough for them to catch up.
+const gauge_lag = 400ms
+
+// The sentence under the ledger.
+pub fn balance(tab: BrowserTab) -> Text { tab.texts(css("#balance"))[0] }
+
+// This fails the test if any pigment is lost.
+pub fn gauges_at_once(tab: BrowserTab) -> Gauges {
+  [flooded, wet, moist, damp, nearly_dry, dry, brush, sheet, tissue, sentence, brush_water] =
+    tab.texts(css("aside .number, #balance")) else panic("Those aren't the gauges.")
+  total = sentence.strip_prefix("Of ")?.strip_suffix(" from the pans, none is lost.")
+    else panic("The ledger says: {sentence}")
+  Gauges {
+    shares: Shares { flooded, wet, moist, damp, nearly_dry, dry },
+    ledger: LedgerText { brush, sheet, tissue, total },
+    brush_water,
+  }
+}
+
+pub fn gauges(tab: BrowserTab) -> Gauges {
+  let_pass(tab, gauge_lag)
+  gauges_at_once(tab)
+}
+
+pub fn ledger(tab: BrowserTab) -> LedgerText { gauges(tab).ledger }
+
+// The exact count on the "brush", "sheet" or "tissue". A figure's rounding goes by the other two,
+// so this is read from its bar.
+pub fn units_on(tab: BrowserTab, place: Str) -> Int {
+  tab.value(css("progress[aria-label='On the {place}']")).to_int() else panic("not a count")
+}
+
+// What's under the tool, as in "damp paper".
+pub fn spot(tab: BrowserTab) -> Text {
+  let_pass(tab, gauge_lag)
+  tab.texts(css("#spot b"))[0]
+}
+
+pub fn spot_at(tab: BrowserTab, x: F64, y: F64) -> Text {
+  move_to(tab, x, y)
+  spot(tab)
 }

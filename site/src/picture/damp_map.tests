@@ -1,5 +1,5 @@
 import test_tabs { BrowserTab, TestColor, css }
-import ../helpers { let_pass, look, move_to, open_page, pixel_for }
+import ../helpers { gauges_at_once, let_pass, look, move_to, open_page, pixel_for }
 
 with test_tabs
 
@@ -35,7 +35,7 @@ test "the map shows a speck of water that lies between the middles of its pixels
   tab = open_page(address: "/?lesson=none")
   sprinkle(tab, [(102.5, 102.5)])
   look(tab)
-  expect tab.texts(css("#stages .number")).last() == "99%"
+  expect gauges_at_once(tab).shares.dry == "99%"
   expect is_tinted_near(tab, css("#damp-map"), (41, 41))
 }
 

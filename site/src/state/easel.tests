@@ -1,7 +1,7 @@
 import test_tabs { BrowserTab, becomes_true, css }
 import ../helpers {
-  Input, chosen_in, color_at, drag, is_blue, is_pink, is_teaching, is_white, ledger, let_pass, lift,
-  look, move_to, open_page, pick, put_down, slide,
+  Input, LedgerText, chosen_in, color_at, drag, gauges, gauges_at_once, is_blue, is_pink,
+  is_teaching, is_white, ledger, let_pass, lift, look, move_to, open_page, pick, put_down, slide,
 }
 import ../settings { Tool }
 
@@ -47,9 +47,9 @@ fn interrupt(tab: BrowserTab, interruption: Interruption) {
   }
 }
 
-fn brush_gauges(tab: BrowserTab) -> List<Text> {
-  let_pass(tab, 400ms)
-  [tab.texts(css("#ledger .number"))[0], tab.texts(css("#brush-water .number"))[0]]
+fn brush_gauges(tab: BrowserTab) -> (Text, Text) {
+  seen = gauges(tab)
+  (seen.ledger.brush, seen.brush_water)
 }
 
 test "however the teacher is interrupted, the brush then holds what the paint box shows" {
@@ -108,8 +108,7 @@ test "a new sheet is dry and bare, whatever was being done to the last one" {
 
       let_pass(tab, 1s)
       move_to(tab, 500, 200)
-      let_pass(tab, 400ms)
-      expect tab.texts(css("#stages .number")).last() == "100%"
+      expect gauges(tab).shares.dry == "100%"
       expect tab.texts(css("#spot")) == ["Under the brush: dry paper"]
     }
   }
@@ -118,8 +117,9 @@ test "a new sheet is dry and bare, whatever was being done to the last one" {
 test "an address that names no known paper or lesson gives a bare full sheet" {
   set_time_limit(12m)
   tab = open_page(width: 1360, height: 800, address: "/?paper=napkin&lesson=tulips")
-  expect ledger(tab) == ["10.559 mg", "0.000 mg", "0.000 mg"] and not is_teaching(tab)
-  expect tab.texts(css("#stages .number")).last() == "100%"
+  expect ledger(tab) == LedgerText { brush: "10.559 mg", total: "10.559 mg" }
+    and not is_teaching(tab)
+  expect gauges_at_once(tab).shares.dry == "100%"
   expect chosen_in(tab, "New sheet") == ["Full sheet"] and chosen_in(tab, "Lessons").is_empty()
 }
 
@@ -259,8 +259,7 @@ test "a tool on the board makes the sheet the person's own just when it reaches 
   move_to(tab, -25, -25)
   move_to(tab, 300, -25)
   tab.pointer_up()
-  let_pass(tab, 400ms)
-  expect tab.texts(css("#stages .number")).last() != "100%"
+  expect gauges(tab).shares.dry != "100%"
   expect start_again(tab)
 }
 
@@ -312,7 +311,7 @@ test "while the question is open the sheet dries, and no shortcut reaches it" {
   tab.click("Spatter")
   drag(tab, (100, 100), (250, 100))
   pick(tab, "Lessons", "Poppies")
-  expect tab.texts(css("#stages .number")).last() != "100%"
+  expect gauges_at_once(tab).shares.dry != "100%"
   controls = tab.texts(css("#recipe, [aria-pressed=true], input:checked"))
   for key in ["b", "t", "w", "h", "d"] {
     tab.press(key)
@@ -320,7 +319,7 @@ test "while the question is open the sheet dries, and no shortcut reaches it" {
     expect tab.texts(css("#recipe, [aria-pressed=true], input:checked")) == controls
   }
 
-  expect becomes_true(10s, () => tab.texts(css("#stages .number")).last() == "100%")
+  expect becomes_true(10s, () => gauges_at_once(tab).shares.dry == "100%")
   expect is_asking(tab)
 }
 

@@ -1,8 +1,8 @@
 import test_tabs { BrowserTab, TestColor, css }
 import ../helpers {
-  Input, chosen_in, clock, color_at, drag, gauges, is_blue, is_paused, is_pink, is_teaching,
-  is_white, keep_true_time, ledger, let_pass, lift, look, move_to, open_page, paint_box,
-  set_four_aside, total, pick, picture, put_down, run_until, slide,
+  Gauges, Input, LedgerText, balance, chosen_in, clock, drag, gauges, gauges_at_once, is_paused,
+  is_teaching, keep_true_time, ledger, let_pass, lift, look, move_to, open_page, paint_box, pick,
+  picture, put_down, set_four_aside, slide, spot_at, units_on,
 }
 
 with test_tabs
@@ -34,7 +34,7 @@ test "going back undoes stains, blots, peeling and drying, as often as it's done
   tab.type("Water", "90")
   tab.type("Color", "150")
   for _ in 0..2 { tab.press_in(css(".tilt svg"), "up") }
-  expect test_tabs.becomes_true(20s, () => tab.texts(css("#stages .number")).last() == "100%")
+  expect test_tabs.becomes_true(20s, () => gauges_at_once(tab).shares.dry == "100%")
   expect picture(tab) != as_kept.1
   tab.click("Pause")
   tab.click("Go back")
@@ -55,16 +55,17 @@ test "going back puts pigment back in its pan, and leaves the damp showing" {
   drag(tab, (200, 200), (260, 200))
   tab.press("k")
   as_kept = ledger(tab)
-  expect as_kept[2] == "0.000 mg" and total(tab) == "Of 0.422 mg from the pans, none is lost."
+  expect as_kept.tissue == "0.000 mg" and balance(tab) == "Of 0.422 mg from the pans, none is lost."
 
   tab.click("Viridian")
   tab.press("d")
-  expect ledger(tab)[2] != "0.000 mg" and total(tab) == "Of 0.844 mg from the pans, none is lost."
+  expect ledger(tab).tissue != "0.000 mg"
+    and balance(tab) == "Of 0.844 mg from the pans, none is lost."
 
   tab.press("g")
   let_pass(tab, 70ms)
-  expect tab.texts(css("#ledger .number")) == as_kept
-  expect total(tab) == "Of 0.422 mg from the pans, none is lost."
+  expect gauges_at_once(tab).ledger == as_kept
+  expect balance(tab) == "Of 0.422 mg from the pans, none is lost."
   expect tab.texts(css("#recipe")) == ["Ultramarine: grainy, lifts"]
   expect tab.is_checked("Show it on the sheet")
 }
@@ -77,7 +78,7 @@ test "a choice that's made just before keeping is in the moment, and one just be
   for key in ["w", "k"] { tab.press(key) }
   for label in ["Viridian", "Peel mask", "Go back"] { tab.click(label) }
   move_to(tab, 150, 100)
-  expect ledger(tab) == ["0.000 mg", "0.000 mg", "0.422 mg"]
+  expect ledger(tab) == LedgerText { tissue: "0.422 mg", total: "0.422 mg" }
   expect tab.texts(css("#brush-water .number, #spot b")) == ["masking fluid", "100%"]
 }
 
@@ -216,7 +217,7 @@ fn lay_a_running_wash(tab: BrowserTab) {
 }
 
 // Ends paused, at 8.0 s.
-fn spatter_in_the_third_second(tab: BrowserTab) -> (List<Text>, List<TestColor>) {
+fn spatter_in_the_third_second(tab: BrowserTab) -> (Gauges, List<TestColor>) {
   let_pass(tab, 2s)
   move_to(tab, 300, 160)
   tab.pointer_down()
@@ -268,10 +269,6 @@ test "tries that have gone leave no memory behind" {
 
 // ## Keeping the brush
 
-fn brush_water(tab: BrowserTab) -> Text { gauges(tab)[10] }
-
-fn dry_share(tab: BrowserTab) -> Text { gauges(tab)[5] }
-
 test "a kept brush comes with the paint box, but the tilt, the dryer and the clock go back" {
   set_time_limit(12m)
   tab = open_page()
@@ -284,14 +281,16 @@ test "a kept brush comes with the paint box, but the tilt, the dryer and the clo
   expect tab.texts(css("#tilt")) == ["Tilt 20°"]
 
   // Half a load is a whisker under 50%, and the gauge rounds down.
-  expect brush_water(tab) == "49%"
+  expect gauges(tab).brush_water == "49%"
 
   tab.click("Go back")
   for label in ["Spatter", "Mop", "Clean water"] {
     expect (label, tab.attribute(label, "aria-pressed")) == (label, "true")
   }
 
-  expect tab.value("Water") == "50" and tab.value("Color") == "150" and brush_water(tab) == "49%"
+  expect tab.value("Water") == "50"
+    and tab.value("Color") == "150"
+    and gauges(tab).brush_water == "49%"
   expect tab.is_checked("Mix") and not tab.is_checked("Dip for each stroke")
   expect tab.texts(css("#tilt")) == ["Level"]
   expect tab.attribute("Hair dryer", "aria-pressed") == "false" and clock(tab) == "Try 2 0.0 s"
@@ -302,27 +301,21 @@ test "a kept brush stays worked down, and the moment and each try still have the
   tab = open_page()
   tab.press("w")
   for label in ["Dip for each stroke", "Keep this moment", "Keep my brush"] { tab.click(label) }
-  expect brush_water(tab) == "100%"
+  expect gauges(tab).brush_water == "100%"
   drag(tab, (100, 200), (500, 200))
-  expect brush_water(tab) == "68%"
+  expect gauges(tab).brush_water == "68%"
 
   tab.click("Go back")
-  expect dry_share(tab) == "100%" and brush_water(tab) == "68%"
+  expect gauges(tab).shares.dry == "100%" and gauges(tab).brush_water == "68%"
   drag(tab, (100, 300), (500, 300))
-  expect brush_water(tab) == "46%"
+  expect gauges(tab).brush_water == "46%"
 
   for label in ["Keep my brush", "Go back"] { tab.click(label) }
-  expect brush_water(tab) == "100%"
+  expect gauges(tab).brush_water == "100%"
 
   for label in ["Keep my brush", "Compare", "Carry on with Try 1"] { tab.click(label) }
-  expect brush_water(tab) == "68%" and tab.is_checked("Keep my brush")
+  expect gauges(tab).brush_water == "68%" and tab.is_checked("Keep my brush")
   expect spot_at(tab, 300, 200) != "dry paper" and spot_at(tab, 300, 300) == "dry paper"
-}
-
-fn spot_at(tab: BrowserTab, x: F64, y: F64) -> Text {
-  move_to(tab, x, y)
-  let_pass(tab, 400ms)
-  tab.texts(css("#spot b"))[0]
 }
 
 test "going back with the brush still ends a stroke, and the held tool makes no mark" {
@@ -371,11 +364,6 @@ test "the switch leaves a lesson and a pause alone, and outlasts a sheet, a less
   expect is_teaching(tab) and tab.is_checked("Keep my brush")
 }
 
-// A figure's rounding goes by the other two, but its bar has the exact count.
-fn units(tab: BrowserTab, place: Str) -> Int {
-  tab.value(css("progress[aria-label='{place}']")).to_int() else panic("not a count")
-}
-
 test "a brush of another color is kept over the very sheet that was, and the ledger adds up" {
   set_time_limit(12m)
   tab = open_page()
@@ -383,18 +371,18 @@ test "a brush of another color is kept over the very sheet that was, and the led
   drag(tab, (200, 200), (400, 200))
   for key in ["p", "k"] { tab.press(key) }
   as_kept = (gauges(tab), picture(tab), paint_box(tab))
-  on_sheet = units(tab, "On the sheet")
+  on_sheet = units_on(tab, "sheet")
 
   for label in ["Keep my brush", "Round", "Permanent rose", "Mix", "Aureolin"] { tab.click(label) }
   drag(tab, (150, 200), (450, 200))
   tab.press("p")
-  (left, chosen, on_brush) = (gauges(tab), paint_box(tab), units(tab, "On the brush"))
+  (left, chosen, on_brush) = (gauges(tab), paint_box(tab), units_on(tab, "brush"))
   tab.press("g")
   back = gauges(tab)
-  expect back[..6] == as_kept.0[..6] and picture(tab) == as_kept.1
-  expect units(tab, "On the sheet") == on_sheet > 0 and units(tab, "On the brush") == on_brush > 0
-  expect back[10] == left[10] and paint_box(tab) == chosen
-  expect total(tab).ends_with("none is lost.")
+  expect back.shares == as_kept.0.shares and picture(tab) == as_kept.1
+  expect units_on(tab, "sheet") == on_sheet > 0 and units_on(tab, "brush") == on_brush > 0
+  expect back.brush_water == left.brush_water and paint_box(tab) == chosen
+  expect balance(tab).ends_with("none is lost.")
 
   // The brush is kept from one try to the next, and the ledger doesn't creep.
   tab.press("g")
@@ -414,12 +402,13 @@ test "a paint that's chosen just before going back is kept, even if a question c
   tab.click("Viridian")
   tab.press("g")
   tab.click("Discard it")
-  expect ledger(tab) == ["0.422 mg", "0.000 mg", "0.422 mg"]
+  expect ledger(tab) == LedgerText { brush: "0.422 mg", tissue: "0.422 mg", total: "0.844 mg" }
   expect tab.texts(css("#recipe")) == ["Viridian: grainy, lifts"]
 
   // The viridian was taken after the moment, so it's in its pan again.
   for key in ["w", "g"] { tab.press(key) }
   tab.click("Discard it")
-  expect ledger(tab) == ["0.000 mg", "0.000 mg", "0.422 mg"] and brush_water(tab) == "100%"
-  expect total(tab) == "Of 0.422 mg from the pans, none is lost."
+  expect ledger(tab) == LedgerText { tissue: "0.422 mg", total: "0.422 mg" }
+    and gauges(tab).brush_water == "100%"
+  expect balance(tab) == "Of 0.422 mg from the pans, none is lost."
 }

@@ -1,8 +1,8 @@
 import test_tabs { BrowserTab, TestColor, css }
 import ../helpers {
-  holds, window_of, Input, clock, drag, gauges, is_blue, is_paused, is_pink, is_white, ledger,
+  Input, balance, clock, drag, gauges, holds, is_blue, is_paused, is_pink, is_white, ledger,
   let_pass, lift, look, move_to, open_page, paint_box, picture, put_down, run_until, set_four_aside,
-  slide, total,
+  slide, window_of,
 }
 
 with test_tabs
@@ -91,7 +91,7 @@ test "carrying on brings a try back as it was left, with its clock and paint box
   expect tab.count(css("dialog")) == 0 and is_paused(tab) and tab.is_focused("Compare")
   expect (gauges(tab), picture(tab), paint_box(tab), clock(tab)) == left
   expect tab.texts(css("#recipe")) == ["Viridian: grainy, lifts"]
-  expect total(tab) == "Of 0.844 mg from the pans, none is lost."
+  expect balance(tab) == "Of 0.844 mg from the pans, none is lost."
 
   tab.click("Compare")
   tab.click("Carry on with Try 2")
@@ -198,7 +198,7 @@ test "while the tries are compared, time stands still and nothing reaches the sh
     tab.press("escape")
     expect clock(tab) == before.2
     slide(tab, input, css("#sheet"))
-    expect (input, ledger(tab)) == (input, before.0[6..9]) and clock(tab) != before.2
+    expect (input, ledger(tab)) == (input, before.0.ledger) and clock(tab) != before.2
     lift(tab, input)
   }
 }

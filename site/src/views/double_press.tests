@@ -1,7 +1,7 @@
 import test_tabs { BoundingBox, BrowserTab, css }
 import ../helpers {
-  aim_at, clock, gauges, is_paused, is_teaching, ledger, let_pass, make_the_rose_stroke, middle_of,
-  move_to, on_the_sheet, open_page, paint_box, pick, picture, press_at, set_four_aside,
+  Gauges, aim_at, clock, gauges, is_paused, is_teaching, ledger, let_pass, make_the_rose_stroke,
+  middle_of, move_to, open_page, paint_box, pick, picture, press_at, set_four_aside, units_on,
 }
 
 with test_tabs
@@ -74,7 +74,7 @@ test "on a phone, a double click or tap in a menu leaves the new sheet alone" {
     let_pass(tab, 400ms)
     expect is_teaching(tab) == (menu == "Lessons")
     if menu == "New sheet" {
-      expect gauges(tab)[5] == "100%" and ledger(tab)[1] == "0.000 mg"
+      expect gauges(tab).shares.dry == "100%" and ledger(tab).sheet == "0.000 mg"
     }
 
     pick(tab, "Lessons", "Four drops")
@@ -129,10 +129,17 @@ const closers: List<(Cover, Text)> = [
   (:comparison, "Carry on with Try 1"),
 ]
 
-fn outcome(tab: BrowserTab) -> Text {
+// A lesson's gauges go by how long it has played, so they're left out.
+fn outcome(tab: BrowserTab) -> (Text, Bool, Bool, List<Text>, Gauges?) {
   let_pass(tab, 400ms)
-  "{clock(tab)}, {is_teaching(tab)}, {is_paused(tab)}, {paint_box(tab)}, "
-    + if is_teaching(tab) { "" } else { "{gauges(tab)}" }
+  in_lesson = is_teaching(tab)
+  (
+    clock(tab),
+    in_lesson,
+    is_paused(tab),
+    paint_box(tab),
+    if in_lesson { none } else { gauges(tab) },
+  )
 }
 
 test "a double press on anything that closes a menu or a dialog does what a single one does" {
@@ -183,12 +190,12 @@ test "a press paints unless it's within half a second and 30 pixels of the one t
   tab = open_page()
   for (gap, pixels, paints) in [(450ms, 28.0, false), (550ms, 0.0, true), (0ms, 32.0, true)] {
     tab.click("Lessons")
-    before = on_the_sheet(tab)
+    before = units_on(tab, "sheet")
     press_at(tab, (300, 200))
     let_pass(tab, gap)
     press_at(tab, (300 + pixels, 200))
     let_pass(tab, 400ms)
-    expect (gap, on_the_sheet(tab) != before) == (gap, paints)
+    expect (gap, units_on(tab, "sheet") != before) == (gap, paints)
   }
 }
 
@@ -202,7 +209,7 @@ test "a key between the two halves of a double press lets the second paint" {
   if has_key { tab.press("b") }
   let_pass(tab, 200ms)
   press_at(tab, (300, 200))
-  expect (ledger(tab)[1] != "0.000 mg") == has_key
+  expect (ledger(tab).sheet != "0.000 mg") == has_key
 }
 
 test "both halves of a double press on the open sheet paint" {
@@ -211,9 +218,9 @@ test "both halves of a double press on the open sheet paint" {
   for by_finger in [false, true] {
     press_at(tab, (300, 200), by_finger: by_finger)
     let_pass(tab, 400ms)
-    after_one = on_the_sheet(tab)
+    after_one = units_on(tab, "sheet")
     press_at(tab, (300, 200), by_finger: by_finger)
     let_pass(tab, 400ms)
-    expect on_the_sheet(tab) != after_one
+    expect units_on(tab, "sheet") != after_one
   }
 }

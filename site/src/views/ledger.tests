@@ -1,5 +1,5 @@
 import test_tabs { BrowserTab, css }
-import ../helpers { drag, let_pass, move_to, open_page }
+import ../helpers { LedgerText, drag, gauges_at_once, ledger, let_pass, move_to, open_page }
 import ../layout { Paper }
 
 // No page test can see a leak, since the rules never allow one.
@@ -19,44 +19,41 @@ fn value_of(figure: Str) -> Int {
   (number * 1_000_000).round().to_int_clamped()
 }
 
-// The brush, the sheet and the tissue, and then the total.
-fn read_ledger(tab: BrowserTab) -> List<Text> {
-  let_pass(tab, 400ms)
-  total =
-    tab.texts(css("#balance"))[0].replace("Of ", "").replace(" from the pans, none is lost.", "")
-  tab.texts(css("#ledger .number")) + [total]
+fn adds_up(figures: LedgerText) -> Bool {
+  value_of(figures.brush) + value_of(figures.sheet) + value_of(figures.tissue)
+    == value_of(figures.total)
 }
-
-fn adds_up(figures: [Text]) -> Bool { figures[..3].sum(value_of) == value_of(figures[3]) }
 
 fn reads_zero(figure: Str) -> Bool { value_of(figure) == 0 and not figure.starts_with("<") }
 
 test "the figures add up to the total after each stroke" with test_tabs {
   set_time_limit(12m)
   tab = open_page()
-  expect read_ledger(tab)[1..3].all(reads_zero)
+  untouched = ledger(tab)
+  expect reads_zero(untouched.sheet) and reads_zero(untouched.tissue)
 
-  var seen = List<List<Text>>()
+  var seen = List<LedgerText>()
   for (from, to, y) in [(200.0, 260.0, 200.0), (100.0, 400.0, 100.0), (100.0, 400.0, 300.0)] {
     drag(tab, (from, y), (to, y))
-    seen.push(read_ledger(tab))
+    seen.push(ledger(tab))
   }
 
   tab.click("Viridian")
   drag(tab, (100, 250), (300, 250))
-  seen.push(read_ledger(tab))
+  seen.push(ledger(tab))
   expect seen.filter(figures => not adds_up(figures)) == []
-  expect value_of(seen[0][1]) > 0
+  expect value_of(seen[0].sheet) > 0
 }
 
 test "a short stroke reads above zero on each paper" with test_tabs {
   set_time_limit(12m)
   tab = open_page(address: "/?paper={each(Paper.all).name}&lesson=none")
   drag(tab, (200, 200), (260, 200))
-  figures = read_ledger(tab)
-  expect value_of(figures[1]) > 0 and adds_up(figures)
+  figures = ledger(tab)
+  expect value_of(figures.sheet) > 0 and adds_up(figures)
 }
 
+// The brush, the sheet and the tissue, and then the total.
 fn ledger_for(amounts: [Int]) -> List<Text> {
   (brush, sheet, tissue) = (amounts[0], amounts[1], amounts[2])
   shown = Figures.of(Accounts { dipped: amounts.sum(), brush, sheet, tissue })
@@ -71,7 +68,7 @@ test "any three amounts are written as figures that are true, and add up" (
 ) {
   amounts = drawn.map(((size, halvings)) => (Int(size) * 4_000_037) >> halvings)
   written = ledger_for(amounts)
-  expect adds_up(written)
+  expect written[..3].sum(value_of) == value_of(written[3])
   for k, amount in amounts + [amounts.sum()] {
     // A thousandth of a milligram is 262,144 units.
     expect (value_of(written[k]) / 1000 * 262_144 - amount).abs() < 262_144
@@ -112,6 +109,6 @@ test "spatter with no water leaves all the rose on the brush" with test_tabs {
   move_to(tab, 300, 200)
   tab.pointer_down()
   let_pass(tab, 5s)
-  expect read_ledger(tab) == ["0.422 mg", "0.000 mg", "0.422 mg", "0.844 mg"]
-  expect tab.texts(css("#stages .number")).last() == "100%"
+  expect ledger(tab) == LedgerText { brush: "0.422 mg", tissue: "0.422 mg", total: "0.844 mg" }
+  expect gauges_at_once(tab).shares.dry == "100%"
 }

@@ -120,7 +120,7 @@ test "a slider that was let go stays so through another dialog, and still takes 
   pull(tab, box, 0.9, false)
   tab.pointer_up()
   tab.press("escape")
-  expect tab.value("Water") == "50" and gauges(tab)[10] == "49%"
+  expect tab.value("Water") == "50" and gauges(tab).brush_water == "49%"
 
   tab.press("right")
   expect tab.value("Water") == "51"

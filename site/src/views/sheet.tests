@@ -1,7 +1,7 @@
 import test_tabs { BrowserTab, css }
 import ../helpers {
-  Input, color_at, drag, gauges, is_blue, is_white, keep_true_time, let_pass, lift, look, move_to,
-  ledger, on_the_sheet, open_page, pixel_for, put_down, total,
+  Gauges, Input, LedgerText, balance, color_at, drag, gauges, is_blue, is_white, keep_true_time,
+  ledger, let_pass, lift, look, move_to, open_page, pixel_for, put_down, spot, spot_at, units_on,
 }
 import ../settings { Tool }
 
@@ -35,11 +35,6 @@ test "a stroke can be made with the keyboard alone" {
   look(tab)
   expect is_blue(color_at(tab, 295, 152)) and is_blue(color_at(tab, 205, 152))
   expect is_white(color_at(tab, 300, 190)) and is_white(color_at(tab, 200, 190))
-}
-
-fn spot(tab: BrowserTab) -> Text {
-  let_pass(tab, 400ms)
-  tab.texts(css("#spot b"))[0]
 }
 
 fn take_up(tab: BrowserTab, tool: Str) {
@@ -77,11 +72,9 @@ test "the keyboard does all that the pointer does on the sheet" {
   tab.press_in("Scrap, under a lens", "enter")
   tab.press_in("Replace it", "enter")
   take_up(tab, "Spatter")
-  let_pass(tab, 400ms)
-  expect tab.texts(css("#stages .number")).last() == "100%"
+  expect gauges(tab).shares.dry == "100%"
   stroke(tab, "up", 4)
-  let_pass(tab, 400ms)
-  expect tab.texts(css("#stages .number")).last() != "100%"
+  expect gauges(tab).shares.dry != "100%"
 }
 
 test "the tool lifts if the sheet loses the focus while Space is down" {
@@ -99,10 +92,7 @@ test "the tool lifts if the sheet loses the focus while Space is down" {
 
 // Whether the paper is wet at each of these places.
 fn are_wet(tab: BrowserTab, places: [(F64, F64)]) -> List<Bool> {
-  places.map(((x, y)) => {
-    move_to(tab, x, y)
-    spot(tab) != "dry paper"
-  })
+  places.map(((x, y)) => spot_at(tab, x, y) != "dry paper")
 }
 
 test "a second finger never gets the brush, even once the first has lifted" {
@@ -155,15 +145,14 @@ test "two of the briefest taps give two whole drops, and going back cuts a third
     let_pass(tab, 400ms)
   }
 
-  two_drops = on_the_sheet(tab)
+  two_drops = units_on(tab, "sheet")
   tab.press("g")
   tap(tab, 200, 200)
   let_pass(tab, 50ms)
   tap(tab, 400, 200)
   let_pass(tab, 400ms)
-  move_to(tab, 300, 200)
-  expect spot(tab) == "dry paper" and on_the_sheet(tab) == two_drops
-  expect total(tab).ends_with("none is lost.")
+  expect spot_at(tab, 300, 200) == "dry paper" and units_on(tab, "sheet") == two_drops
+  expect balance(tab).ends_with("none is lost.")
   move_to(tab, 625, 200)
   look(tab)
   expect is_white(color_at(tab, 300, 200))
@@ -174,13 +163,13 @@ test "two of the briefest taps give two whole drops, and going back cuts a third
   tap(tab, 300, 300)
   let_pass(tab, 50ms)
   tab.press("g")
-  expect spot(tab) == "dry paper" and on_the_sheet(tab) == two_drops
+  expect spot(tab) == "dry paper" and units_on(tab, "sheet") == two_drops
   tab.press("c")
   expect tab.texts(css(".comparison .label"))[1] == "Try 2: not touched"
 }
 
 // The try begins paused, so each press comes at the same time on the clock.
-fn after_a_press(tab: BrowserTab, input: Input, held: Duration) -> List<Text> {
+fn after_a_press(tab: BrowserTab, input: Input, held: Duration) -> (Gauges, Int, List<Int>) {
   put_down(tab, input)
   if held > 0ms { let_pass(tab, held) }
   lift(tab, input)
@@ -189,8 +178,8 @@ fn after_a_press(tab: BrowserTab, input: Input, held: Duration) -> List<Text> {
 
   // Masking fluid shows only in the picture.
   look(tab)
-  across = List.filled_by(8, k => "{color_at(tab, 300 - F64(k) * 2, 203).g}")
-  seen = gauges(tab) + [on_the_sheet(tab)] + across
+  across = List.filled_by(8, k => color_at(tab, 300 - F64(k) * 2, 203).g)
+  seen = (gauges(tab), units_on(tab, "sheet"), across)
   tab.press("g")
   tab.press("c")
   tab.press_in(css(".comparison .ghost"), "enter")
@@ -221,7 +210,7 @@ fn left_by(tab: BrowserTab, input: Input, interrupt: fn()) -> Int {
   let_pass(tab, 50ms)
   interrupt()
   let_pass(tab, 400ms)
-  units = on_the_sheet(tab).to_int() else panic("not a count")
+  units = units_on(tab, "sheet")
   for key in ["g", "c"] { tab.press(key) }
   tab.press_in(css(".comparison .ghost"), "enter")
   tab.press("escape")
@@ -258,14 +247,16 @@ test "a choice just after a tap leaves it whole, and whatever ends a stroke cuts
 
 test "clean water that's chosen after a tap has landed waits for it, and in the same frame doesn't" {
   set_time_limit(12m)
-  (gap, figures) =
-    each((50ms, ["0.000 mg", "0.003 mg", "0.419 mg"]), (0ms, ["0.000 mg", "0.000 mg", "0.422 mg"]))
+  (gap, figures) = each(
+    (50ms, LedgerText { sheet: "0.003 mg", tissue: "0.419 mg", total: "0.422 mg" }),
+    (0ms, LedgerText { tissue: "0.422 mg", total: "0.422 mg" }),
+  )
   tab = open_page(width: 1360, height: 800)
   keep_true_time(tab)
   tap(tab, 300, 200)
   if gap > 0ms { let_pass(tab, gap) }
   tab.press("w")
-  expect ledger(tab) == figures.map(figure => "{figure}") and spot(tab) != "dry paper"
+  expect ledger(tab) == figures and spot(tab) != "dry paper"
 }
 
 test "peeling waits for a tap of masking fluid to finish, and takes all of it off" {

@@ -1,8 +1,7 @@
 import test_tabs { BrowserTab, css }
 import ../helpers {
-  holds, window_of, Input, chosen_in, color_at, drag, gauges, is_blue, is_paused, is_pink,
-  is_teaching, is_white, ledger, let_pass, lift, look, move_to, open_page, pick, picture, put_down,
-  slide,
+  Gauges, Input, chosen_in, color_at, drag, gauges, holds, is_blue, is_paused, is_teaching, ledger,
+  let_pass, lift, look, move_to, open_page, pick, picture, put_down, slide, window_of,
 }
 
 with test_tabs
@@ -17,18 +16,18 @@ test "a paused wash doesn't dry, though the controls work, and it goes on when i
   tab.click("Pause")
   tab.click("Hair dryer")
   move_to(tab, 150, 300)
-  wetness = gauges(tab)[..6]
+  wetness = gauges(tab).shares
   expect tab.texts(css("#spot b")) == ["masking fluid"]
 
   tab.click("Peel mask")
   tab.click("Viridian")
   let_pass(tab, 5s)
-  expect gauges(tab)[..6] == wetness and tab.texts(css("#spot b")) == ["dry paper"]
-  expect ledger(tab)[0] == "0.422 mg" and ledger(tab)[2] != "0.000 mg"
+  expect gauges(tab).shares == wetness and tab.texts(css("#spot b")) == ["dry paper"]
+  expect ledger(tab).brush == "0.422 mg" and ledger(tab).tissue != "0.000 mg"
 
   tab.click("Pause")
   let_pass(tab, 2s)
-  expect gauges(tab)[..6] != wetness
+  expect gauges(tab).shares != wetness
 }
 
 test "only Pause, a tool on the sheet, a new sheet or a lesson resumes" {
@@ -90,7 +89,7 @@ test "pausing ends a stroke, and the held tool neither marks nor resumes" {
   }
 }
 
-fn gauges_two_seconds_on(tab: BrowserTab) -> List<Text> {
+fn gauges_two_seconds_on(tab: BrowserTab) -> Gauges {
   let_pass(tab, 2s)
   expect tab.texts(css("#recipe")) == ["Burnt sienna: grainy, lifts"]
   tab.press("p")
