@@ -35,11 +35,16 @@ pub fn keep_true_time(tab: BrowserTab) {
   let_pass(tab, 200ms)
 }
 
+// ## The sheet and its picture
+
 // The sheet is centered, with 32 points to spare on its tighter sides.
+fn pixel_in(canvas: BoundingBox, x: F64, y: F64) -> (F64, F64) {
+  scale = min(canvas.width / 664, canvas.height / 464)
+  (canvas.width / 2 + (x - 300) * scale, canvas.height / 2 + (y - 200) * scale)
+}
+
 pub fn pixel_for(tab: BrowserTab, x: F64, y: F64) -> (F64, F64) {
-  box = tab.bounding_box(css("#sheet"))
-  scale = min(box.width / 664, box.height / 464)
-  (box.width / 2 + (x - 300) * scale, box.height / 2 + (y - 200) * scale)
+  pixel_in(tab.bounding_box(css("#sheet")), x, y)
 }
 
 pub fn move_to(tab: BrowserTab, x: F64, y: F64) {
@@ -66,11 +71,33 @@ pub fn drag(tab: BrowserTab, from: (F64, F64), to: (F64, F64)) {
   let_pass(tab, 200ms)
 }
 
+// The mop draws a line of rose, and the page is then paused.
+pub fn make_the_rose_stroke(tab: BrowserTab) {
+  for label in ["Mop", "Permanent rose"] { tab.click(label) }
+  drag(tab, (100, 100), (200, 100))
+  tab.click("Pause")
+}
+
+// The colors at places all over the sheet.
+pub fn picture(tab: BrowserTab) -> List<TestColor> {
+  look(tab)
+  canvas = tab.bounding_box(css("#sheet"))
+  colors = List.filled_by(96, k => {
+    (left, top) = pixel_in(canvas, 100 + F64(k % 12) * 35, 70 + F64(k / 12) * 35)
+    tab.color_at(css("#sheet"), left, top)
+  })
+
+  tab.set_gpu_drawing(false)
+  colors
+}
+
 pub fn is_white(color: TestColor) -> Bool { min(color.r, min(color.g, color.b)) > 228 }
 
 pub fn is_blue(color: TestColor) -> Bool { color.b > color.r + 50 and color.b > color.g + 20 }
 
 pub fn is_pink(color: TestColor) -> Bool { color.r > color.g + 50 and color.b > color.g }
+
+// ## The menus and the controls
 
 pub fn pick(tab: BrowserTab, menu: Str, item: Str) {
   tab.click(menu)
@@ -84,9 +111,85 @@ pub fn chosen_in(tab: BrowserTab, menu: Str) -> List<Text> {
   marked
 }
 
+pub fn is_asking(tab: BrowserTab) -> Bool {
+  tab.is_visible("Keep painting") and tab.is_visible("Replace it")
+}
+
+// Takes a new scrap, and returns whether the page asked first. It answers by key, since a click
+// that came so soon after the menu's might be taken for the rest of a double click.
+pub fn start_again(tab: BrowserTab) -> Bool {
+  pick(tab, "New sheet", "Scrap, under a lens")
+  asked = is_asking(tab)
+  if asked { tab.press_in("Replace it", "enter") }
+  asked
+}
+
 pub fn is_teaching(tab: BrowserTab) -> Bool { tab.has_text(css(".caption"), "This is a lesson") }
 
+pub fn is_paused(tab: BrowserTab) -> Bool { tab.attribute("Pause", "aria-pressed") == "true" }
+
+// Every choice, slider and switch, with the recipe and the tilt.
+pub fn paint_box(tab: BrowserTab) -> List<Text> {
+  tab.texts(css(".paint-box :is([aria-pressed=true], label:has(:checked)), #recipe, #tilt"))
+    + [tab.value("Water"), tab.value("Color"), "{tab.attribute("Brush", "aria-pressed") else ""}"]
+}
+
+// ## The moment and its tries
+
+// The present try and its time, as in "Try 2 4.0 s", or nothing if there's no moment.
+pub fn clock(tab: BrowserTab) -> Text { tab.texts(css("#try, #clock")).join(" ") }
+
+pub fn run_until(tab: BrowserTab, time: Str) {
+  tab.set_gpu_drawing(false)
+  expect becomes_true(1m, () => tab.texts(css("#clock")) == [time])
+}
+
+pub fn set_four_aside(tab: BrowserTab) {
+  tab.press("k")
+  for _ in 0..4 { tab.press("g") }
+}
+
+// What the open comparison says of each try, or just of those whose cards match the selector.
+pub fn labels(tab: BrowserTab, cards: Str = "li") -> List<Text> {
+  tab.texts(css(".comparison {cards} p"))
+}
+
+// Opens the comparison, reads it and closes it.
+pub fn read_comparison(tab: BrowserTab, cards: Str = "li") -> List<Text> {
+  tab.press("c")
+  read = labels(tab, cards: cards)
+  tab.press("escape")
+  read
+}
+
+// ## Places in the window
+
+pub fn holds(outer: BoundingBox, inner: BoundingBox) -> Bool {
+  outer.x <= inner.x
+    and inner.x + inner.width <= outer.x + outer.width + 0.5
+    and outer.y <= inner.y
+    and inner.y + inner.height <= outer.y + outer.height + 0.5
+}
+
+pub fn window_of(width: Int, height: Int) -> BoundingBox {
+  BoundingBox { x: 0, y: 0, width: F64(width), height: F64(height) }
+}
+
+pub fn middle_of(box: BoundingBox) -> (F64, F64) { (box.x + box.width / 2, box.y + box.height / 2) }
+
+// A step's target that will do for any place in the window, and that place as it's measured there.
+pub fn aim_at(tab: BrowserTab, place: (F64, F64)) -> (Text, F64, F64) {
+  target = css(if tab.count(css("dialog")) > 0 { "dialog" } else { "html" })
+  box = tab.bounding_box(target)
+  (target, place.0 - box.x, place.1 - box.y)
+}
+
+// ## The mouse, a finger and the keys
+
 pub type Input = mouse | finger | keyboard
+pub type Pointer = Input where it != :keyboard
+
+pub const pointers: List<Pointer> = [:mouse, :finger]
 
 pub fn put_down(tab: BrowserTab, input: Input) {
   match input {
@@ -126,71 +229,9 @@ pub fn lift(tab: BrowserTab, input: Input) {
   }
 }
 
-pub fn is_paused(tab: BrowserTab) -> Bool { tab.attribute("Pause", "aria-pressed") == "true" }
-
-// The colors at places all over the sheet.
-pub fn picture(tab: BrowserTab) -> List<TestColor> {
-  look(tab)
-  box = tab.bounding_box(css("#sheet"))
-  scale = min(box.width / 664, box.height / 464)
-  colors = List.filled_by(96, k => {
-    (x, y) = (F64(k % 12) * 35 - 200, F64(k / 12) * 35 - 130)
-    tab.color_at(css("#sheet"), box.width / 2 + x * scale, box.height / 2 + y * scale)
-  })
-
-  tab.set_gpu_drawing(false)
-  colors
-}
-
-// The present try and its time, as in "Try 2 4.0 s", or nothing if there's no moment.
-pub fn clock(tab: BrowserTab) -> Text { tab.texts(css("#try, #clock")).join(" ") }
-
-pub fn run_until(tab: BrowserTab, time: Str) {
-  tab.set_gpu_drawing(false)
-  expect becomes_true(1m, () => tab.texts(css("#clock")) == [time])
-}
-
-// Every choice, slider and switch, with the recipe and the tilt.
-pub fn paint_box(tab: BrowserTab) -> List<Text> {
-  tab.texts(css(".paint-box :is([aria-pressed=true], label:has(:checked)), #recipe, #tilt"))
-    + [tab.value("Water"), tab.value("Color"), "{tab.attribute("Brush", "aria-pressed") else ""}"]
-}
-
-pub fn set_four_aside(tab: BrowserTab) {
-  tab.press("k")
-  for _ in 0..4 { tab.press("g") }
-}
-
-pub fn holds(outer: BoundingBox, inner: BoundingBox) -> Bool {
-  outer.x <= inner.x
-    and inner.x + inner.width <= outer.x + outer.width + 0.5
-    and outer.y <= inner.y
-    and inner.y + inner.height <= outer.y + outer.height + 0.5
-}
-
-pub fn window_of(width: Int, height: Int) -> BoundingBox {
-  BoundingBox { x: 0, y: 0, width: F64(width), height: F64(height) }
-}
-
-// The mop draws a line of rose, and the page is then paused.
-pub fn make_the_rose_stroke(tab: BrowserTab) {
-  for label in ["Mop", "Permanent rose"] { tab.click(label) }
-  drag(tab, (100, 100), (200, 100))
-  tab.click("Pause")
-}
-
-pub fn middle_of(box: BoundingBox) -> (F64, F64) { (box.x + box.width / 2, box.y + box.height / 2) }
-
-// A step's target that will do for any place in the window, and that place as it's measured there.
-pub fn aim_at(tab: BrowserTab, place: (F64, F64)) -> (Text, F64, F64) {
-  target = css(if tab.count(css("dialog")) > 0 { "dialog" } else { "html" })
-  box = tab.bounding_box(target)
-  (target, place.0 - box.x, place.1 - box.y)
-}
-
-pub fn hold_at(tab: BrowserTab, place: (F64, F64), by_finger: Bool) {
+pub fn hold_at(tab: BrowserTab, place: (F64, F64), pointer: Pointer) {
   (target, x, y) = aim_at(tab, place)
-  if by_finger {
+  if pointer == :finger {
     tab.finger_down(target, x, y)
   } else {
     tab.point_at(target, x, y)
@@ -199,10 +240,10 @@ pub fn hold_at(tab: BrowserTab, place: (F64, F64), by_finger: Bool) {
 }
 
 // Presses whatever is at this place in the window, for 70 ms.
-pub fn press_at(tab: BrowserTab, place: (F64, F64), by_finger: Bool = false) {
-  hold_at(tab, place, by_finger)
+pub fn press_at(tab: BrowserTab, place: (F64, F64), pointer: Pointer = :mouse) {
+  hold_at(tab, place, pointer)
   let_pass(tab, 70ms)
-  if by_finger { tab.finger_up() } else { tab.pointer_up() }
+  lift(tab, pointer)
 }
 
 // ## The gauges

@@ -1,7 +1,8 @@
 import test_tabs { BrowserTab, becomes_true, css }
 import ../helpers {
-  Input, LedgerText, chosen_in, color_at, drag, gauges, gauges_at_once, is_blue, is_pink,
+  Input, LedgerText, chosen_in, color_at, drag, gauges, gauges_at_once, is_asking, is_blue, is_pink,
   is_teaching, is_white, ledger, let_pass, lift, look, move_to, open_page, pick, put_down, slide,
+  start_again,
 }
 import ../settings { Tool }
 
@@ -101,9 +102,7 @@ test "a new sheet is dry and bare, whatever was being done to the last one" {
         tab.lose_gpu(missing_for: 1s)
         let_pass(tab, 2s)
       } else {
-        tab.click("New sheet")
-        tab.click("Scrap, under a lens")
-        tab.click("Replace it")
+        expect start_again(tab)
       }
 
       let_pass(tab, 1s)
@@ -124,10 +123,6 @@ test "an address that names no known paper or lesson gives a bare full sheet" {
 }
 
 // ## Keeping a painting
-
-fn is_asking(tab: BrowserTab) -> Bool {
-  tab.is_visible("Keep painting") and tab.is_visible("Replace it")
-}
 
 fn tells_of_loss(tab: BrowserTab) -> Bool {
   tab.has_text(css("body"), "Your painting was lost, because the browser took its GPU away.")
@@ -216,14 +211,6 @@ test "the page says when a lost GPU has taken a painting, and not when it took a
   expect not tells_of_loss(tab)
   let_pass(tab, 3s)
   expect is_teaching(tab) and not tells_of_loss(tab)
-}
-
-// Returns whether the page asked first.
-fn start_again(tab: BrowserTab) -> Bool {
-  pick(tab, "New sheet", "Scrap, under a lens")
-  asked = is_asking(tab)
-  if asked { tab.click("Replace it") }
-  asked
 }
 
 test "the briefest touch of any tool makes a sheet the person's own, even the teacher's" {

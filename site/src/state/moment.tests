@@ -2,7 +2,7 @@ import test_tabs { BrowserTab, TestColor, css }
 import ../helpers {
   Gauges, Input, LedgerText, balance, chosen_in, clock, drag, gauges, gauges_at_once, is_paused,
   is_teaching, keep_true_time, ledger, let_pass, lift, look, move_to, open_page, paint_box, pick,
-  picture, put_down, set_four_aside, slide, spot_at, units_on,
+  picture, put_down, read_comparison, set_four_aside, slide, spot_at, start_again, units_on,
 }
 
 with test_tabs
@@ -86,8 +86,7 @@ test "keeping or going back ends a stroke, and the held tool makes no mark" {
   set_time_limit(12m)
   tab = open_page()
   for input in Input.all {
-    pick(tab, "New sheet", "Scrap, under a lens")
-    if tab.is_visible("Replace it") { tab.click("Replace it") }
+    _ = start_again(tab)
     put_down(tab, input)
     let_pass(tab, 200ms)
     tab.press("k")
@@ -207,8 +206,7 @@ fn lay_a_running_wash(tab: BrowserTab) {
 
   // The paper's grain is drawn just once, as the sheet is taped down.
   tab.set_gpu_drawing(true)
-  pick(tab, "New sheet", "Scrap, under a lens")
-  if tab.is_visible("Replace it") { tab.click("Replace it") }
+  _ = start_again(tab)
   look(tab)
   drag(tab, (180, 100), (420, 100))
   for _ in 0..4 { tab.press_in(css(".tilt svg"), "down") }
@@ -330,8 +328,7 @@ test "going back with the brush still ends a stroke, and the held tool makes no 
 
   tab.pointer_up()
   expect tab.attribute("Mask", "aria-pressed") == "true"
-  tab.press("c")
-  expect tab.texts(css(".comparison .label"))[1] == "Try 2: not touched"
+  expect read_comparison(tab)[1] == "Try 2: not touched"
 }
 
 test "the page opens with the switch off, and going back then gives the moment's brush" {

@@ -1,21 +1,11 @@
 import test_tabs { BrowserTab, TestColor, css }
 import ../helpers {
-  Input, balance, clock, drag, gauges, holds, is_blue, is_paused, is_pink, is_white, ledger,
-  let_pass, lift, look, move_to, open_page, paint_box, picture, put_down, run_until, set_four_aside,
-  slide, window_of,
+  Input, balance, clock, drag, gauges, holds, is_blue, is_paused, is_pink, is_white, labels, ledger,
+  let_pass, lift, look, move_to, open_page, paint_box, picture, put_down, read_comparison,
+  run_until, set_four_aside, slide, window_of,
 }
 
 with test_tabs
-
-fn labels(tab: BrowserTab) -> List<Text> { tab.texts(css(".comparison li p")) }
-
-// Opens the comparison, reads it and closes it.
-fn compare(tab: BrowserTab) -> List<Text> {
-  tab.press("c")
-  read = labels(tab)
-  tab.press("escape")
-  read
-}
 
 // `place` counts the pictures from 1, and x and y are in points.
 fn color_in(tab: BrowserTab, place: Int, x: F64, y: F64) -> TestColor {
@@ -100,11 +90,7 @@ test "carrying on brings a try back as it was left, with its clock and paint box
 
 // The numbers of the tries that are set aside.
 fn set_aside(tab: BrowserTab) -> Text {
-  tab.press("c")
-  numbers =
-    tab.texts(css(".comparison li:has(button) .label")).map(label => "{label[4..5]}").join(" ")
-  tab.press("escape")
-  numbers
+  read_comparison(tab, cards: "li:has(button)").map(label => "{label[4..5]}").join(" ")
 }
 
 test "four tries can be set aside, and none goes without a yes" {
@@ -124,7 +110,7 @@ test "four tries can be set aside, and none goes without a yes" {
   tab.click("Compare")
   tab.click("Carry on with Try 3")
   expect set_aside(tab) == "2 4 5 6"
-  expect compare(tab) == [2, 3, 4, 5, 6].map(number => "Try {number}: not touched")
+  expect read_comparison(tab) == [2, 3, 4, 5, 6].map(number => "Try {number}: not touched")
 
   tab.click("Compare")
   tab.press_in("Discard Try 4", "enter")
@@ -138,7 +124,7 @@ test "four tries can be set aside, and none goes without a yes" {
   expect set_aside(tab) == "2 3 5 6"
   tab.press("k")
   tab.click("Discard them")
-  expect compare(tab) == ["Try 1: not touched"] and clock(tab) == "Try 1 0.0 s"
+  expect read_comparison(tab) == ["Try 1: not touched"] and clock(tab) == "Try 1 0.0 s"
   tab.press("k")
   expect tab.count(css("dialog")) == 0
 }
@@ -175,7 +161,7 @@ test "a label has the paused time of the first touch, and a held tool doesn't to
   slide(tab, :mouse, css("#sheet"))
   let_pass(tab, 400ms)
   lift(tab, :mouse)
-  expect compare(tab)
+  expect read_comparison(tab)
     == ["Try 1: touched at 5.0 s, on moist paper still wet", "Try 2: not touched still wet"]
 }
 

@@ -1,7 +1,8 @@
 import test_tabs { BoundingBox, BrowserTab, css }
 import ../helpers {
-  Gauges, aim_at, clock, gauges, is_paused, is_teaching, ledger, let_pass, make_the_rose_stroke,
-  middle_of, move_to, open_page, paint_box, pick, picture, press_at, set_four_aside, units_on,
+  Gauges, Pointer, aim_at, clock, gauges, is_paused, is_teaching, ledger, let_pass,
+  make_the_rose_stroke, middle_of, move_to, open_page, paint_box, pick, picture, pointers, press_at,
+  read_comparison, set_four_aside, start_again, units_on,
 }
 
 with test_tabs
@@ -23,13 +24,6 @@ test "a double click on Keep painting changes nothing, and a click a second late
   expect gauges(tab) != before.0 and not is_paused(tab)
 }
 
-fn label_of(tab: BrowserTab, number: Int) -> Text? {
-  tab.press("c")
-  labels = tab.texts(css(".comparison .label"))
-  tab.click("Close")
-  labels.first_where(label => label.starts_with("Try {number}"))
-}
-
 test "a double click on Carry on, Cancel or Discard it leaves the try untouched" {
   set_time_limit(12m)
   tab = open_page(width: 1360, height: 800)
@@ -40,7 +34,7 @@ test "a double click on Carry on, Cancel or Discard it leaves the try untouched"
   tab.press("c")
   tab.double_click("Carry on with Try 2")
   expect gauges(tab) == as_kept and is_paused(tab) and clock(tab) == "Try 2 0.0 s"
-  expect label_of(tab, 2) == "Try 2: not touched"
+  expect read_comparison(tab).has("Try 2: not touched still wet")
 
   tab.press("g")
   tab.double_click("Cancel")
@@ -49,24 +43,24 @@ test "a double click on Carry on, Cancel or Discard it leaves the try untouched"
   tab.press("g")
   tab.double_click("Discard it")
   expect gauges(tab) == as_kept and is_paused(tab) and clock(tab) == "Try 6 0.0 s"
-  expect label_of(tab, 6) == "Try 6: not touched"
+  expect read_comparison(tab).has("Try 6: not touched still wet")
 }
 
 // A finger doesn't come down twice on quite the same spot.
-fn press_twice(tab: BrowserTab, place: (F64, F64), by_finger: Bool) {
-  press_at(tab, place, by_finger: by_finger)
+fn press_twice(tab: BrowserTab, place: (F64, F64), pointer: Pointer) {
+  press_at(tab, place, pointer: pointer)
   let_pass(tab, 140ms)
-  press_at(tab, (place.0 + if by_finger { 6 } else { 0 }, place.1), by_finger: by_finger)
+  press_at(tab, (place.0 + if pointer == :finger { 6 } else { 0 }, place.1), pointer: pointer)
 }
 
 test "on a phone, a double click or tap in a menu leaves the new sheet alone" {
   set_time_limit(12m)
-  by_finger = each(false, true)
+  pointer = each(pointers)
   tab = open_page(width: 390, height: 800)
   for (menu, item) in [("Lessons", "Jellyfish"), ("New sheet", "Scrap, under a lens")] {
     tab.click(menu)
-    if by_finger {
-      press_twice(tab, middle_of(tab.bounding_box(item)), true)
+    if pointer == :finger {
+      press_twice(tab, middle_of(tab.bounding_box(item)), pointer)
     } else {
       tab.double_click(item)
     }
@@ -93,7 +87,7 @@ fn make(tab: BrowserTab, gesture: Gesture, place: (F64, F64)) {
     tab.double_click(target)
     let_pass(tab, 280ms)
   } else {
-    press_twice(tab, place, gesture == :double_tap)
+    press_twice(tab, place, if gesture == :double_tap { :finger } else { :mouse })
   }
 }
 
@@ -101,8 +95,7 @@ type Cover = new_sheet | lessons | replacing | going_back | keeping | comparison
 
 // Leaves the page paused, with a full record of tries unless it's a menu that's open.
 fn open(tab: BrowserTab, cover: Cover) {
-  pick(tab, "New sheet", "Scrap, under a lens")
-  if tab.is_visible("Replace it") { tab.press_in("Replace it", "enter") }
+  _ = start_again(tab)
   let_pass(tab, 100ms)
   tab.press("p")
   if cover is not (:new_sheet | :lessons) { set_four_aside(tab) }
@@ -215,11 +208,11 @@ test "a key between the two halves of a double press lets the second paint" {
 test "both halves of a double press on the open sheet paint" {
   set_time_limit(12m)
   tab = open_page()
-  for by_finger in [false, true] {
-    press_at(tab, (300, 200), by_finger: by_finger)
+  for pointer in pointers {
+    press_at(tab, (300, 200), pointer: pointer)
     let_pass(tab, 400ms)
     after_one = units_on(tab, "sheet")
-    press_at(tab, (300, 200), by_finger: by_finger)
+    press_at(tab, (300, 200), pointer: pointer)
     let_pass(tab, 400ms)
     expect units_on(tab, "sheet") != after_one
   }

@@ -1,7 +1,7 @@
 import test_tabs { BoundingBox, BrowserTab, css, open_tab, role, wait }
 import ../helpers {
-  aim_at, gauges, hold_at, holds, middle_of, open_page, paint_box, press_at, set_four_aside,
-  window_of,
+  Pointer, aim_at, gauges, hold_at, holds, lift, middle_of, open_page, paint_box, pointers,
+  press_at, set_four_aside, window_of,
 }
 
 with test_tabs
@@ -68,14 +68,14 @@ test "the tools' names and the whole of the longest recipe can be read" {
 }
 
 // Moves a pointer that's down to a place that's this far across the control.
-fn pull(tab: BrowserTab, box: BoundingBox, share: F64, by_finger: Bool) {
+fn pull(tab: BrowserTab, box: BoundingBox, share: F64, pointer: Pointer) {
   (target, x, y) = aim_at(tab, (box.x + box.width * share, box.y + box.height / 2))
-  if by_finger { tab.finger_move(target, x, y) } else { tab.point_at(target, x, y) }
+  if pointer == :finger { tab.finger_move(target, x, y) } else { tab.point_at(target, x, y) }
 }
 
 test "whatever is being dragged is let go when any dialog opens, until it's pressed again" {
   set_time_limit(20m)
-  by_finger = each(false, true)
+  pointer = each(pointers)
   tab = open_page()
   tab.press("p")
   set_four_aside(tab)
@@ -83,9 +83,9 @@ test "whatever is being dragged is let go when any dialog opens, until it's pres
     box = tab.bounding_box(control)
     for key in ["c", "g", "k", "enter"] {
       // Each new press has to work, so the control is first put somewhere else.
-      press_at(tab, (box.x + box.width * 0.3, box.y + box.height / 2), by_finger: by_finger)
+      press_at(tab, (box.x + box.width * 0.3, box.y + box.height / 2), pointer: pointer)
       before = paint_box(tab)
-      hold_at(tab, middle_of(box), by_finger)
+      hold_at(tab, middle_of(box), pointer)
       held = paint_box(tab)
       expect (control, key, held != before) == (control, key, true)
 
@@ -96,14 +96,16 @@ test "whatever is being dragged is let go when any dialog opens, until it's pres
       }
 
       expect tab.count(css("dialog")) == 1
-      pull(tab, box, 0.9, by_finger)
+      pull(tab, box, 0.9, pointer)
       expect (control, key, paint_box(tab)) == (control, key, held)
 
       tab.press("escape")
-      pull(tab, box, 0.1, by_finger)
+      pull(tab, box, 0.1, pointer)
       expect (control, key, paint_box(tab)) == (control, key, held)
-      if by_finger { tab.finger_up() } else { tab.pointer_up() }
-      if key != "enter" and not by_finger { expect (key, tab.is_focused(control)) == (key, true) }
+      lift(tab, pointer)
+      if key != "enter" and pointer == :mouse {
+        expect (key, tab.is_focused(control)) == (key, true)
+      }
     }
   }
 }
@@ -114,10 +116,10 @@ test "a slider that was let go stays so through another dialog, and still takes 
   tab.press("k")
   tab.type("Water", "10")
   box = tab.bounding_box("Water")
-  hold_at(tab, middle_of(box), false)
+  hold_at(tab, middle_of(box), :mouse)
   expect tab.value("Water") == "50"
   for key in ["c", "escape", "c"] { tab.press(key) }
-  pull(tab, box, 0.9, false)
+  pull(tab, box, 0.9, :mouse)
   tab.pointer_up()
   tab.press("escape")
   expect tab.value("Water") == "50" and gauges(tab).brush_water == "49%"

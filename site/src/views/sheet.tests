@@ -1,7 +1,8 @@
 import test_tabs { BrowserTab, css }
 import ../helpers {
   Gauges, Input, LedgerText, balance, color_at, drag, gauges, is_blue, is_white, keep_true_time,
-  ledger, let_pass, lift, look, move_to, open_page, pixel_for, put_down, spot, spot_at, units_on,
+  ledger, let_pass, lift, look, move_to, open_page, pixel_for, put_down, read_comparison, spot,
+  spot_at, units_on,
 }
 import ../settings { Tool }
 
@@ -164,8 +165,7 @@ test "two of the briefest taps give two whole drops, and going back cuts a third
   let_pass(tab, 50ms)
   tab.press("g")
   expect spot(tab) == "dry paper" and units_on(tab, "sheet") == two_drops
-  tab.press("c")
-  expect tab.texts(css(".comparison .label"))[1] == "Try 2: not touched"
+  expect read_comparison(tab)[1] == "Try 2: not touched still wet"
 }
 
 // The try begins paused, so each press comes at the same time on the clock.
