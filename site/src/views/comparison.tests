@@ -2,7 +2,7 @@ import test_tabs { BrowserTab, TestColor, css }
 import ../helpers {
   Input, balance, clock, drag, gauges, holds, is_blue, is_paused, is_pink, is_white, labels, ledger,
   let_pass, lift, look, move_to, open_page, paint_box, picture, put_down, read_comparison,
-  run_until, set_four_aside, slide, window_of,
+  run_until, set_four_aside, slide, spot, window_of,
 }
 
 with test_tabs
@@ -57,6 +57,32 @@ test "the same drop is compared on wet, damp and nearly dry paper" {
   [wet, damp, nearly_dry] =
     List.filled_by(3, k => paleness_at_the_drop(tab, k + 1)) else panic("not three")
   expect damp > max(wet, nearly_dry) + 20
+}
+
+test "the README's first exercise goes as it says" {
+  set_time_limit(20m)
+  tab = open_page(width: 1360, height: 800)
+  for label in ["Mop", "Phthalo blue"] { tab.click(label) }
+  for y in 120..=280 by 40 { drag(tab, (180, F64(y)), (420, F64(y))) }
+  tab.click("Round")
+  for key in ["w", "k"] { tab.press(key) }
+  expect clock(tab) == "Try 1 0.0 s"
+
+  for (paper, key) in [("wet paper", "g"), ("damp paper", "c")] {
+    move_to(tab, 300, 200)
+    expect test_tabs.becomes_true(25s, () => spot(tab) == paper)
+    put_down(tab, :mouse)
+    lift(tab, :mouse)
+    let_pass(tab, 5s)
+    tab.press(key)
+  }
+
+  look(tab)
+  expect labels(tab) == [
+    "Try 1: touched at 0.7 s, on wet paper still wet",
+    "Try 2: touched at 17.3 s, on damp paper still wet",
+  ]
+  expect paleness_at_the_drop(tab, 2) > paleness_at_the_drop(tab, 1) + 20
 }
 
 test "carrying on brings a try back as it was left, with its clock and paint box" {
