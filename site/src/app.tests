@@ -1,4 +1,4 @@
-import test_tabs { BrowserTab, TestColor, becomes_true, css, open_tab, wait }
+import test_tabs { BrowserTab, TestColor, becomes_true, css, open_tab }
 import ./helpers {
   color_at, drag, gauges_at_once, is_blue, is_pink, is_white, let_pass, look, move_to, open_page,
   pixel_for,

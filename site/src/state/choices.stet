@@ -4,7 +4,7 @@ import ../settings { Choice, Settings }
 import ../world { World }
 import ./teaching
 
-// The person's own choices. The other two are these, but for the one exception that each names.
+// The person's own choices. `shown` and `in_use` are the same as these, except as each one says.
 pub var chosen = Settings {}
 
 // What the controls and the picture show. In a lesson that's the teacher's choices.

@@ -6,6 +6,7 @@ pub type Work = unstarted | on_the_sheet | lost | lost_with_tries
 
 pub var work = Work.unstarted
 
+// This is a function, and not a live value, so that app.stet's claim can name it.
 pub fn is_own_sheet() -> Bool { @work == :on_the_sheet }
 
 pub fn note_work() { @work = :on_the_sheet }

@@ -1,4 +1,4 @@
-import test_tabs { BrowserTab, css }
+import test_tabs
 import ../helpers { LedgerText, drag, gauges_at_once, ledger, let_pass, move_to, open_page }
 import ../layout { Paper }
 
