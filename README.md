@@ -28,7 +28,7 @@ These commands run the checks.
 
     stet prove
     stet test --scripts    # takes about twenty-five minutes, on a software GPU
-    slow/lessons.sh        # takes about ten minutes. Run it after changing a lesson or the physics
+    slow/lessons.sh        # takes four or five minutes on four cores. Run it after changing a lesson or the physics
     slow/tilts.sh          # takes about a minute. Run it after changing the physics
 
 ## The rules
